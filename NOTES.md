@@ -1,0 +1,46 @@
+# Notes
+
+## Open questions about the spec
+Each has the answer that the app gives today.
+
+- **Where does a first value come from?** Whoever adds a place gives its opening values, which show at once, marked as needing a second check. A detail that she leaves blank takes two neighbors to fill in, like any other change.
+- **What does "independently" ask for?** That the second neighbor can't copy the first. So a correction is sealed until it's accepted. Keepers have to read reports to strike them, and are trusted not to copy one. Nothing stops two people from talking, or one person from joining with two email addresses.
+- **Does a strike undo a change?** Yes. The detail is worked out again with that report counting for nothing, so its value may go back, go blank, or go to one that two other people agreed on. The keeper is shown which before she strikes.
+- **If someone's latest report is struck, does her earlier one count again?** No. She had taken it back, so nothing of hers counts until she reports again.
+- **Are 555-0142 and 555 0142 the same?** Yes. A phone number's dashes, dots and brackets are saved as spaces, and a website is saved without `https://` or a final slash. In a name or an address, punctuation and accents count.
+- **Can neighbors outvote a doubt?** No. It stays until the value changes, its author reports again, or a keeper strikes it.
+
+## Rules that must always hold
+Who may see and do what:
+
+| | Sees | Does |
+|-|-|-|
+| A visitor | Each accepted value, the date it was last backed up, and a mark if it's in doubt | Joins |
+| A member | Also the details that need a second check, her own reports, and who gave or backed each accepted value | Adds a place, and reports what she found for one detail |
+| A keeper | Also every report, the hidden places, and members' email addresses | Strikes and restores reports, hides and restores places, and invites and disables members |
+| An admin | What a keeper sees | Also gives out roles |
+
+1. A value is replaced only when two different people report the same new value after the current one was accepted. When they do, it's replaced at once.
+2. Spacing and capitals make no difference to whether two reports are the same.
+3. Only my latest report on a detail counts. Changing my mind doesn't undo a change that has already been made.
+4. A report on one detail never changes another.
+5. Nobody can put a value of her own in a listed place by herself, not even a keeper or an admin.
+6. Nobody can report in my name, backdate a report, or rewrite or erase one.
+7. Only a keeper can strike or restore a report, and a struck report backs nothing and casts no doubt.
+8. Only I and the keepers can see a correction of mine that hasn't been accepted, or that it's mine.
+9. A visitor never learns who reported anything.
+10. Only a keeper can hide a place or bring it back, and a place is never erased.
+
+## Other rules
+- A place's name, kind and whether it's still in business are details too, and change by the same rule.
+- A value is in doubt while a report that counts, made since it was accepted, says something else.
+- A value is twice checked while two or more people's reports back it and it isn't in doubt.
+- "Last backed up" is the date of the newest report that backs the value and still counts. If there's none, it's the date that the value was accepted.
+- A member is asked to check a detail that's in doubt, a blank that someone has offered a value for, and a value with fewer than two backers. She isn't asked to second herself, or to answer the same doubt twice.
+- A value that nobody has backed up for 180 days is listed as getting old.
+- "Still right" is refused if the value has changed since it was shown, and a strike is refused if its effect has.
+- A place can't be added if a listed one has the same name and address.
+- In any 24 hours, a member can make 10 reports on one detail, and 500 in all, counting opening values.
+- A hidden place takes no reports, and only keepers can see it.
+- The reason for a strike is shown only to the report's author and the keepers.
+- A disabled member's reports go on counting until they're struck.
