@@ -1,0 +1,114 @@
+// The directory's one rule: a value is replaced when two different people report the same new value
+// after the current one was accepted.
+//
+// No accepted value is ever saved. It's worked out from a detail's reports, oldest first, so
+// there's nothing that a mutation could overwrite, and a strike needs no code to undo a change.
+
+// A report, with just what the rule looks at. `value` has had its spacing and capitals removed.
+pub data Vote { author: Text, value: Text, is_opening: Bool = false, is_struck: Bool = false }
+
+// The positions of the two votes that got a value accepted. For an opening value, both are 0.
+pub data Acceptance { first: Size, second: Size }
+
+const opening = Acceptance { first: 0, second: 0 }
+
+// Returns each time that a value was accepted, oldest first. The last is the one that stands.
+pub fn acceptances(votes: [Vote]) -> List<Acceptance> {
+  // A value is only accepted if the place was added with it, or two people agreed on it.
+  claim every k in 0..result.size { is_earned(votes, result, k) }
+
+  // As soon as two people agree, their value is accepted.
+  claim every k in 0..=result.size { misses_nothing(votes, result, k, votes.size) }
+  claim if has_opening(votes) { result.first() == opening }
+
+  var found = List<Acceptance>()
+  if votes.first() is some(vote) and vote.is_opening and not vote.is_struck { found.push(opening) }
+  for second in 0..votes.size {
+    invariant every k in 0..found.size { is_earned(votes, found, k) }
+    invariant every k in 0..=found.size { misses_nothing(votes, found, k, second) }
+
+    if seconded_by(votes, found.last(), second) is some(first) {
+      found.push(Acceptance { first, second })
+    }
+  }
+
+  found
+}
+
+// Finds an earlier vote that joins with the one at `second` to replace the current value.
+fn seconded_by(votes: [Vote], current: Acceptance?, second: Size) -> Size? {
+  require second < votes.size
+  claim if result is some(first) {
+    agree(votes, current, first, second)
+  } else {
+    every first in 0..second { not agree(votes, current, first, second) }
+  }
+
+  vote = votes[second]
+  if vote.is_struck { return none }
+  if current is some(accepted) and votes[accepted.second].value == vote.value { return none }
+
+  start = if current is some(accepted) { accepted.second + 1 } else { 0 }
+  for first in start..second {
+    // If both are one person's, the second has replaced the first, which then doesn't count.
+    if votes[first].value == vote.value and counts(votes, first, second + 1) { return first }
+  }
+
+  none
+}
+
+// Whether the vote at `position` counts, going by those before `end`. A later vote replaces it even
+// if that one is struck, since its author has taken it back.
+pub fn counts(votes: [Vote], position: Size, end: Size) -> Bool {
+  require position < end <= votes.size
+
+  vote = votes[position]
+  not vote.is_struck and every later in position + 1..end { votes[later].author != vote.author }
+}
+
+// ## What's proved
+
+// The rule as SPEC.md gives it.
+spec fn agree(votes: [Vote], current: Acceptance?, first: Int, second: Int) -> Bool {
+  0 <= first < second < votes.size
+    and votes[first].author != votes[second].author
+    and votes[first].value == votes[second].value
+    and not votes[first].is_struck
+    and not votes[second].is_struck
+    and (every between in first + 1..second { votes[between].author != votes[first].author })
+    and (if current is some(accepted) {
+      accepted.second < first and votes[accepted.second].value != votes[second].value
+    })
+}
+
+spec fn has_opening(votes: [Vote]) -> Bool {
+  votes.size > 0 and votes[0].is_opening and not votes[0].is_struck
+}
+
+spec fn previous(found: [Acceptance], k: Int) -> Acceptance? {
+  if 0 < k <= found.size { found[k - 1] } else { none }
+}
+
+spec fn is_earned(votes: [Vote], found: [Acceptance], k: Int) -> Bool {
+  0 <= k < found.size
+    and ((k == 0 and found[k] == opening and has_opening(votes))
+      or agree(votes, previous(found, k), found[k].first, found[k].second))
+}
+
+// Of the votes before `end`, no two agreed any sooner than acceptance `k`, or at all if there's
+// none.
+spec fn misses_nothing(votes: [Vote], found: [Acceptance], k: Int, end: Int) -> Bool {
+  every second in 0..(if 0 <= k < found.size { found[k].second } else { end }) {
+    every first in 0..second { not agree(votes, previous(found, k), first, second) }
+  }
+}
+
+// However often someone repeats herself, and whatever is struck, she can't get a value accepted
+// that nobody else has given.
+pub proof fn nobody_acts_alone(votes: [Vote], loner: Text, value: Text) {
+  require every vote in votes {
+    if vote.value == value and not vote.is_struck { vote.author == loner and not vote.is_opening }
+  }
+
+  claim every accepted in acceptances(votes) { votes[accepted.second].value != value }
+}
