@@ -1,0 +1,96 @@
+// What a report may say, and when two say the same thing.
+import calls
+import unicode
+import ../share/field { Field }
+import ../share/hours
+
+// Two values are the same if their keys are equal. A key has no capitals and no spacing, nor the
+// invisible marks that come with pasted text.
+pub fn match_key(value: Str) -> Text {
+  var kept = ""
+  for char in value.chars {
+    if not char.is_space() and not unicode.is_default_ignorable(char) { kept.push_char(char) }
+  }
+
+  unicode.name_key(kept)
+}
+
+// Returns what was typed as it will be saved, or refuses it with a message for the form's `input`.
+pub fn tidy(field: Field, typed: Str, input: Str = "value") -> Text {
+  read_value(field, single_spaced(typed)) catch unfit {
+    fail calls.invalid(unfit.why, field: input)
+  }
+}
+
+type Unfit { why: Text }
+
+fn read_value(field: Field, text: Str) -> Text {
+  limit = if field is :hours { 400 } else { 120 }
+  if text.char_count() > limit { fail Unfit { why: "Keep it to {limit} characters." } }
+  wanted = match_key(text)
+  if wanted.is_empty() { fail Unfit { why: "Enter the {field.noun}." } }
+  if field.absent is some(absent) and match_key(absent) == wanted { return absent }
+
+  match field {
+    :title | :address => text
+    :phone => read_phone(text) else fail Unfit { why: "Enter a phone number, such as 555 0142." }
+    :website => read_website(text) else fail Unfit { why: "Enter a website, such as example.com." }
+    :hours => read_hours(text)
+    :kind | :entrance | :status => field.choices().first_where(it => match_key(it) == wanted)
+      else fail Unfit { why: "Pick one of the choices." }
+  }
+}
+
+// This also drops the marks that reverse text, since a value that has them shows something other
+// than what it's compared by.
+fn single_spaced(typed: Str) -> Text {
+  var spaced = ""
+  for char in typed.chars {
+    if char is '\u{202a}'..='\u{202e}' | '\u{2066}'..='\u{2069}' { continue }
+    spaced.push_char(if char.is_space() or unicode.category(char) is :control { ' ' } else { char })
+  }
+
+  spaced.words().list().join(" ")
+}
+
+// Dashes, dots and brackets are only ways to space a number, so they're saved as spaces.
+fn read_phone(text: Str) -> Text? {
+  // In "+44 (0)20", the 0 isn't dialed.
+  dialed = if text.has('+') { text.replace("(0)", " ") } else { Text(text) }
+  var spaced = ""
+  for char in dialed.chars {
+    if char is '0'..='9' or (char == '+' and spaced.is_blank()) {
+      spaced.push_char(char)
+    } else if char is ' ' | '.' | '(' | ')' or unicode.category(char) is :dash_punctuation {
+      spaced.push(' ')
+    } else if not unicode.is_default_ignorable(char) {
+      return none
+    }
+  }
+
+  if 3 <= spaced.bytes.count(byte => byte.is_digit()) <= 15 { single_spaced(spaced) } else { none }
+}
+
+const host_chars = ascii_set_where(c => c is 'a'..='z' | '0'..='9' | '-')
+
+// A link gets https:// unless the value starts with http://, so only that one is kept.
+fn read_website(text: Str) -> Text? {
+  scheme = ["http://", "https://"].first_where(it => text.lower_ascii().starts_with(it)) else ""
+  address = text[scheme.size..].trim_suffix("/")
+  host = address.cut('/').0.lower_ascii()
+  labels = host.split('.').list()
+  is_host = labels.size >= 2
+    and labels.all(label => not label.is_empty() and label.bytes.all(byte => host_chars.has(byte)))
+
+  if not is_host or address.has(' ') { return none }
+  if scheme == "http://" { "http://{address}" } else { Text(address) }
+}
+
+fn read_hours(text: Str) -> Text {
+  openings = hours.read(text) else fail Unfit { why: "Pick the days and the times." }
+  if hours.day_with_overlap(openings) is some(day) {
+    fail Unfit { why: "{day.label} has two sets of hours that overlap." }
+  }
+
+  hours.write(openings)
+}
