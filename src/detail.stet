@@ -1,0 +1,112 @@
+// One detail of one place, such as a bakery's phone number, and all that follows from its reports.
+import ./agreement
+import ./agreement { Acceptance, Vote }
+import ./values { match_key }
+
+// An opening report is one that a place was added with.
+pub data Report {
+  author_id: Text,
+  value: Text,
+  at: Moment,
+  is_opening: Bool = false,
+  strike: Strike? = none,
+}
+
+pub type Reason = Text
+  where not it.is_blank() and it.char_count() <= 200, "Give a reason, in up to 200 characters."
+
+pub data Strike { keeper_id: Text, reason: Reason }
+
+pub type Mark = twice_checked | unconfirmed | in_doubt
+
+// All that a visitor may know of a detail that has a value.
+pub data Accepted { value: Text, backed_at: Moment, mark: Mark }
+
+// What has become of a report.
+pub type Fate =
+  | backing   // It agrees with the accepted value.
+  | waiting   // It says something else, and needs a second person.
+  | replaced  // Its author has reported again.
+  | outdated  // A value has been accepted since.
+  | struck
+
+pub type Detail {
+  pub readonly reports: List<Report>,  // oldest first
+  votes: List<Vote>,
+  acceptances: List<Acceptance>,
+}
+  claim @votes.size == @reports.size
+  claim every i in 0..@votes.size { as_vote(@reports[i]) returns _ and @votes[i] == as_vote(@reports[i]) }
+  claim @acceptances == agreement.acceptances(@votes)
+
+pub fn Detail.new(take reports: List<Report>) -> Detail {
+  votes = reports.map(as_vote)
+  Detail { acceptances: agreement.acceptances(votes), reports, votes }
+}
+
+fn as_vote(report: Report) -> Vote {
+  Vote {
+    author: report.author_id,
+    value: match_key(report.value),
+    is_opening: report.is_opening,
+    is_struck: report.strike is not none,
+  }
+}
+
+// The accepted value, as the first of its two reporters wrote it.
+pub fn Detail.value(self) -> Text? {
+  // No value is shown on one person's word, unless the place was added with it.
+  claim if result is some(value) {
+    any report in @reports {
+      report.value == value
+        and report.strike is none
+        and (report.is_opening or any other in @reports { bears_out(other, report) })
+    }
+  }
+
+  Acceptance { first, second } = try @acceptances.last()
+  prove @votes[first] == as_vote(@reports[first]) and @votes[second] == as_vote(@reports[second])
+  prove @reports[first].is_opening or bears_out(@reports[second], @reports[first])
+  @reports[first].value
+}
+
+spec fn bears_out(other: Report, report: Report) -> Bool {
+  other.strike is none
+    and other.author_id != report.author_id
+    and match_key(other.value) == match_key(report.value)
+}
+
+pub fn Detail.accepted(self) -> Accepted? {
+  current = try @acceptances.last()
+  backing = @positions_of(:backing)
+  Accepted {
+    value: try @value(),
+    backed_at: @reports[backing.last() else current.second].at,
+    mark: mark_for(backing.size, waiting: @positions_of(:waiting).size),
+  }
+}
+
+table mark_for(backing: Int, waiting: Int) -> Mark {
+  0..=1 | 0 => :unconfirmed
+  _     | 0 => :twice_checked
+  _     | _ => :in_doubt
+}
+
+pub fn Detail.fate(self, position: Size) -> Fate {
+  vote = @votes[position]
+  if vote.is_struck { return :struck }
+  if not agreement.counts(@votes, position, @votes.size) { return :replaced }
+
+  current = @acceptances.last() else return :waiting
+  if position >= current.first and vote.value == @votes[current.second].value { return :backing }
+  if position > current.second { :waiting } else { :outdated }
+}
+
+pub fn Detail.positions_of(self, fate: Fate) -> List<Size> {
+  var positions = List<Size>()
+  for position in 0..@reports.size {
+    if @fate(position) == fate { positions.push(position) }
+  }
+
+  positions
+}

@@ -1,0 +1,58 @@
+// Reads reports such as "ann=A bo:B cy:B!", where = marks the opening one and ! a struck one. The
+// first is made on day 0, the next on day 1, and so on.
+pub fn detail_from(script: Str) -> Detail {
+  var reports = List<Report>()
+  for word in script.words() {
+    is_opening = word.has('=')
+    (author_id, some(value)) = word.cut(if is_opening { '=' } else { ':' }) else panic("no value")
+    var report = Report { author_id, value: value[..1], at: day(reports.size), is_opening }
+    if value.has('!') {
+      report.strike = Strike { keeper_id: "kim", reason: "A typo" }
+    }
+
+    reports.push(report)
+  }
+
+  Detail(reports)
+}
+
+fn day(number: Int) -> Moment { Moment.epoch() + 24h * number }
+
+fn shows(script: Str, value: Str, backed_on: Int, mark: Mark) -> Bool {
+  detail_from(script).accepted() == Accepted { value, backed_at: day(backed_on), mark }
+}
+
+test "a value is twice checked once two different people back it" {
+  expect detail_from(each("", "ann:A", "ann=A!")).accepted() is none
+  expect shows("ann=A", "A", 0, :unconfirmed)
+  expect shows("ann=A ann:A", "A", 1, :unconfirmed)
+  expect shows("ann=A bo:a", "A", 1, :twice_checked)
+}
+
+test "a correction puts a value in doubt, and doesn't move its date" {
+  expect shows("ann=A bo:A cy:B", "A", 1, :in_doubt)
+  expect shows("ann=A cy:B bo:A di:A", "A", 3, :in_doubt)
+}
+
+test "a doubt ends when it's seconded, taken back, struck or overtaken" {
+  expect shows("ann=A cy:B di:b", "B", 2, :twice_checked)
+  expect shows("ann=A cy:B cy:A", "A", 2, :twice_checked)
+  expect shows("ann=A bo:A cy:B!", "A", 1, :twice_checked)
+  expect shows("ann=A bo:C cy:B di:C", "C", 3, :twice_checked)
+}
+
+test "backing that's struck or taken back no longer dates a value" {
+  expect shows("ann=A bo:A cy:A!", "A", 1, :twice_checked)
+  expect shows("ann=A bo:A cy:A cy:B", "A", 1, :in_doubt)
+  expect shows("ann=A bo:B cy:B bo:C cy:D", "B", 2, :in_doubt)
+}
+
+test "each report has its fate" {
+  detail = detail_from("ann=A bo:C bo:B cy:B di:A ed:D!")
+  expect [0, 1, 2, 3, 4, 5].map(position => detail.fate(position).name).join(" ")
+    == "outdated replaced backing backing waiting struck"
+}
+
+test "when a value comes back, its old backers don't" {
+  expect detail_from("ann=A bo:B cy:B di:A ed:A").positions_of(:backing) == [3, 4]
+}
