@@ -2,26 +2,26 @@
 // changing one needs a migration.
 
 // `absent` is the value for a place that has no such thing.
-pub table Field | label: Str | noun: Str | absent: Str? {
-  title | "Name" | "name" | none
-  kind | "Kind" | "kind" | none
-  address | "Address" | "address" | "No storefront"
-  phone | "Phone" | "phone number" | "No phone"
-  hours | "Hours" | "hours" | "No set hours"
-  website | "Website" | "website" | "No website"
-  entrance | "Entrance" | "entrance" | none
-  status | "Status" | "status" | none
+pub table Field | label: Str | noun: Str      | absent: Str? {
+  title         | "Name"     | "name"         | none
+  kind          | "Kind"     | "kind"         | none
+  address       | "Address"  | "address"      | "No storefront"
+  phone         | "Phone"    | "phone number" | "No phone"
+  hours         | "Hours"    | "hours"        | "No set hours"
+  website       | "Website"  | "website"      | "No website"
+  entrance      | "Entrance" | "entrance"     | none
+  status        | "Status"   | "status"       | none
 }
 
 pub table Kind | label: Str {
-  food | "Food and drink"
-  groceries | "Groceries"
-  health | "Health"
-  beauty | "Hair and beauty"
-  repairs | "Repairs and trades"
-  shops | "Shops"
-  community | "Community"
-  other | "Other services"
+  food         | "Food and drink"
+  groceries    | "Groceries"
+  health       | "Health"
+  beauty       | "Hair and beauty"
+  repairs      | "Repairs and trades"
+  shops        | "Shops"
+  community    | "Community"
+  other        | "Other services"
 }
 
 pub fn Kind.with_label(label: Str) -> Kind? { Kind.all.first_where(kind => kind.label == label) }

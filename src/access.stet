@@ -6,6 +6,36 @@ pub fn is_keeper(user: User) -> Bool { user.role >= Role.keeper.rank() }
 
 // ## Anyone
 
-pub fn State.listed_place_ids(self) -> List<Text> {
-  @places.all().to_list().filter(((_, place)) => not place.is_hidden).map(((id, _)) => id)
+// A place that the caller may see. Only this module can make one, so no query can skip that test.
+pub type VisiblePlace { pub readonly id: Text, is_hidden: Bool }
+
+pub fn State.listed_places(self) -> List<VisiblePlace> {
+  @all_places().filter(place => not place.is_hidden)
+}
+
+fn State.all_places(self) -> List<VisiblePlace> {
+  @places.all().map(row => VisiblePlace { id: row.key(), is_hidden: row.value().is_hidden })
+}
+
+// A keeper may also read a hidden place.
+pub fn State.place_to_read(self, user: User?, id: Str) -> VisiblePlace {
+  sees_hidden = user is some(member) and is_keeper(member)
+  if @places.get(id) is some(place) and (sees_hidden or not place.is_hidden) {
+    return VisiblePlace { id, is_hidden: place.is_hidden }
+  }
+
+  fail calls.not_found("That place isn't in the directory.")
+}
+
+pub fn State.accepted(self, place: VisiblePlace, field: Field) -> Accepted? {
+  @detail(place.id, field).accepted()
+}
+
+pub fn State.listing(self, place: VisiblePlace) -> Listing {
+  var details = Map<Field, Accepted>()
+  for field in Field.all {
+    if @accepted(place, field) is some(accepted) { details[field] = accepted }
+  }
+
+  Listing { id: place.id, is_hidden: place.is_hidden, details }
 }

@@ -1,4 +1,5 @@
 // One detail of one place, such as a bakery's phone number, and all that follows from its reports.
+import ../share/listing { Accepted, Mark }
 import ./agreement
 import ./agreement { Acceptance, Vote }
 import ./values { match_key }
@@ -17,11 +18,6 @@ pub type Reason = Text
 
 pub data Strike { keeper_id: Text, reason: Reason }
 
-pub type Mark = twice_checked | unconfirmed | in_doubt
-
-// All that a visitor may know of a detail that has a value.
-pub data Accepted { value: Text, backed_at: Moment, mark: Mark }
-
 // What has become of a report.
 pub type Fate =
   | backing   // It agrees with the accepted value.
@@ -36,7 +32,9 @@ pub type Detail {
   acceptances: List<Acceptance>,
 }
   claim @votes.size == @reports.size
-  claim every i in 0..@votes.size { as_vote(@reports[i]) returns _ and @votes[i] == as_vote(@reports[i]) }
+  claim every i in 0..@votes.size {
+    as_vote(@reports[i]) returns _ and @votes[i] == as_vote(@reports[i])
+  }
   claim @acceptances == agreement.acceptances(@votes)
 
 pub fn Detail.new(take reports: List<Report>) -> Detail {

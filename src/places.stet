@@ -1,8 +1,59 @@
-// The directory as anyone may read it.
+// The directory as anyone may read it, and adding a place to it.
+import calls
+import server/backend { Tx, User }
+import ../share/field { Field, in_business }
+import ../share/listing { Listing }
 import ./state { State }
-
-pub data Listing { key id: Text }
+import ./values { match_key, tidy }
 
 export query list(db: State) -> List<Listing> by anyone {
-  db.listed_place_ids().map(id => Listing { id })
+  db.listed_places().map(place => db.listing(place))
+}
+
+export query one(user: User?, db: State, id: Text) -> Listing by anyone {
+  db.listing(db.place_to_read(user, id))
+}
+
+// Each field has the name of a `Field`, so that a refusal is shown beside the right input.
+pub data NewPlace {
+  title: Text,
+  kind: Text,
+  address: Text? = none,
+  phone: Text? = none,
+  hours: Text? = none,
+  website: Text? = none,
+  entrance: Text? = none,
+}
+
+fn NewPlace.typed(self, field: Field) -> Text? {
+  match field {
+    :title => @title
+    :kind => @kind
+    :address => @address
+    :phone => @phone
+    :hours => @hours
+    :website => @website
+    :entrance => @entrance
+    :status => Text(in_business)
+  }
+}
+
+// Returns the new place's id.
+export mutation add(_user: User, edit db: State, edit tx: Tx, place: NewPlace) -> Text {
+  var opening = Map<Field, Text>()
+  for field in Field.all {
+    if place.typed(field) is some(typed) { opening[field] = tidy(field, typed, input: field.name) }
+  }
+
+  if is_already_listed(db, opening) {
+    fail calls.invalid("A place with that name and address is already listed.", field: "title")
+  }
+
+  db.add_place(edit tx, opening)
+}
+
+fn is_already_listed(db: State, opening: Map<Field, Text>) -> Bool {
+  db.listed_places().any(place => [Field.title, Field.address].all(field => {
+    match_key(db.accepted(place, field)?.value else "") == match_key(opening.get(field) else "")
+  }))
 }

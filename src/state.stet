@@ -2,24 +2,40 @@
 // synced to a log on disk before the reply is sent.
 part access
 
+import calls
 import server/backend { User }
 import server/members
 import server/saved_state
 import server/store
+import ../share/field { Field }
+import ../share/listing { Accepted, Listing }
+import ./detail { Detail, Report }
 import ./roles { Role }
 
 // A form shows the message that follows each `where`.
 pub type UserName = Text
   where not it.is_blank() and it.char_count() <= 100, "Enter a name of up to 100 characters."
 
-// A shop or a service. A keeper may hide one, such as a duplicate.
+// A shop or a service. All that's known of it, even its name, is in its reports.
 pub data Place { is_hidden: Bool = false }
+
+// The place's id, the field's name, and how many reports that detail had before this one.
+pub type ReportKey = (Text, Text, Int)
+
+pub data ReportIndexes { author: store.Index<(Text, Moment)> }
+
+pub ReportIndexes is store.Indexes<ReportKey, Report> {
+  fn add_keys(edit self, _key: ReportKey, report: Report) {
+    @author.add((report.author_id, report.at))
+  }
+}
 
 // Only this module can reach a table that isn't `pub`, so a query has to ask access.stet for rows.
 pub type State {
   // By user id. Show these to others, and not email addresses.
   pub names: store.Table<Text, UserName> = store.Table(),
   places: store.Table<Text, Place> = store.Table(),  // by id
+  reports: store.Table<ReportKey, Report, store.InMemory, ReportIndexes> = store.Table(),
 }
 
 pub State is store.Tables
@@ -45,7 +61,7 @@ pub State is saved_state.Stored {
   // This runs after every change, whichever mutation, job or sign-up made it. If a rule is broken,
   // nothing is saved. Each `proved require` has the prover show that no mutation breaks its rule.
   fn rules(before: State, after: State, edit tx: saved_state.Tx) {
-    State { names, places } = after
+    State { names, places, reports } = after
     by_keeper = tx.role >= Role.keeper.rank()
 
     only_own_name = names.all_changes(before.names, (member_id, _, _) => member_id == tx.user_id)
@@ -58,5 +74,77 @@ pub State is saved_state.Stored {
 
     kept_places = tx.keeps_rule("a place is never erased, and only a keeper hides one", places_stay)
     proved require kept_places
+
+    is_honest = reports.all_changes(before.reports, (_, old_report, new_report) => {
+      old_report is not none
+        or (new_report is some(it) and it.author_id == tx.user_id and it.at == tx.now)
+    })
+
+    kept_honest = tx.keeps_rule("a new report is in its author's name, and dated now", is_honest)
+    proved require kept_honest
+
+    reports_stay = reports.all_changes(before.reports, (_, old_report, new_report) => {
+      was = old_report else return true
+      new_report is some(it) and it == Report { ..was, strike: it.strike }
+    })
+
+    kept_reports = tx.keeps_rule("a report is never rewritten or erased", reports_stay)
+    proved require kept_reports
+
+    keeper_strikes = reports.all_changes(before.reports, (_, old_report, new_report) => {
+      by_keeper or old_report?.strike == new_report?.strike
+    })
+
+    kept_strikes = tx.keeps_rule("only a keeper strikes or restores a report", keeper_strikes)
+    proved require kept_strikes
+
+    // An opening report is accepted on one person's word, so this is what stops anyone acting
+    // alone.
+    opens_new_place = reports.all_changes(before.reports, (key, old_report, new_report) => {
+      old_report is not none or new_report?.is_opening != true or not before.places.has(key.0)
+    })
+
+    kept_openings = tx.keeps_rule("only a new place gets opening values", opens_new_place)
+    proved require kept_openings
+
+    comes_last = reports.all_changes(before.reports, ((id, field, position), old_report, _) => {
+      old_report is not none or position == before.reports.count_under((id, field))
+    })
+
+    tx.guard_rule("a new report goes after its detail's others", comes_last)
+
+    is_listed = reports.all_changes(before.reports, (key, old_report, _) => {
+      old_report is not none or places.get(key.0)?.is_hidden == false
+    })
+
+    tx.guard_rule("only a listed place takes reports", is_listed)
+  }
+}
+
+fn State.detail(self, place_id: Str, field: Field) -> Detail {
+  Detail(@reports.all().under((place_id, field.name)).values())
+}
+
+// ## Changing rows
+
+// Reports are kept for good, so this stops one member from filling the server.
+const daily_limit = 500
+
+pub fn State.add_place(edit self, edit tx: saved_state.Tx, opening: Map<Field, Text>) -> Text {
+  @check_daily_limit(tx, adding: opening.size)
+  id = tx.new_id()
+  @places.insert(id, Place {})
+  for field, value in opening {
+    report = Report { author_id: tx.user_id, value, at: tx.now, is_opening: true }
+    @reports.insert((id, field.name, 0), report)
+  }
+
+  id
+}
+
+fn State.check_daily_limit(self, tx: saved_state.Tx, adding: Int) {
+  own = @reports.all_by(it => it.author).under(tx.user_id)
+  if own.after((tx.user_id, tx.now - 24h)).count() + adding > daily_limit {
+    fail calls.invalid("That's as many reports as one person can make in a day. Try tomorrow.")
   }
 }
