@@ -1,4 +1,4 @@
-import test_tabs { open_tab }
+import test_tabs { BrowserTab, css, open_tab }
 import server/scenarios { TestClient, anonymous }
 import ./account { joined }
 import ./main { play }
@@ -44,6 +44,53 @@ test "a visitor can't add a place, and nobody can add one twice or with a bad va
   })
 }
 
+// ## Through the page
+
+// The lines that a tab shows for the phone number, without its label and its buttons.
+pub fn phone_row(tab: BrowserTab) -> List<Text> { tab.texts(css("[data-field=phone] > div > p")) }
+
 test "a new directory tells a visitor that it's empty" with test_tabs {
   play(() => { expect open_tab("/").is_visible("Nothing is listed yet") })
+}
+
+test "a visitor sees the places by name, and narrows them by kind or by a search" with test_tabs {
+  play(() => {
+    ann = joined("ann")
+    _ = add_bakery(ann)
+    _ = ann.send(Server.places.add(NewPlace { title: "corner Café", kind: "Food and drink" }))
+    _ = ann.send(Server.places.add(NewPlace { title: "Elm Dental", kind: "Health" }))
+    tab = open_tab("/")
+    expect tab.texts(css("li h2")) == ["corner Café", "Elm Dental", "Rye Bakery"]
+    expect tab.texts(css(".kinds button")) == ["All 3", "Food and drink 2", "Health 1"]
+
+    tab.type("Search", "elm")
+    expect tab.texts(css("li h2")) == ["Elm Dental", "Rye Bakery"]
+    tab.click("Food and drink 2")
+    for search in ["elm", "555-0100", "5550100", "street RYE"] {
+      tab.type("Search", search)
+      expect tab.texts(css("li h2")) == ["Rye Bakery"]
+    }
+
+    tab.type("Search", "dental")
+    expect tab.is_visible("No place matches that.")
+  })
+}
+
+test "a visitor reads each detail of a place, and can call it or open its site" with test_tabs {
+  play(() => {
+    hours = "Mon–Fri 07:30–15:00; Sun 00:00–00:00"
+    _ = joined("ann").send(Server.places.add(NewPlace { ..bakery, hours, website: "rye.example" }))
+    tab = open_tab("/")
+    tab.click("Rye Bakery")
+    expect tab.texts(css(".value")) == [
+      "555 0100", "12 Elm Street", "Mon–Fri 7:30 AM–3:00 PM Sun 24 hours", "rye.example",
+      "Not known yet", "In business", "Rye Bakery", "Food and drink",
+    ]
+    expect phone_row(tab) == ["555 0100", "Needs a second check Last backed up Mar 1, 2027"]
+    expect tab.attribute("555 0100", "href") == "tel:5550100"
+    expect tab.attribute("rye.example", "href") == "https://rye.example"
+
+    tab.visit("/places/nowhere")
+    expect tab.is_visible("That place isn't in the directory.")
+  })
 }

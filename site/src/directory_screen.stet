@@ -1,10 +1,127 @@
-// The first screen, which anyone may read.
+// The first screen, where anyone can search the directory.
+import icons { Icon }
+import locale
+import text_search
+import ../../share/field { Field, Kind, closed_for_good }
+import ../../share/listing { Accepted, Listing }
 import ../../src/places
 import ./layout { Layout }
+import ./place_parts { ClosedBadge, FieldIcon, KindIcon, LinkedValue, MarkBadge, kind_of }
 
-view DirectoryScreen() at "/" in Layout {
+view DirectoryScreen(edit search: Text = "", edit kind: Kind? = none) at "/" in Layout {
   live listings = await Server.places.list()
+  live found = in_order(@listings).filter(place => {
+    (@kind is none or @kind == kind_of(place)) and matches(place, @search)
+  })
 
-  <h1>"The Twice Checked Directory"</h1>
-  if @listings.is_empty() { <p class="empty">"Nothing is listed yet"</p> }
+  <div class="hero">
+    <div class="stack">
+      <h1>"The Twice Checked Directory"</h1>
+      <p>
+        "Local shops and services, kept by your neighbors. Nothing changes until two of them find the same thing."
+      </p>
+      <input
+        type="search"
+        aria-label="Search"
+        placeholder="Search by name, street or number"
+        value={edit @search}
+      />
+    </div>
+    <Legend/>
+  </div>
+  if @listings.is_empty() {
+    <div class="empty">
+      <h2>"Nothing is listed yet"</h2>
+      <p>"Start with a shop that you know well."</p>
+    </div>
+  } else {
+    <KindFilter listings={@listings} chosen={edit @kind}/>
+    if @found.is_empty() { <p class="empty">"No place matches that."</p> }
+    <ul class="places">
+      for place in @found { <PlaceCard place={place}/> }
+    </ul>
+  }
+}
+
+// By name, with the places that have gone at the end.
+fn in_order(take listings: List<Listing>) -> List<Listing> {
+  locale.sort_by(edit listings, place => place.title())
+  listings.sorted_by(place => place.value(:status) == closed_for_good)
+}
+
+fn matches(place: Listing, search: Str) -> Bool {
+  words =
+    [Field.title, :kind, :address, :website, :entrance].filter_map(field => place.value(field))
+  text = without_dashes("{words.join(" ")} {(place.value(:phone) else "").replace(" ", "")}")
+  without_dashes(search).words().list().all(word => text_search.contains(text, word))
+}
+
+// This lets "(555) 0142" and "555-0142" find a number that's saved with spaces.
+fn without_dashes(text: Str) -> Text { text.replace("-", " ").replace("(", " ").replace(")", " ") }
+
+view Legend() {
+  <dl class="legend wide-only">
+    <dt><MarkBadge mark={:twice_checked}/></dt>
+    <dd>"Two or more neighbors found this."</dd>
+    <dt><MarkBadge mark={:unconfirmed}/></dt>
+    <dd>"It's one neighbor's word so far."</dd>
+    <dt><MarkBadge mark={:in_doubt}/></dt>
+    <dd>"Someone found something different."</dd>
+  </dl>
+}
+
+view KindFilter(listings: [Listing], edit chosen: Kind?) {
+  <div class="kinds" role="group" aria-label="Kind of place">
+    <button aria-pressed={@chosen is none} on.click={@chosen = none}>
+      "All " <small>"{listings.size}"</small>
+    </button>
+    for kind in Kind.all {
+      count = listings.count(place => kind_of(place) == kind)
+      if count > 0 {
+        <button aria-pressed={@chosen == kind} on.click={@chosen = kind}>
+          "{kind.label} " <small>"{count}"</small>
+        </button>
+      }
+    }
+  </div>
+}
+
+const card_fields: List<Field> = [:phone, :address]
+
+view PlaceCard(place: Listing) {
+  live other_doubts = Field.all.filter(field => {
+    not card_fields.has(field) and place.details.get(field)?.mark == :in_doubt
+  })
+
+  <li class="card">
+    <header>
+      <KindIcon kind={kind_of(place)}/>
+      <div>
+        <h2><a href="/places/{place.id}">{place.title()}</a></h2>
+        <p class="muted">"{kind_of(place).label} " <ClosedBadge place={place}/></p>
+      </div>
+    </header>
+    for field in card_fields {
+      if place.details.get(field) is some(accepted) {
+        <CardLine field={field} accepted={accepted}/>
+      }
+    }
+    if not @other_doubts.is_empty() {
+      <p class="doubts warning">
+        <Icon name={icons.triangle_alert}/>
+        "In doubt: {@other_doubts.map(field => Text(field.noun)).join(", ")}"
+      </p>
+    }
+  </li>
+}
+
+view CardLine(field: Field, accepted: Accepted) {
+  <div class="line">
+    <FieldIcon field={field}/>
+    <p><LinkedValue field={field} value={accepted.value}/></p>
+    <small class="muted">
+      <MarkBadge mark={accepted.mark}/>
+      <span title="Last backed up">" {locale.moment_date(accepted.backed_at)}"</span>
+    </small>
+  </div>
 }

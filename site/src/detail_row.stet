@@ -1,0 +1,24 @@
+// One detail of a place: its value, its mark and its date.
+import locale
+import ../../share/field { Field }
+import ../../share/listing { Accepted }
+import ./place_parts { FieldIcon, LinkedValue, MarkBadge }
+
+// The children are its buttons.
+pub view DetailRow(field: Field, accepted: Accepted?, children: view()) {
+  <li class="detail" data-field={field.name} class.doubted={accepted?.mark == :in_doubt}>
+    <p class="label"><FieldIcon field={field}/>{field.label}</p>
+    <div>
+      if accepted is some(it) {
+        <p class="value"><LinkedValue field={field} value={it.value}/></p>
+        <p class="standing">
+          <MarkBadge mark={it.mark}/>
+          <span>" Last backed up {locale.moment_date(it.backed_at)}"</span>
+        </p>
+      } else {
+        <p class="value muted">"Not known yet"</p>
+      }
+    </div>
+    <div class="buttons">children()</div>
+  </li>
+}
