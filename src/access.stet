@@ -39,3 +39,19 @@ pub fn State.listing(self, place: VisiblePlace) -> Listing {
 
   Listing { id: place.id, is_hidden: place.is_hidden, details }
 }
+
+// ## Members
+
+pub fn State.place_to_report_on(self, user: User, id: Str) -> VisiblePlace {
+  place = @place_to_read(user, id)
+  if place.is_hidden {
+    fail calls.invalid("That place is hidden, so it takes no reports.")
+  }
+
+  place
+}
+
+// Her correction to this detail, if it's still waiting for a second person.
+pub fn State.own_waiting(self, user: User, place: VisiblePlace, field: Field) -> Text? {
+  @detail(place.id, field).waiting_value_of(user.id)
+}

@@ -108,3 +108,12 @@ pub fn Detail.positions_of(self, fate: Fate) -> List<Size> {
 
   positions
 }
+
+fn Detail.latest_by(self, member_id: Str) -> Size? {
+  @reports.find_last_where(report => report.author_id == member_id)
+}
+
+pub fn Detail.waiting_value_of(self, member_id: Str) -> Text? {
+  position = try @latest_by(member_id)
+  if @fate(position) is :waiting { @reports[position].value } else { none }
+}

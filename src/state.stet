@@ -130,6 +130,9 @@ fn State.detail(self, place_id: Str, field: Field) -> Detail {
 // Reports are kept for good, so this stops one member from filling the server.
 const daily_limit = 500
 
+// This stops a member from finding a sealed value by trying one after another.
+const daily_limit_per_detail = 10
+
 pub fn State.add_place(edit self, edit tx: saved_state.Tx, opening: Map<Field, Text>) -> Text {
   @check_daily_limit(tx, adding: opening.size)
   id = tx.new_id()
@@ -140,6 +143,18 @@ pub fn State.add_place(edit self, edit tx: saved_state.Tx, opening: Map<Field, T
   }
 
   id
+}
+
+pub fn State.add_report(edit self, tx: saved_state.Tx, place_id: Str, field: Field, value: Str) {
+  @check_daily_limit(tx, adding: 1)
+  earlier = @reports.all().under((place_id, field.name)).values()
+  recent = earlier.count(report => report.author_id == tx.user_id and report.at > tx.now - 24h)
+  if recent >= daily_limit_per_detail {
+    fail calls.invalid("You've reported on this {recent} times in a day. Try tomorrow.")
+  }
+
+  report = Report { author_id: tx.user_id, value, at: tx.now }
+  @reports.insert((place_id, field.name, earlier.size), report)
 }
 
 fn State.check_daily_limit(self, tx: saved_state.Tx, adding: Int) {

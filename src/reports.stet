@@ -1,0 +1,48 @@
+// A member says what she found for one detail.
+import calls { Seen }
+import server/backend { Tx, User }
+import ../share/field { Field }
+import ./state { State }
+import ./values { tidy }
+
+// What a report did to the accepted value.
+pub type Outcome = backed | waiting | changed
+
+// A report says what its author found, so it stands even if her screen was out of date.
+export mutation add(
+  user: User,
+  edit db: State,
+  edit tx: Tx,
+  place_id: Text,
+  field: Field,
+  value: Text,
+) -> Outcome {
+  place = db.place_to_report_on(user, place_id)
+  (found, before) = (tidy(field, value), db.accepted(place, field)?.value)
+  db.add_report(tx, place.id, field, found)
+  if db.accepted(place, field)?.value != before { return :changed }
+  if db.own_waiting(user, place, field) is none { :backed } else { :waiting }
+}
+
+pub data ShownValue { place_id: Text, field: Field, value: Text }
+
+// "Still right" is about the value on her screen. If that has just been replaced, one tap would put
+// the new value in doubt, so she's asked to look again.
+export mutation confirm(user: User, edit db: State, edit tx: Tx, seen: Seen<ShownValue>) {
+  (place, field) = (db.place_to_report_on(user, seen.value.place_id), seen.value.field)
+  accepted = db.accepted(place, field) else fail calls.invalid("There's no value to confirm now.")
+  seen.check_unchanged(ShownValue { place_id: place.id, field, value: accepted.value })
+  db.add_report(tx, place.id, field, accepted.value)
+}
+
+// The caller's corrections to one place that are waiting for a second person.
+export query my_waiting(user: User?, db: State, place_id: Text) -> Map<Field, Text> by anyone {
+  var waiting = Map<Field, Text>()
+  member = user else return waiting
+  place = db.place_to_read(member, place_id)
+  for field in Field.all {
+    if db.own_waiting(member, place, field) is some(value) { waiting[field] = value }
+  }
+
+  waiting
+}
