@@ -24,6 +24,10 @@ h2 { font-family: var(--font-heading); font-size: 1.375rem }
 .place-heading p { font-size: 1rem }
 .details { padding: 0; overflow: hidden; list-style: none }
 
+.new-place { width: 100%; max-width: 44rem; margin-inline: auto; gap: 1.5rem }
+.value-input { display: grid; grid-template-columns: minmax(0, 1fr); gap: 0.375rem }
+.value-input > * { margin: 0 }
+
 /* Signing in */
 .sign-in { width: 100%; max-width: 24rem; margin-inline: auto }
 .signed-out { visibility: hidden }

@@ -1,6 +1,6 @@
 import test_tabs { BrowserTab, css, open_tab }
-import server/scenarios { TestClient, anonymous }
-import ./account { joined }
+import server/scenarios { TestClient, anonymous, wait }
+import ./account { join_by_form, joined }
 import ./main { play }
 
 with scenarios
@@ -92,5 +92,33 @@ test "a visitor reads each detail of a place, and can call it or open its site" 
 
     tab.visit("/places/nowhere")
     expect tab.is_visible("That place isn't in the directory.")
+  })
+}
+
+test "a newcomer joins and adds a place, and is told of her mistakes" with test_tabs {
+  play(() => {
+    tab = open_tab("/")
+    tab.click("Add the first place")
+    join_by_form(tab, "ann")
+    tab.type("Name", "Rye Bakery")
+    tab.type("Kind", "Food and drink")
+    tab.type("Phone", "ask Sam")
+    tab.click("No website")
+    for day in ["Tue", "Mon"] { tab.click("{day}, line 1") }
+    tab.type("Opens, line 1", "07:30")
+    tab.click("Add to the directory")
+    expect tab.is_visible("Give each line its days and both of its times.")
+
+    tab.type("Closes, line 1", "15:00")
+    tab.click("Add to the directory")
+    expect tab.is_visible("Enter a phone number, such as 555 0142.")
+
+    tab.type("Phone", "555-0100")
+    tab.set_network(:lost_reply(1))
+    tab.click("Add to the directory")
+    wait(30s)
+    expect tab.texts(css(".value"))[..4]
+      == ["555 0100", "Not known yet", "Mon–Tue 7:30 AM–3:00 PM", "No website"]
+    expect anonymous().send(Server.places.list()).size == 1
   })
 }

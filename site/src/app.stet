@@ -5,6 +5,7 @@ import site
 import ./layout { Layout }
 import ./account_screen
 import ./directory_screen
+import ./new_place_screen
 import ./people_screen
 import ./place_screen
 import ./reset_screens

@@ -33,6 +33,7 @@ view DirectoryScreen(edit search: Text = "", edit kind: Kind? = none) at "/" in 
     <div class="empty">
       <h2>"Nothing is listed yet"</h2>
       <p>"Start with a shop that you know well."</p>
+      <a class="button primary" href="/add">"Add the first place"</a>
     </div>
   } else {
     <KindFilter listings={@listings} chosen={edit @kind}/>

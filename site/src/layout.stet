@@ -3,6 +3,7 @@ import avatar { Avatar }
 import icons { Icon }
 import router
 import widgets/menus
+import widgets/toasts
 import ../../src/account { Me }
 import ./sign_in { SignInAgain, SignInButton }
 
@@ -27,6 +28,7 @@ pub view Layout(children: view()) {
       }
     </header>
     <main class="flow">children()</main>
+    <toasts.ToastList/>
   </div>
 
   // The last title wins, and the screen's may be private.
@@ -34,13 +36,16 @@ pub view Layout(children: view()) {
 }
 
 view Navigation() {
-  live section = router.segments().first() else ""
-
   <nav>
-    <a href="/" aria-current={if @section == "" or @section == "places" { "page" }}>
-      <Icon name={icons.book_open}/>"Directory"
-    </a>
+    <NavLink to="/"><Icon name={icons.book_open}/>"Directory"</NavLink>
+    <NavLink to="/add"><Icon name={icons.plus}/>"Add a place"</NavLink>
   </nav>
+}
+
+view NavLink(to: Href, children: view()) {
+  live is_current = to == "/{router.segments().first() else ""}"
+
+  <a href={to} aria-current={if @is_current { "page" }}>children()</a>
 }
 
 view AccountMenu(me: Me) {
