@@ -23,6 +23,14 @@ h2 { font-family: var(--font-heading); font-size: 1.375rem }
 .place-heading h1 { font-size: clamp(1.5rem, 4vw, 2.125rem); overflow-wrap: anywhere }
 .place-heading p { font-size: 1rem }
 .details { padding: 0; overflow: hidden; list-style: none }
+.still-right { background: var(--tint); color: var(--primary-text) }
+.still-right:hover { border-color: var(--primary) }
+.quoted { padding: 0.625rem 0.875rem; border-radius: var(--radius); background: var(--muted); overflow-wrap: anywhere }
+
+/* A quiet remark, with an icon before it. */
+.aside { display: flex; gap: 0.5rem; color: var(--muted-foreground); font-size: 0.875rem; overflow-wrap: anywhere }
+.aside > svg { flex: none; margin-top: 0.15em }
+.aside b { color: var(--foreground) }
 
 .new-place { width: 100%; max-width: 44rem; margin-inline: auto; gap: 1.5rem }
 .value-input { display: grid; grid-template-columns: minmax(0, 1fr); gap: 0.375rem }

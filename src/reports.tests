@@ -1,8 +1,9 @@
 import tasks
+import test_tabs { BrowserTab, css, open_tab }
 import server/scenarios { TestClient, anonymous, kill, start, wait }
 import ./account { joined, signed_in }
 import ./main { play }
-import ./places { NewPlace, add_bakery, bakery, shown }
+import ./places { NewPlace, add_bakery, bakery, phone_row, shown }
 
 with scenarios
 
@@ -104,5 +105,93 @@ test "a waiting report outlasts a crash" {
     kill()
     start([])
     expect report_phone(bo, id, "555 0199") == :changed
+  })
+}
+
+// ## Through the page
+
+pub fn correct_phone(tab: BrowserTab, number: Str) {
+  tab.click("Correct it: phone number of Rye Bakery")
+  tab.type("Phone", number)
+  tab.click("Send report")
+  wait(2s)
+}
+
+test "a visitor watches a number be backed up, doubted and replaced" with test_tabs {
+  play(() => {
+    id = add_bakery(joined("ann"))
+    wait(48h)
+    (bo, cy) = (joined("bo").open_tab("/places/{id}"), joined("cy").open_tab("/places/{id}"))
+    visitor = open_tab("/places/{id}")
+    expect visitor.count(css(".detail button")) == 0
+
+    bo.click("Still right: phone number of Rye Bakery")
+    wait(2s)
+    expect phone_row(visitor) == ["555 0100", "Twice checked Last backed up Mar 3, 2027"]
+
+    correct_phone(cy, "555-0199")
+    in_doubt: List<Text> = ["555 0100", "In doubt Last backed up Mar 3, 2027"]
+    expect phone_row(visitor) == in_doubt and phone_row(bo) == in_doubt
+    expect phone_row(cy).last() == "Waiting for a second neighbor. You found: 555 0199"
+
+    correct_phone(bo, "5550199")
+    expect bo.is_visible("Another neighbor found the same, so the directory has changed.")
+    expect phone_row(visitor) == ["555 0199", "Twice checked Last backed up Mar 3, 2027"]
+    expect phone_row(cy) == phone_row(visitor)
+  })
+}
+
+test "the directory marks every doubt, and lists a closed place last" with test_tabs {
+  play(() => {
+    (ann, bo) = (joined("ann"), joined("bo"))
+    id = add_bakery(ann)
+    gone = ann.send(Server.places.add(NewPlace { title: "Arcade", kind: "Shops" }))
+    wait(24h)
+    _ = report_phone(bo, id, "555 0199")
+    _ = bo.send(Server.reports.add(id, :address, "12 elm street"))
+    _ = bo.send(Server.reports.add(id, :status, "Closed for now"))
+    for member in [ann, bo] {
+      _ = member.send(Server.reports.add(gone, :status, "Closed for good"))
+    }
+
+    tab = open_tab("/")
+    expect tab.texts(css("li header p")) == ["Food and drink", "Shops Closed for good"]
+    expect tab.texts(css(".line p")) == ["555 0100", "12 Elm Street"]
+    expect tab.texts(css(".line small")) == ["In doubt Mar 1, 2027", "Twice checked Mar 2, 2027"]
+    expect tab.texts(css(".doubts")) == ["In doubt: status"]
+  })
+}
+
+test "a correction to the hours starts from the accepted ones" with test_tabs {
+  play(() => {
+    ann = joined("ann")
+    id = ann.send(Server.places.add(NewPlace { ..bakery, hours: "Mon–Sat 09:00–17:00" }))
+    _ = ann.send(Server.reports.add(id, :hours, "Mon–Fri 09:00–17:00; Sat 10:00–14:00"))
+    tab = joined("bo").open_tab("/places/{id}")
+    tab.click("Correct it: hours of Rye Bakery")
+    tab.click("Add other days or times")
+    tab.click("Sat, line 2")
+    tab.type("Opens, line 2", "10:00")
+    tab.type("Closes, line 2", "14:00")
+    tab.click("Send report")
+    expect tab.is_visible("Sat has two sets of hours that overlap.")
+
+    tab.click("Sat, line 1")
+    tab.click("Send report")
+    expect shown(id, :hours) == "Mon–Fri 09:00–17:00; Sat 10:00–14:00, twice_checked"
+  })
+}
+
+test "Still right is refused if the change overtakes it" with test_tabs {
+  play(() => {
+    (ann, bo) = (joined("ann"), joined("bo"))
+    id = add_bakery(ann)
+    tab = joined("cy").open_tab("/places/{id}")
+    tab.set_network(:late_request(2s))
+    tab.click("Still right: phone number of Rye Bakery")
+    for member in [ann, bo] { _ = report_phone(member, id, "555 0199") }
+    wait(5s)
+    expect tab.has_text(css("body"), "changed since you saw it")
+    expect shown(id) == "555 0199, twice_checked"
   })
 }

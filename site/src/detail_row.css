@@ -21,6 +21,7 @@
   color: var(--muted-foreground);
   font-size: 0.8125rem;
 }
+.mine { margin-top: 0.5rem }
 .buttons { display: flex; flex-wrap: wrap; align-self: center; gap: 0.375rem }
 .buttons:empty { display: none }
 

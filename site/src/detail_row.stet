@@ -1,11 +1,12 @@
 // One detail of a place: its value, its mark and its date.
+import icons { Icon }
 import locale
 import ../../share/field { Field }
 import ../../share/listing { Accepted }
-import ./place_parts { FieldIcon, LinkedValue, MarkBadge }
+import ./place_parts { FieldIcon, LinkedValue, MarkBadge, Value }
 
 // The children are its buttons.
-pub view DetailRow(field: Field, accepted: Accepted?, children: view()) {
+pub view DetailRow(field: Field, accepted: Accepted?, my_waiting: Text?, children: view()) {
   <li class="detail" data-field={field.name} class.doubted={accepted?.mark == :in_doubt}>
     <p class="label"><FieldIcon field={field}/>{field.label}</p>
     <div>
@@ -17,6 +18,14 @@ pub view DetailRow(field: Field, accepted: Accepted?, children: view()) {
         </p>
       } else {
         <p class="value muted">"Not known yet"</p>
+      }
+      if my_waiting is some(value) {
+        <p class="aside mine">
+          <Icon name={icons.hourglass}/>
+          <span>
+            "Waiting for a second neighbor. You found: " <b><Value field={field} value={value}/></b>
+          </span>
+        </p>
       }
     </div>
     <div class="buttons">children()</div>

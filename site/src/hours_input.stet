@@ -29,9 +29,17 @@ pub view HoursInput(name: HtmlName, current: Str) {
   <div class="lines" role="group" aria-label="Hours">
     <p>"Hours"</p>
     for i, line in @lines {
-      <LineInput number={i + 1} line={edit @lines[i]} on.remove={@lines.retain(it => it.id != line.id)}/>
+      <LineInput
+        number={i + 1}
+        line={edit @lines[i]}
+        on.remove={@lines.retain(it => it.id != line.id)}
+      />
     }
-    <button type="button" class="link" on.click={@lines.push(Line { id: (@lines.last()?.id else 0) + 1 })}>
+    <button
+      type="button"
+      class="link"
+      on.click={@lines.push(Line { id: (@lines.last()?.id else 0) + 1 })}
+    >
       "Add other days or times"
     </button>
     <input
@@ -51,7 +59,12 @@ view LineInput(number: Int, edit line: Line, on.remove) {
   <div class="line">
     <div class="days">
       for day in Day.all {
-        <button type="button" aria-label="{day.label}, line {number}" aria-pressed={@line.days.has(day)} on.click={toggle(day)}>
+        <button
+          type="button"
+          aria-label="{day.label}, line {number}"
+          aria-pressed={@line.days.has(day)}
+          on.click={toggle(day)}
+        >
           {day.label}
         </button>
       }
@@ -60,7 +73,12 @@ view LineInput(number: Int, edit line: Line, on.remove) {
       <input type="time" aria-label="Opens, line {number}" value={edit @line.opens}/>
       "to"
       <input type="time" aria-label="Closes, line {number}" value={edit @line.closes}/>
-      <button type="button" class="ghost icon" aria-label="Remove line {number}" on.click={on.remove()}>
+      <button
+        type="button"
+        class="ghost icon"
+        aria-label="Remove line {number}"
+        on.click={on.remove()}
+      >
         <Icon name={icons.x}/>
       </button>
     </div>

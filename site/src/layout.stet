@@ -45,7 +45,9 @@ view Navigation() {
 view NavLink(to: Href, children: view()) {
   live is_current = to == "/{router.segments().first() else ""}"
 
-  <a href={to} aria-current={if @is_current { "page" }}>children()</a>
+  <a href={to} aria-current={if @is_current { "page" }}>
+    children()
+  </a>
 }
 
 view AccountMenu(me: Me) {

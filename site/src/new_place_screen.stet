@@ -27,7 +27,9 @@ view NewPlaceForm() {
   >
     <hgroup>
       <h1>"Add a place"</h1>
-      <p>"Give its name and kind, and whatever else you've seen for yourself. Read it over, since any change from here on takes two neighbors."</p>
+      <p>
+        "Give its name and kind, and whatever else you've seen for yourself. Read it over, since any change from here on takes two neighbors."
+      </p>
     </hgroup>
     <ValueInput field={:title} name="title"/>
     <ValueInput field={:kind} name="kind"/>

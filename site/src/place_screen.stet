@@ -1,16 +1,23 @@
 // One place, with each of its details.
 import icons { Icon }
 import ../../share/field { Field }
+import ../../src/account
 import ../../src/places
+import ../../src/reports
 import ./detail_row { DetailRow }
 import ./layout { Layout }
 import ./place_parts { ClosedBadge, KindIcon, kind_of }
+import ./reporting { ReportButtons, ReportDialog, Subject }
+import ./sign_in { SignInButton }
 
 // What people come for is first.
 const fields: List<Field> = [:phone, :address, :hours, :website, :entrance, :status, :title, :kind]
 
 view PlaceScreen(id: Text) at "/places/{id}" in Layout {
   live place = await Server.places.one(id)
+  live me = await Server.account.me()
+  live my_waiting = await Server.reports.my_waiting(id)
+  var correcting: Subject? = none
 
   <title>{@place.title()}</title>
   <a class="back" href="/"><Icon name={icons.arrow_left}/>"All places"</a>
@@ -23,7 +30,29 @@ view PlaceScreen(id: Text) at "/places/{id}" in Layout {
   </header>
   <ul class="card details">
     for field in fields {
-      <DetailRow field={field} accepted={@place.details.get(field)}/>
+      <DetailRow
+        field={field}
+        accepted={@place.details.get(field)}
+        my_waiting={@my_waiting.get(field)}
+      >
+        if @me is not none and not @place.is_hidden {
+          subject = Subject {
+            place_id: id,
+            title: @place.title(),
+            field,
+            current: @place.value(field),
+          }
+          <ReportButtons subject={subject} on.correct={@correcting = value}/>
+        }
+      </DetailRow>
     }
   </ul>
+  if @me is none {
+    <div>
+      "Found something different? " <SignInButton class="link">"Join to report it"</SignInButton>
+    </div>
+  }
+  if @correcting is some(subject) {
+    <ReportDialog subject={subject} on.close={@correcting = none}/>
+  }
 }

@@ -3,10 +3,10 @@ import ../../share/field { Field }
 import ./hours_input { HoursInput }
 
 table hint(field: Field) -> Str? {
-  :title => "As it's written on the sign."
+  :title   => "As it's written on the sign."
   :address => "The number and the street in full, as in 12 Elm Street."
-  :phone => "With the area code, as a neighbor would dial it."
-  else => none
+  :phone   => "With the area code, as a neighbor would dial it."
+  else     => none
 }
 
 // Hours start from `current`, since it's usually just one day that has changed.

@@ -1,0 +1,80 @@
+// The buttons and the dialog with which a member says what she found.
+import calls
+import icons { Icon }
+import widgets/dialog
+import widgets/toasts
+import ../../share/field { Field }
+import ../../src/reports { Outcome, ShownValue }
+import ./place_parts { Value }
+import ./value_input { ValueInput }
+
+// The detail that a report is about. `current` is its accepted value.
+pub data Subject { place_id: Text, title: Text, field: Field, current: Text? }
+
+fn Subject.described(self) -> Text { "{@field.noun} of {@title}" }
+
+pub view ReportButtons(subject: Subject, on.correct: Subject) {
+  live verb = if subject.current is none { "Fill it in" } else { "Correct it" }
+
+  if subject.current is some(current) { <ConfirmButton subject={subject} current={current}/> }
+  <button class="small" aria-label="{@verb}: {subject.described()}" on.click={on.correct(subject)}>
+    <Icon name={icons.pencil}/>{@verb}
+  </button>
+}
+
+view ConfirmButton(subject: Subject, current: Text) {
+  live decision = calls.deciding_on(ShownValue {
+    place_id: subject.place_id,
+    field: subject.field,
+    value: current,
+  })
+
+  <button
+    class="small still-right"
+    aria-label="Still right: {subject.described()}"
+    on.click={
+      await Server.reports.confirm(@decision.seen)
+      thank(:backed)
+    }
+  >
+    <Icon name={icons.check}/>"Still right"
+  </button>
+}
+
+pub view ReportDialog(subject: Subject, on.close) {
+  <dialog.Dialog aria-label="What did you find?" on.close={on.close()}>
+    <form
+      key={"{subject.place_id} {subject.field.name}"}
+      on.submit={
+        outcome = await Server.reports.add(subject.place_id, subject.field, form)
+        thank(outcome)
+        await on.close()
+      }
+    >
+      <hgroup><h2>"What did you find?"</h2><p>{subject.title}</p></hgroup>
+      if subject.current is some(current) {
+        <div class="quoted">
+          <small class="muted">"The directory says"</small>
+          <p><Value field={subject.field} value={current}/></p>
+        </div>
+      }
+      <ValueInput field={subject.field} name="value" current={subject.current}/>
+      <p class="aside">
+        <Icon name={icons.lock}/>
+        "Only you and the keepers will see this, until another neighbor finds the same thing."
+      </p>
+      <footer>
+        <button class="primary">"Send report"</button>
+        <button type="button" on.click={on.close()}>"Cancel"</button>
+      </footer>
+    </form>
+  </dialog.Dialog>
+}
+
+fn thank(outcome: Outcome) { toasts.show(thanks(outcome), kind: :success) }
+
+table thanks(outcome: Outcome) -> Str {
+  :backed  => "Thank you. You've backed up what the directory says."
+  :waiting => "Thank you. It will change when another neighbor finds the same."
+  :changed => "Another neighbor found the same, so the directory has changed."
+}
