@@ -38,6 +38,7 @@ Who may see and do what:
 - "Last backed up" is the date of the newest report that backs the value and still counts. If there's none, it's the date that the value was accepted.
 - A member is asked to check a detail that's in doubt, a blank that someone has offered a value for, and a value with fewer than two backers. She isn't asked to second herself, or to answer the same doubt twice.
 - A value that nobody has backed up for 180 days is listed as getting old.
+- Of a place that has closed for good, only the status is put on anyone's list.
 - "Still right" is refused if the value has changed since it was shown, and a strike is refused if its effect has.
 - A place can't be added if a listed one has the same name and address.
 - In any 24 hours, a member can make 10 reports on one detail, and 500 in all, counting opening values.

@@ -17,6 +17,7 @@ h2, p { margin-block: 0 }
 h2 { font-family: var(--font-heading); font-size: 1.375rem }
 .badge { font-size: 0.8125rem }
 .brand { font-family: var(--font-heading); font-size: 1.25rem }
+.count { padding: 0.05em 0.45em; border-radius: 1em; background: var(--primary); color: var(--primary-foreground); font-size: 0.8em }
 .back { display: inline-flex; align-items: center; gap: 0.375rem; width: fit-content; text-decoration: none }
 
 .place-heading { flex-wrap: nowrap; align-items: center; justify-content: start; gap: 1rem; font-size: 1.25rem }

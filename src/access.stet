@@ -55,3 +55,7 @@ pub fn State.place_to_report_on(self, user: User, id: Str) -> VisiblePlace {
 pub fn State.own_waiting(self, user: User, place: VisiblePlace, field: Field) -> Text? {
   @detail(place.id, field).waiting_value_of(user.id)
 }
+
+pub fn State.needs_check_from(self, user: User, place: VisiblePlace, field: Field) -> Bool {
+  @detail(place.id, field).needs_check_from(user.id)
+}

@@ -117,3 +117,17 @@ pub fn Detail.waiting_value_of(self, member_id: Str) -> Text? {
   position = try @latest_by(member_id)
   if @fate(position) is :waiting { @reports[position].value } else { none }
 }
+
+// Whether a report from this member would be a second check that the detail is waiting for.
+pub fn Detail.needs_check_from(self, member_id: Str) -> Bool {
+  own = @latest_by(member_id)
+  own_fate = own.map(position => @fate(position))
+  if own_fate == :waiting { return false }
+
+  if @positions_of(:waiting).last() is some(newest_doubt) {
+    has_answered = own_fate == :backing and own is some(position) and position > newest_doubt
+    return not has_answered
+  }
+
+  own_fate != :backing and @accepted()?.mark == :unconfirmed
+}

@@ -56,3 +56,15 @@ test "each report has its fate" {
 test "when a value comes back, its old backers don't" {
   expect detail_from("ann=A bo:B cy:B di:A ed:A").positions_of(:backing) == [3, 4]
 }
+
+fn asked(script: Str) -> Text {
+  ["ann", "bo", "cy"].filter(name => detail_from(script).needs_check_from(name)).join(" ")
+}
+
+test "a second check is asked of just those who could give one" {
+  expect asked(each("", "ann=A bo:A", "ann=A bo:B cy:B", "ann:A!")) == ""
+  expect asked(each("ann=A", "ann:A", "ann=A bo:B!")) == "bo cy"
+  expect asked("ann=A bo:B") == "ann cy"
+  expect asked("ann=A bo:B ann:A") == "cy"
+  expect asked("ann=A bo:B ann:A cy:C") == "ann"
+}

@@ -4,6 +4,7 @@ import calls { CallError }
 import site
 import ./layout { Layout }
 import ./account_screen
+import ./checks_screen
 import ./directory_screen
 import ./new_place_screen
 import ./people_screen

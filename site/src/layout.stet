@@ -5,6 +5,7 @@ import router
 import widgets/menus
 import widgets/toasts
 import ../../src/account { Me }
+import ../../src/checks
 import ./sign_in { SignInAgain, SignInButton }
 
 // Goes around every screen.
@@ -36,8 +37,17 @@ pub view Layout(children: view()) {
 }
 
 view Navigation() {
+  live to_check = Server.checks.count()
+
   <nav>
     <NavLink to="/"><Icon name={icons.book_open}/>"Directory"</NavLink>
+    <NavLink to="/checks">
+      <Icon name={icons.list_checks}/>
+      <span>
+        "To check"
+        if @to_check is some(count) and count > 0 { " " <span class="count">"{count}"</span> }
+      </span>
+    </NavLink>
     <NavLink to="/add"><Icon name={icons.plus}/>"Add a place"</NavLink>
   </nav>
 }

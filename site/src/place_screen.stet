@@ -36,13 +36,7 @@ view PlaceScreen(id: Text) at "/places/{id}" in Layout {
         my_waiting={@my_waiting.get(field)}
       >
         if @me is not none and not @place.is_hidden {
-          subject = Subject {
-            place_id: id,
-            title: @place.title(),
-            field,
-            current: @place.value(field),
-          }
-          <ReportButtons subject={subject} on.correct={@correcting = value}/>
+          <ReportButtons subject={Subject(@place, field)} on.correct={@correcting = value}/>
         }
       </DetailRow>
     }

@@ -4,12 +4,17 @@ import icons { Icon }
 import widgets/dialog
 import widgets/toasts
 import ../../share/field { Field }
+import ../../share/listing { Listing }
 import ../../src/reports { Outcome, ShownValue }
 import ./place_parts { Value }
 import ./value_input { ValueInput }
 
 // The detail that a report is about. `current` is its accepted value.
 pub data Subject { place_id: Text, title: Text, field: Field, current: Text? }
+
+pub fn Subject.new(place: Listing, field: Field) -> Subject {
+  Subject { place_id: place.id, title: place.title(), field, current: place.value(field) }
+}
 
 fn Subject.described(self) -> Text { "{@field.noun} of {@title}" }
 

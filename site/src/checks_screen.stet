@@ -1,0 +1,101 @@
+// The details that a member could check, by place, so that one visit or call settles several.
+import locale
+import widgets/tabs
+import ../../src/checks { PlaceChecks, Topic }
+import ./detail_row { DetailRow }
+import ./layout { Layout }
+import ./place_parts { KindIcon, kind_of }
+import ./reporting { ReportButtons, ReportDialog, Subject }
+
+table label_of(topic: Topic) -> Str {
+  :second_check => "Second checks"
+  :getting_old  => "Getting old"
+  :waiting      => "Yours"
+}
+
+table explanation(topic: Topic, is_empty: Bool) -> Str {
+  :second_check | false => "You aren't shown what others found, so that your check is really your own."
+  :second_check | true  => "Nothing needs a second check from you."
+  :getting_old  | false => "Nobody has backed these up for six months."
+  :getting_old  | true  => "Nothing else has gone six months without a check."
+  :waiting      | false => "Your corrections, which are waiting for another neighbor to find the same."
+  :waiting      | true  => "You have no corrections waiting."
+}
+
+view ChecksScreen(edit topic: Topic = :second_check) at "/checks" in Layout {
+  live everything = await Server.checks.list()
+  live shown = doubts_first(about(@topic, @everything))
+  var correcting: Subject? = none
+
+  <title>"To check"</title>
+  <hgroup>
+    <h1>"To check"</h1>
+    <p>"Passing one of these, or have a minute to call? Tell your neighbors what you find."</p>
+  </hgroup>
+  <tabs.Tabs
+    id="topics"
+    aria-label="Lists"
+    items={Topic.all}
+    selected={@topic}
+    on.select={@topic = value}
+  >
+    view label(item) {
+      "{label_of(item)} "
+      <span class="badge">"{about(item, @everything).sum(group => group.checks.size)}"</span>
+    }
+  </tabs.Tabs>
+  <tabs.Panel id="topics" class="stack">
+    <p class={if @shown.is_empty() { "empty" } else { "muted" }}>
+      {explanation(@topic, @shown.is_empty())}
+    </p>
+    for group in @shown key group.place.id {
+      <PlaceGroup group={group} on.correct={@correcting = value}/>
+    }
+  </tabs.Panel>
+
+  // This is outside the list, so that it stays open if someone else's report removes its row.
+  if @correcting is some(subject) {
+    <ReportDialog subject={subject} on.close={@correcting = none}/>
+  }
+}
+
+fn about(topic: Topic, groups: [PlaceChecks]) -> List<PlaceChecks> {
+  groups
+    .map(group => PlaceChecks {
+      place: group.place,
+      checks: group.checks.filter(it => it.topic == topic),
+    })
+    .filter(group => not group.checks.is_empty())
+}
+
+fn doubts_first(take groups: List<PlaceChecks>) -> List<PlaceChecks> {
+  locale.sort_by(edit groups, group => group.place.title())
+  groups.sorted_by(
+    group => group.checks.all(it => group.place.details.get(it.field)?.mark != :in_doubt)
+  )
+}
+
+view PlaceGroup(group: PlaceChecks, on.correct: Subject) {
+  live place = group.place
+
+  <article class="card details">
+    <header>
+      <KindIcon kind={kind_of(@place)}/>
+      <div>
+        <h2><a href="/places/{@place.id}">{@place.title()}</a></h2>
+        <p class="muted">{@place.value(:address) else ""}</p>
+      </div>
+    </header>
+    <ul>
+      for item in group.checks {
+        <DetailRow
+          field={item.field}
+          accepted={@place.details.get(item.field)}
+          my_waiting={item.my_waiting}
+        >
+          <ReportButtons subject={Subject(@place, item.field)} on.correct={on.correct(value)}/>
+        </DetailRow>
+      }
+    </ul>
+  </article>
+}

@@ -1,0 +1,45 @@
+// A member's list of the details that she could check.
+import server/backend { Now, User }
+import ../share/field { Field, closed_for_good }
+import ../share/listing { Listing }
+import ./state { State, VisiblePlace }
+
+const old_age = 24h * 180
+
+pub type Topic =
+  | second_check  // Her report could settle it.
+  | getting_old   // Nobody has backed it up for a long time.
+  | waiting       // She has reported, and it's up to someone else.
+
+pub data Check { key field: Field, topic: Topic, my_waiting: Text? = none }
+pub data PlaceChecks { place: Listing, checks: List<Check> }
+
+export query list(user: User, db: State, now: Now) -> List<PlaceChecks> {
+  db.listed_places().filter_map(place => {
+    checks = fields_to_check(db, place).filter_map(field => check_for(user, db, now, place, field))
+    if checks.is_empty() { none } else { some(PlaceChecks { place: db.listing(place), checks }) }
+  })
+}
+
+// How many second checks she could make, for the top of every screen.
+export query count(user: User, db: State) -> Int {
+  db.listed_places().sum(
+    place => fields_to_check(db, place).count(field => db.needs_check_from(user, place, field))
+  )
+}
+
+fn check_for(user: User, db: State, now: Moment, place: VisiblePlace, field: Field) -> Check? {
+  if db.needs_check_from(user, place, field) { return Check { field, topic: :second_check } }
+  if db.own_waiting(user, place, field) is some(value) {
+    return Check { field, topic: :waiting, my_waiting: value }
+  }
+
+  accepted = try db.accepted(place, field)
+  if now - accepted.backed_at >= old_age { Check { field, topic: :getting_old } } else { none }
+}
+
+// Nobody is sent to check the hours of a shop that has gone.
+fn fields_to_check(db: State, place: VisiblePlace) -> List<Field> {
+  has_gone = db.accepted(place, :status)?.value == closed_for_good
+  Field.all.filter(field => field is :status or not has_gone)
+}

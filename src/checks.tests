@@ -1,0 +1,73 @@
+import test_tabs { BrowserTab, css, open_tab }
+import server/scenarios { anonymous, kill, start, wait }
+import ./account { joined, signed_in }
+import ./main { play }
+import ./places { NewPlace, add_bakery }
+import ./reports { confirm_phone, correct_phone, report_phone }
+
+with scenarios, test_tabs
+
+fn rows(tab: BrowserTab) -> Text { tab.texts(css("article h2, .detail .label")).join(", ") }
+
+fn totals(tab: BrowserTab) -> Text { tab.texts(css("[href='/checks'], [role=tab]")).join(", ") }
+
+test "a member works through her list, which has the doubts first" {
+  play(() => {
+    ann = joined("ann")
+    _ = ann.send(Server.places.add(NewPlace { title: "Arcade", kind: "Shops" }))
+    id = add_bakery(ann)
+    _ = report_phone(ann, id, "555 0199")
+    _ = ann.send(Server.reports.add(id, :website, "rye.example"))
+    expect totals(ann.open_tab("/checks")) == "To check, Second checks 0, Getting old 0, Yours 2"
+
+    tab = joined("bo").open_tab("/checks")
+    expect rows(tab)
+      == "Rye Bakery, Name, Kind, Address, Phone, Website, Status, Arcade, Name, Kind, Status"
+    expect totals(tab) == "To check 9, Second checks 9, Getting old 0, Yours 0"
+
+    tab.click("Still right: address of Rye Bakery")
+    wait(1s)
+    correct_phone(tab, "555 0177")
+    expect totals(tab) == "To check 7, Second checks 7, Getting old 0, Yours 1"
+    tab.click("Yours 1")
+    expect rows(tab) == "Rye Bakery, Phone" and tab.texts(css(".mine b")) == ["555 0177"]
+  })
+}
+
+test "a value is getting old 180 days after it was last backed up" {
+  play(() => {
+    ann = joined("ann")
+    id = add_bakery(ann)
+    wait(2h)
+    confirm_phone(ann, id, "555 0100")
+    kill()  // The months pass sooner with the server stopped.
+    wait(24h * 180 - 1h)
+    start([])
+
+    tab = signed_in("ann").open_tab("/checks?topic=getting_old")
+    expect rows(tab) == "Rye Bakery, Name, Kind, Address, Status"
+    tab.click("Still right: address of Rye Bakery")
+    expect rows(tab) == "Rye Bakery, Name, Kind, Status"
+  })
+}
+
+test "nobody is asked about a place that has closed for good, unless that's in doubt" {
+  play(() => {
+    (ann, bo) = (joined("ann"), joined("bo"))
+    id = add_bakery(ann)
+    for member in [copy ann, copy bo] {
+      _ = member.send(Server.reports.add(id, :status, "Closed for good"))
+    }
+
+    expect bo.open_tab("/checks").is_visible("Nothing needs a second check from you.")
+    _ = ann.send(Server.reports.add(id, :status, "In business"))
+    expect rows(bo.open_tab("/checks")) == "Rye Bakery, Status"
+  })
+}
+
+test "a visitor has no list, and is asked to sign in" {
+  play(() => {
+    expect anonymous().send(Server.checks.list()) fails e and e.kind is :signed_out
+    expect open_tab("/checks").is_visible("Sign in")
+  })
+}
