@@ -27,7 +27,7 @@ Who may see and do what:
 5. Nobody can put a value of her own in a listed place by herself, not even a keeper or an admin.
 6. Nobody can report in my name, backdate a report, or rewrite or erase one.
 7. Only a keeper can strike or restore a report, and a struck report backs nothing and casts no doubt.
-8. Only I and the keepers can see a correction of mine that hasn't been accepted, or that it's mine.
+8. Only I and the keepers can read a correction of mine that hasn't been accepted.
 9. A visitor never learns who reported anything.
 10. Only a keeper can hide a place or bring it back, and a place is never erased.
 
@@ -43,5 +43,6 @@ Who may see and do what:
 - A place can't be added if a listed one has the same name and address.
 - In any 24 hours, a member can make 10 reports on one detail, and 500 in all, counting opening values.
 - A hidden place takes no reports, and only keepers can see it.
+- A sealed report is listed without its author's name, though a member may work that out from which earlier report it superseded.
 - The reason for a strike is shown only to the report's author and the keepers.
 - A disabled member's reports go on counting until they're struck.

@@ -59,3 +59,28 @@ pub fn State.own_waiting(self, user: User, place: VisiblePlace, field: Field) ->
 pub fn State.needs_check_from(self, user: User, place: VisiblePlace, field: Field) -> Bool {
   @detail(place.id, field).needs_check_from(user.id)
 }
+
+// `contents` is none if the report is sealed from its reader.
+pub data ReadReport { position: Int, at: Moment, fate: Fate, effect: Effect, contents: Report? }
+
+pub fn State.reports_to_read(
+  self,
+  user: User,
+  place: VisiblePlace,
+  field: Field,
+) -> List<ReadReport> {
+  detail = @detail(place.id, field)
+  List.filled_by(detail.reports.size, position => read_report(user, detail, position))
+}
+
+// A correction is sealed so that the second neighbor can't copy it.
+fn read_report(user: User, detail: Detail, position: Size) -> ReadReport {
+  claim if result.contents is some(shown) and result.effect is :unmatched {
+    shown.author_id == user.id or user.role >= Role.keeper.rank()
+  }
+
+  (report, effect) = (detail.reports[position], detail.effect(position))
+  may_read = effect is not :unmatched or report.author_id == user.id or is_keeper(user)
+  contents = if may_read { some(report) } else { none }
+  ReadReport { position, at: report.at, fate: detail.fate(position), effect, contents }
+}

@@ -4,6 +4,8 @@ import server/two_worlds
 import ./account { joined, signed_in }
 import ./main { play }
 import ./people { invited }
+import ./places { add_bakery }
+import ./reports
 
 // This fails if a user can see or change what's another's, or use what's only for keepers. It
 // finds each export by itself, and the list has those that are meant to be shared.
@@ -13,6 +15,7 @@ test "each route keeps users apart" with scenarios {
     :shared("/_calls/account/join"),
     :shared("/_calls/reset/*"),
     :shared("/_calls/checks/*"),
+    :shared("/_calls/history/list"),
     :shared("/_calls/places/*"),
     :shared("/_calls/reports/*"),
   ])
@@ -29,6 +32,41 @@ test "only keepers can tell what a member's email address is" with scenarios {
       outsiders: [bo, anonymous()],
       () => admin.post_call(Server.people.invite("Ann", "ann@example.com", :member)),
       () => admin.post_call(Server.people.invite("Ann", "amy@example.com", :member)),
+    )
+  })
+}
+
+// Reporting the very same value is meant to tell, since that gets it accepted.
+test "no other member, and no visitor, can tell what a correction says" with scenarios {
+  set_time_limit(5m)
+  two_worlds.run(
+    play,
+    worlds => {
+      (ann, bo) = (joined("ann"), joined("bo"))
+      id = add_bakery(bo)
+      _ = worlds.secretly_either(
+        owner: ann,
+        outsiders: [bo, anonymous()],
+        () => ann.post_call(Server.reports.add(id, :phone, "555 0177")),
+        () => ann.post_call(Server.reports.add(id, :phone, "555 0199")),
+      )
+
+      expect bo.send(Server.reports.add(id, :phone, "555 0178")) == :waiting
+    },
+    except: ["POST /_calls/reports/add"],
+  )
+}
+
+test "a visitor can't tell who backed a value" with scenarios {
+  set_time_limit(5m)
+  two_worlds.run(play, worlds => {
+    (ann, bo) = (joined("ann"), joined("bo"))
+    backing = Server.reports.add(add_bakery(joined("cy")), :phone, "555 0100")
+    _ = worlds.secretly_either(
+      owner: ann,
+      outsiders: [anonymous()],
+      () => ann.post_call(backing),
+      () => bo.post_call(backing),
     )
   })
 }

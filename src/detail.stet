@@ -26,6 +26,9 @@ pub type Fate =
   | outdated  // A value has been accepted since.
   | struck
 
+// What a report did for a value. All but an unmatched one gave a value that was accepted.
+pub type Effect = opened | proposed | changed | backed | unmatched
+
 pub type Detail {
   pub readonly reports: List<Report>,  // oldest first
   votes: List<Vote>,
@@ -98,6 +101,27 @@ pub fn Detail.fate(self, position: Size) -> Fate {
   current = @acceptances.last() else return :waiting
   if position >= current.first and vote.value == @votes[current.second].value { return :backing }
   if position > current.second { :waiting } else { :outdated }
+}
+
+pub fn Detail.effect(self, position: Size) -> Effect {
+  // Others may read any report but an unmatched one, so this is what keeps a correction sealed.
+  claim result is :unmatched
+    or any accepted in @acceptances { @votes[accepted.second].value == @votes[position].value }
+
+  vote = @votes[position]
+  accepted = @acceptances.last_where(it => it.first <= position) else return :unmatched
+  if position == accepted.second {
+    return if vote.is_opening { :opened } else { :changed }
+  }
+
+  if position == accepted.first { return :proposed }
+
+  standing = @acceptances.last_where(it => it.second < position) else return :unmatched
+  if not vote.is_struck and vote.value == @votes[standing.second].value {
+    :backed
+  } else {
+    :unmatched
+  }
 }
 
 pub fn Detail.positions_of(self, fate: Fate) -> List<Size> {

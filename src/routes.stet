@@ -4,6 +4,7 @@ import server/http
 import ./account
 import ./account_mail
 import ./checks
+import ./history
 import ./people
 import ./places
 import ./reports
@@ -21,6 +22,7 @@ pub fn config() -> http.Config {
 pub fn add(edit router: backend.Router) {
   account.add_routes(edit router)
   checks.add_routes(edit router)
+  history.add_routes(edit router)
   people.add_routes(edit router)
   places.add_routes(edit router)
   reports.add_routes(edit router)

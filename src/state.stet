@@ -9,7 +9,7 @@ import server/saved_state
 import server/store
 import ../share/field { Field }
 import ../share/listing { Accepted, Listing }
-import ./detail { Detail, Report }
+import ./detail { Detail, Effect, Fate, Report }
 import ./roles { Role }
 
 // A form shows the message that follows each `where`.

@@ -6,6 +6,7 @@ import ./layout { Layout }
 import ./account_screen
 import ./checks_screen
 import ./directory_screen
+import ./history_screen
 import ./new_place_screen
 import ./people_screen
 import ./place_screen

@@ -4,6 +4,7 @@ import icons { Icon }
 import router
 import widgets/menus
 import widgets/toasts
+import widgets/tooltips
 import ../../src/account { Me }
 import ../../src/checks
 import ./sign_in { SignInAgain, SignInButton }
@@ -30,6 +31,7 @@ pub view Layout(children: view()) {
     </header>
     <main class="flow">children()</main>
     <toasts.ToastList/>
+    <tooltips.Tooltips/>
   </div>
 
   // The last title wins, and the screen's may be private.

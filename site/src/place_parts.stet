@@ -4,6 +4,7 @@ import locale
 import ../../share/field { Field, Kind, in_business }
 import ../../share/hours
 import ../../share/listing { Listing, Mark }
+import ../../src/detail { Fate }
 
 pub fn kind_of(place: Listing) -> Kind { Kind.with_label(place.value(:kind) else "") else :other }
 
@@ -45,6 +46,34 @@ pub view MarkBadge(mark: Mark) {
     :unconfirmed => <span class="badge"><Icon name={icons.check}/>"Needs a second check"</span>
     :in_doubt => <span class="badge warning"><Icon name={icons.triangle_alert}/>"In doubt"</span>
   }
+}
+
+pub table fate_label(fate: Fate) -> Str {
+  :backing  => "Backs it"
+  :waiting  => "Waiting"
+  :replaced => "Superseded"
+  :outdated => "Out of date"
+  :struck   => "Struck"
+}
+
+table fate_meaning(fate: Fate) -> Str {
+  :backing  => "It agrees with the accepted value."
+  :waiting  => "It needs a second neighbor to find the same."
+  :replaced => "Its author has reported again, and only the latest counts."
+  :outdated => "A value has been accepted since."
+  :struck   => "A keeper found it mistaken, so it doesn't count."
+}
+
+pub view FateBadge(fate: Fate) {
+  <span
+    class="badge"
+    class.success={fate is :backing}
+    class.warning={fate is :waiting}
+    class.danger={fate is :struck}
+    data-tip={fate_meaning(fate)}
+  >
+    {fate_label(fate)}
+  </span>
 }
 
 pub view ClosedBadge(place: Listing) {

@@ -38,6 +38,15 @@ view PlaceScreen(id: Text) at "/places/{id}" in Layout {
         if @me is not none and not @place.is_hidden {
           <ReportButtons subject={Subject(@place, field)} on.correct={@correcting = value}/>
         }
+        if @me is not none {
+          <a
+            class="button small ghost"
+            href="/places/{id}/{field.name}"
+            aria-label="History of the {field.noun}"
+          >
+            <Icon name={icons.history}/><span class="wide-only">"History"</span>
+          </a>
+        }
       </DetailRow>
     }
   </ul>

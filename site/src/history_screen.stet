@@ -1,0 +1,53 @@
+// The reports on one detail, newest first.
+import icons { Icon }
+import locale
+import ../../share/field { Field }
+import ../../src/history { Entry }
+import ../../src/places
+import ./detail_row { DetailRow }
+import ./layout { Layout }
+import ./place_parts { FateBadge, Value }
+
+view HistoryScreen(id: Text, field: Field) at "/places/{id}/{field}" in Layout {
+  live entries = await Server.history.list(id, field)
+  live place = await Server.places.one(id)
+
+  <title>"History of the {field.noun} of {@place.title()}"</title>
+  <a class="back" href="/places/{id}"><Icon name={icons.arrow_left}/>{@place.title()}</a>
+  <h1>"History of the {field.noun}"</h1>
+  <ul class="card details">
+    <DetailRow field={field} accepted={@place.details.get(field)} my_waiting={none}/>
+  </ul>
+  if @entries.is_empty() { <p class="empty">"Nobody has reported on this yet."</p> }
+  <ol class="timeline">
+    for entry in @entries { <EntryRow field={field} entry={entry}/> }
+  </ol>
+}
+
+view EntryRow(field: Field, entry: Entry) {
+  (icon, verb) = match entry.effect {
+    :opened => (icons.plus, "added the place with")
+    :changed => (icons.check_check, "found the same, so this was accepted")
+    :backed => (icons.check, "backed up")
+    :proposed => (icons.pencil, "was the first to find")
+    :unmatched => (icons.lock, "reported")
+  }
+
+  <li>
+    <span class="dot" class.changed={entry.effect is :changed}><Icon name={icon}/></span>
+    <div class="entry">
+      if entry.said is some(said) {
+        <p><b>{said.author}</b>" {verb} "</p>
+        <p class="said" class.struck={said.strike is not none}>
+          <Value field={field} value={said.value}/>
+        </p>
+        if said.strike is some(note) {
+          <p class="danger">"{note.keeper} struck this: {note.reason}"</p>
+        }
+      } else {
+        <p class="muted">"A neighbor's report, which is sealed"</p>
+      }
+      <p class="when muted"><FateBadge fate={entry.fate}/>" {locale.date_time(entry.at)}"</p>
+    </div>
+  </li>
+}

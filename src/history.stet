@@ -1,0 +1,34 @@
+// How one detail came to be as it is.
+import server/backend { User }
+import ../share/field { Field }
+import ./account { name_of }
+import ./detail { Effect, Fate, Report }
+import ./state { State }
+
+// `said` is none for a report that's sealed from the caller.
+pub data Entry { key position: Int, at: Moment, fate: Fate, effect: Effect, said: Said? }
+pub data Said { author: Text, value: Text, strike: StrikeNote? }
+pub data StrikeNote { keeper: Text, reason: Text }
+
+// Gives the newest first.
+export query list(user: User, db: State, place_id: Text, field: Field) -> List<Entry> {
+  reports = db.reports_to_read(user, db.place_to_read(user, place_id), field)
+  reports.reversed().map(it => Entry {
+    position: it.position,
+    at: it.at,
+    fate: it.fate,
+    effect: it.effect,
+    said: it.contents.map(report => said_in(db, report)),
+  })
+}
+
+fn said_in(db: State, report: Report) -> Said {
+  Said {
+    author: name_of(db, report.author_id),
+    value: report.value,
+    strike: report.strike.map(it => StrikeNote {
+      keeper: name_of(db, it.keeper_id),
+      reason: it.reason,
+    }),
+  }
+}

@@ -1,0 +1,63 @@
+import test_tabs { BrowserTab, css }
+import server/scenarios { anonymous, wait }
+import ./account { joined, signed_in }
+import ./main { play }
+import ./places { add_bakery }
+import ./reports { correct_phone, report_phone }
+
+with scenarios
+
+pub fn story(tab: BrowserTab) -> Text { tab.texts(css(".entry p:not(.when)")).join(" / ") }
+
+test "a member reads who gave each accepted value, but not another's correction" with test_tabs {
+  play(() => {
+    (ann, bo, cy) = (joined("ann"), joined("bo"), joined("cy"))
+    id = add_bakery(ann)
+    _ = report_phone(cy, id, "555 0177")
+    for member in [copy bo, copy ann, copy cy] { _ = report_phone(member, id, "555 0199") }
+    _ = report_phone(cy, id, "555 0100")  // Even an old value is sealed when it's offered again.
+
+    tab = bo.open_tab("/places/{id}")
+    tab.click("History of the phone number")
+    expect story(tab)
+      == [
+        "A neighbor's report, which is sealed",
+        "cy backed up / 555 0199",
+        "ann found the same, so this was accepted / 555 0199",
+        "bo was the first to find / 555 0199",
+        "A neighbor's report, which is sealed",
+        "ann added the place with / 555 0100",
+      ].join(" / ")
+    expect tab.texts(css(".when .badge"))
+      == ["Waiting", "Superseded", "Backs it", "Backs it", "Superseded", "Superseded"]
+
+    for reader in [cy, signed_in("admin")] {
+      expect story(reader.open_tab("/places/{id}/phone")).starts_with("cy reported / 555 0100")
+    }
+
+    expect anonymous().send(Server.history.list(id, :phone)) fails e and e.kind is :signed_out
+  })
+}
+
+test "a report is saved once, whatever the network does" with test_tabs {
+  play(() => {
+    ann = joined("ann")
+    id = add_bakery(ann)
+    tab = ann.open_tab("/places/{id}")
+    tab.set_network(each(:lost_request(1), :lost_reply(1), :repeat(5s)))
+    correct_phone(tab, "555 0199")
+    wait(45s)
+    expect ann.send(Server.history.list(id, :phone)).size == 2
+  })
+}
+
+test "a report is saved once, even if the server crashes or its disk fails" {
+  play(() => {
+    ann = joined("ann")
+    id = add_bakery(ann)
+    same_call = ann.with_header("idempotency-key", "one-report")
+    _ = simulate(() => same_call.post_call(Server.reports.add(id, :phone, "555 0199")))
+    expect report_phone(same_call, id, "555 0199") == :waiting
+    expect ann.send(Server.history.list(id, :phone)).size == 2
+  })
+}
