@@ -84,3 +84,18 @@ fn read_report(user: User, detail: Detail, position: Size) -> ReadReport {
   contents = if may_read { some(report) } else { none }
   ReadReport { position, at: report.at, fate: detail.fate(position), effect, contents }
 }
+
+// ## Keepers
+// The server only gives a `Staff` to an export that a keeper or an admin has called.
+
+pub fn State.whole_detail(self, _keeper: Staff, place_id: Str, field: Field) -> Detail {
+  @detail(place_id, field)
+}
+
+pub fn State.strike(edit self, keeper: Staff, key: ReportKey, reason: Reason) {
+  _ = @reports.update(key, report => { report.strike = Strike { keeper_id: keeper.id, reason } })
+}
+
+pub fn State.restore(edit self, _keeper: Staff, key: ReportKey) {
+  _ = @reports.update(key, report => { report.strike = none })
+}

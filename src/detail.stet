@@ -77,6 +77,13 @@ spec fn bears_out(other: Report, report: Report) -> Bool {
     and match_key(other.value) == match_key(report.value)
 }
 
+// The value that would be accepted if this report were struck, or restored if it's struck now.
+pub fn Detail.value_if_toggled(self, position: Size) -> Text? {
+  var votes = copy @votes
+  votes[position].is_struck = not votes[position].is_struck
+  @reports[(try agreement.acceptances(votes).last()).first].value
+}
+
 pub fn Detail.accepted(self) -> Accepted? {
   current = try @acceptances.last()
   backing = @positions_of(:backing)

@@ -5,6 +5,7 @@ import ./account
 import ./account_mail
 import ./checks
 import ./history
+import ./keeping
 import ./people
 import ./places
 import ./reports
@@ -23,6 +24,7 @@ pub fn add(edit router: backend.Router) {
   account.add_routes(edit router)
   checks.add_routes(edit router)
   history.add_routes(edit router)
+  keeping.add_routes(edit router)
   people.add_routes(edit router)
   places.add_routes(edit router)
   reports.add_routes(edit router)

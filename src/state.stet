@@ -3,13 +3,13 @@
 part access
 
 import calls
-import server/backend { User }
+import server/backend { Staff, User }
 import server/members
 import server/saved_state
 import server/store
 import ../share/field { Field }
 import ../share/listing { Accepted, Listing }
-import ./detail { Detail, Effect, Fate, Report }
+import ./detail { Detail, Effect, Fate, Reason, Report, Strike }
 import ./roles { Role }
 
 // A form shows the message that follows each `where`.

@@ -1,8 +1,6 @@
 // These tests break each rule in `State.rules` on purpose. The mutations never do, so nothing else
 // would notice if a rule were weakened or removed.
-import ./detail { Strike }
-
-const keeper = Role.keeper.rank()
+const as_keeper = Role.keeper.rank()
 
 const first_key: ReportKey = ("bakery", "phone", 0)
 const next_key: ReportKey = ("bakery", "phone", 1)
@@ -32,40 +30,40 @@ fn is_allowed(user_id: Str, role: Int = 0, make_edit: fn(edit State)) -> Bool {
 test "only a keeper can set someone else's name" {
   expect is_allowed("ann", db => db.names.put("ann", "Ann"))
   expect not is_allowed("bo", db => db.names.put("ann", "Ann"))
-  expect is_allowed("bo", keeper, db => db.names.put("ann", "Ann"))
+  expect is_allowed("bo", as_keeper, db => db.names.put("ann", "Ann"))
 }
 
 test "a place is never erased, and only a keeper hides one or brings it back" {
   expect is_allowed("ann", db => db.places.put("cafe", Place {}))
-  expect not is_allowed("kim", keeper, db => db.places.remove("bakery"))
+  expect not is_allowed("kim", as_keeper, db => db.places.remove("bakery"))
 
   (id, is_hidden) = each(("bakery", true), ("spam", false))
-  expect is_allowed("kim", keeper, db => db.places.put(id, Place { is_hidden }))
+  expect is_allowed("kim", as_keeper, db => db.places.put(id, Place { is_hidden }))
   expect not is_allowed("ann", db => db.places.put(id, Place { is_hidden }))
 }
 
 test "a new report is in its author's name, and dated now" {
   expect is_allowed("bo", db => db.reports.put(next_key, report_by("bo")))
-  expect not is_allowed("kim", keeper, db => db.reports.put(next_key, report_by("bo")))
+  expect not is_allowed("kim", as_keeper, db => db.reports.put(next_key, report_by("bo")))
   misdated = Report { ..report_by("bo"), at: Moment.epoch() + 1h }
   expect not is_allowed("bo", db => db.reports.put(next_key, misdated))
 }
 
 test "a report is never rewritten or erased, even by a keeper who made it" {
-  expect not is_allowed("ann", keeper, db => db.reports.remove(first_key))
+  expect not is_allowed("ann", as_keeper, db => db.reports.remove(first_key))
   rewritten = Report { ..report_by("ann"), value: "555 0199" }
-  expect not is_allowed("ann", keeper, db => db.reports.put(first_key, rewritten))
+  expect not is_allowed("ann", as_keeper, db => db.reports.put(first_key, rewritten))
 }
 
 test "only a keeper strikes a report" {
   struck = Report { ..report_by("ann"), strike: Strike { keeper_id: "kim", reason: "A typo" } }
-  expect is_allowed("kim", keeper, db => db.reports.put(first_key, struck))
+  expect is_allowed("kim", as_keeper, db => db.reports.put(first_key, struck))
   expect not is_allowed(each("ann", "bo"), db => db.reports.put(first_key, struck))
 }
 
 test "only a new place gets opening values" {
   opening = Report { ..report_by("kim"), is_opening: true }
-  expect not is_allowed("kim", keeper, db => db.reports.put(("bakery", "hours", 0), opening))
+  expect not is_allowed("kim", as_keeper, db => db.reports.put(("bakery", "hours", 0), opening))
   expect is_allowed("kim", db => {
     db.places.put("cafe", Place {})
     db.reports.put(("cafe", "phone", 0), opening)

@@ -2,15 +2,20 @@
 import icons { Icon }
 import locale
 import ../../share/field { Field }
+import ../../src/account
 import ../../src/history { Entry }
+import ../../src/keeping { ReportId }
 import ../../src/places
 import ./detail_row { DetailRow }
 import ./layout { Layout }
 import ./place_parts { FateBadge, Value }
+import ./striking { StrikeButton, StrikeDialog, Target }
 
 view HistoryScreen(id: Text, field: Field) at "/places/{id}/{field}" in Layout {
   live entries = await Server.history.list(id, field)
   live place = await Server.places.one(id)
+  live is_keeper = await Server.account.is_keeper()
+  var striking: Target? = none
 
   <title>"History of the {field.noun} of {@place.title()}"</title>
   <a class="back" href="/places/{id}"><Icon name={icons.arrow_left}/>{@place.title()}</a>
@@ -20,11 +25,27 @@ view HistoryScreen(id: Text, field: Field) at "/places/{id}/{field}" in Layout {
   </ul>
   if @entries.is_empty() { <p class="empty">"Nobody has reported on this yet."</p> }
   <ol class="timeline">
-    for entry in @entries { <EntryRow field={field} entry={entry}/> }
+    for entry in @entries {
+      <EntryRow field={field} entry={entry}>
+        if @is_keeper and entry.said is some(said) {
+          report = ReportId { place_id: id, field, position: entry.position }
+          target = Target {
+            report,
+            author: said.author,
+            value: said.value,
+            is_struck: entry.fate is :struck,
+          }
+          <StrikeButton target={target} on.choose={@striking = value}/>
+        }
+      </EntryRow>
+    }
   </ol>
+  if @striking is some(target) {
+    <StrikeDialog target={target} on.close={@striking = none}/>
+  }
 }
 
-view EntryRow(field: Field, entry: Entry) {
+view EntryRow(field: Field, entry: Entry, children: view()) {
   (icon, verb) = match entry.effect {
     :opened => (icons.plus, "added the place with")
     :changed => (icons.check_check, "found the same, so this was accepted")
@@ -49,5 +70,6 @@ view EntryRow(field: Field, entry: Entry) {
       }
       <p class="when muted"><FateBadge fate={entry.fate}/>" {locale.date_time(entry.at)}"</p>
     </div>
+    children()
   </li>
 }

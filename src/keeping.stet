@@ -1,0 +1,38 @@
+// What keepers do.
+import calls { Seen }
+import server/backend { Staff }
+import ../share/field { Field }
+import ./detail { Reason }
+import ./state { State }
+
+pub data ReportId { place_id: Text, field: Field, position: Int }
+
+// What striking a report would do to its detail, or restoring it if it's struck. Someone else's
+// report can change that, so a keeper's decision passes this back to be compared.
+pub data Preview { report: ReportId, is_struck: Bool, value_now: Text?, value_after: Text? }
+
+export query preview(staff: Staff, db: State, report: ReportId) -> Preview {
+  whole = db.whole_detail(staff, report.place_id, report.field)
+  saved = whole.reports.get(report.position) else fail calls.not_found("There's no such report.")
+  Preview {
+    report,
+    is_struck: saved.strike is not none,
+    value_now: whole.value(),
+    value_after: whole.value_if_toggled(report.position),
+  }
+}
+
+export mutation strike(staff: Staff, edit db: State, seen: Seen<Preview>, reason: Reason) {
+  report = seen.value.report
+  seen.check_unchanged(preview(staff, db, report))
+  if seen.value.is_struck { fail calls.invalid("That report is already struck.") }
+  db.strike(staff, report.stored_key(), reason)
+}
+
+export mutation restore(staff: Staff, edit db: State, seen: Seen<Preview>) {
+  report = seen.value.report
+  seen.check_unchanged(preview(staff, db, report))
+  db.restore(staff, report.stored_key())
+}
+
+fn ReportId.stored_key(self) -> state.ReportKey { (@place_id, @field.name, @position) }

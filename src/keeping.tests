@@ -1,0 +1,94 @@
+import test_tabs { BrowserTab, css }
+import server/scenarios { anonymous, wait }
+import ./account { joined }
+import ./history { story }
+import ./main { play }
+import ./people { invited }
+import ./places { add_bakery, shown }
+import ./reports { report_phone }
+
+with scenarios, test_tabs
+
+fn finish_strike(tab: BrowserTab) {
+  tab.type("Reason, which its author can read", "That's the fax.")
+  tab.click("Strike it")
+}
+
+test "a strike undoes the change that a report made, and restoring it redoes that" {
+  play(() => {
+    (ann, bo, (kim, _)) = (joined("ann"), joined("bo"), invited("kim", :keeper))
+    id = add_bakery(ann)
+    for member in [copy ann, copy bo] { _ = report_phone(member, id, "555 0199") }
+    tab = kim.open_tab("/places/{id}/phone")
+    tab.click("Strike bo's 555 0199")
+    expect tab.is_visible("The phone number will change to “555 0100”.")
+    tab.click("Strike it")
+    expect tab.is_visible("Give a reason, in up to 200 characters.")
+    finish_strike(tab)
+    expect shown(id) == "555 0100, in_doubt" and tab.count(css("dialog")) == 0
+
+    expect story(bo.open_tab("/places/{id}/phone"))
+      .starts_with("bo reported / 555 0199 / kim struck this: That's the fax.")
+    expect story(ann.open_tab("/places/{id}/phone"))
+      .starts_with("A neighbor's report, which is sealed / ann")
+
+    tab.click("Restore bo's 555 0199")
+    expect tab.is_visible("The phone number will change to “555 0199”.")
+    tab.click("Restore it")
+    expect shown(id) == "555 0199, twice_checked"
+  })
+}
+
+test "a keeper can't put in her own value by striking the opening one" {
+  play(() => {
+    (id, (kim, _)) = (add_bakery(joined("ann")), invited("kim", :keeper))
+    _ = report_phone(kim, id, "555 0199")
+    tab = kim.open_tab("/places/{id}/phone")
+    tab.click("Strike ann's 555 0100")
+    expect tab.is_visible("The phone number will be blank until two neighbors agree.")
+    finish_strike(tab)
+    expect shown(id) == "blank"
+  })
+}
+
+test "a strike is refused once if a new report has changed what it would do" {
+  play(() => {
+    (ann, bo, (kim, _)) = (joined("ann"), joined("bo"), invited("kim", :keeper))
+    id = add_bakery(ann)
+    _ = report_phone(bo, id, "555 0199")
+    tab = kim.open_tab("/places/{id}/phone")
+    tab.click("Strike bo's 555 0199")
+    expect tab.is_visible("The phone number in the directory won't change.")
+
+    tab.set_network(:late_request(2s))
+    finish_strike(tab)
+    _ = report_phone(ann, id, "555 0199")
+    tab.set_network(:ok)
+    wait(5s)
+    expect shown(id) == "555 0199, twice_checked"
+    expect tab.is_visible("The phone number will change to “555 0100”.")
+    tab.click("Strike it")
+    expect shown(id) == "555 0100, in_doubt"
+  })
+}
+
+test "a member has no Strike button, and the server refuses her too" {
+  play(() => {
+    (ann, (kim, _)) = (joined("ann"), invited("kim", :keeper))
+    report = ReportId { place_id: add_bakery(ann), field: :phone, position: 0 }
+    expect ann.open_tab("/places/{report.place_id}/phone").count(css("main button")) == 0
+
+    seen = Seen.of(kim.send(Server.keeping.preview(report)))
+    for caller in [ann, anonymous()] {
+      expect caller.send(Server.keeping.preview(report)) fails e
+        and e.kind is :forbidden | :signed_out
+      expect caller.send(Server.keeping.strike(seen, "No")) fails e
+        and e.kind is :forbidden | :signed_out
+      expect caller.send(Server.keeping.restore(seen)) fails e
+        and e.kind is :forbidden | :signed_out
+    }
+
+    missing = ReportId { ..report, position: each(-1, 1) }
+    expect kim.send(Server.keeping.preview(missing)) fails e and e.kind is :not_found
+  })
+}
