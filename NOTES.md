@@ -44,5 +44,6 @@ Who may see and do what:
 - In any 24 hours, a member can make 10 reports on one detail, and 500 in all, counting opening values.
 - A hidden place takes no reports, and only keepers can see it.
 - A sealed report is listed without its author's name, though a member may work that out from which earlier report it superseded.
+- The keeper's desk has the newest 1,000 reports on listed places, and any older one that's waiting. A detail's history has them all.
 - The reason for a strike is shown only to the report's author and the keepers.
 - A disabled member's reports go on counting until they're struck.

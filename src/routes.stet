@@ -4,6 +4,7 @@ import server/http
 import ./account
 import ./account_mail
 import ./checks
+import ./desk
 import ./history
 import ./keeping
 import ./people
@@ -23,6 +24,7 @@ pub fn config() -> http.Config {
 pub fn add(edit router: backend.Router) {
   account.add_routes(edit router)
   checks.add_routes(edit router)
+  desk.add_routes(edit router)
   history.add_routes(edit router)
   keeping.add_routes(edit router)
   people.add_routes(edit router)

@@ -5,6 +5,7 @@ import site
 import ./layout { Layout }
 import ./account_screen
 import ./checks_screen
+import ./desk_screen
 import ./directory_screen
 import ./history_screen
 import ./new_place_screen

@@ -23,7 +23,7 @@ pub view Layout(children: view()) {
     <header>
       <a class="brand" href="/"><Icon name={icons.check_check}/>"Twice Checked"</a>
       if @me is some(me) {
-        <Navigation/>
+        <Navigation is_keeper={me.is_keeper}/>
         <AccountMenu me={me}/>
       } else {
         <div class="row end"><SignInButton>"Join or sign in"</SignInButton></div>
@@ -38,7 +38,7 @@ pub view Layout(children: view()) {
   if Server.session_ended { <title>"Sign in again"</title> }
 }
 
-view Navigation() {
+view Navigation(is_keeper: Bool) {
   live to_check = Server.checks.count()
 
   <nav>
@@ -51,6 +51,9 @@ view Navigation() {
       </span>
     </NavLink>
     <NavLink to="/add"><Icon name={icons.plus}/>"Add a place"</NavLink>
+    if is_keeper {
+      <NavLink to="/desk"><Icon name={icons.stamp}/>"Keeper's desk"</NavLink>
+    }
   </nav>
 }
 

@@ -1,0 +1,2 @@
+.wraps { white-space: normal; overflow-wrap: anywhere }
+.wraps small { display: block }

@@ -1,0 +1,63 @@
+// The keepers' view of the whole directory.
+import fields
+import server/backend { Staff }
+import ../share/field { Field }
+import ../share/listing { unnamed }
+import ./account { name_of }
+import ./detail { Fate }
+import ./state { State, VisiblePlace }
+
+const recent_count = 1_000
+
+pub data ReportRow {
+  place_id: Text,
+  field: Field,
+  position: Int,
+  place: Text,
+  value: Text,
+  accepted: Text?,
+  author: Text,
+  at: Moment,
+  fate: Fate,
+}
+
+pub ReportRow is fields.Fields
+
+// The newest reports, and any older one that's still waiting.
+export query reports(staff: Staff, db: State) -> List<ReportRow> {
+  recent_or_waiting(db.listed_places().flat_map(place => rows_for(staff, db, place)), recent_count)
+}
+
+fn recent_or_waiting(take rows: List<ReportRow>, count: Int) -> List<ReportRow> {
+  rows.sort_by(row => row.at)
+  rows.reverse()
+  var kept = List<ReportRow>()
+  for row in take rows {
+    if kept.size < count or row.fate is :waiting { kept.push(row) }
+  }
+
+  kept
+}
+
+fn rows_for(staff: Staff, db: State, place: VisiblePlace) -> List<ReportRow> {
+  var rows = List<ReportRow>()
+  title = db.accepted(place, :title)?.value else unnamed
+  for field in Field.all {
+    whole = db.whole_detail(staff, place.id, field)
+    for position, report in whole.reports {
+      rows.push(ReportRow {
+        place_id: place.id,
+        field,
+        position,
+        place: title,
+        value: report.value,
+        accepted: whole.value(),
+        author: name_of(db, report.author_id),
+        at: report.at,
+        fate: whole.fate(position),
+      })
+    }
+  }
+
+  rows
+}
