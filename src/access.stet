@@ -2,6 +2,8 @@
 // test the user themselves.
 part of state
 
+const no_such_place = "That place isn't in the directory."
+
 pub fn is_keeper(user: User) -> Bool { user.role >= Role.keeper.rank() }
 
 // ## Anyone
@@ -24,7 +26,7 @@ pub fn State.place_to_read(self, user: User?, id: Str) -> VisiblePlace {
     return VisiblePlace { id, is_hidden: place.is_hidden }
   }
 
-  fail calls.not_found("That place isn't in the directory.")
+  fail calls.not_found(no_such_place)
 }
 
 pub fn State.accepted(self, place: VisiblePlace, field: Field) -> Accepted? {
@@ -98,4 +100,13 @@ pub fn State.strike(edit self, keeper: Staff, key: ReportKey, reason: Reason) {
 
 pub fn State.restore(edit self, _keeper: Staff, key: ReportKey) {
   _ = @reports.update(key, report => { report.strike = none })
+}
+
+pub fn State.hidden_places(self, _keeper: Staff) -> List<VisiblePlace> {
+  @all_places().filter(place => place.is_hidden)
+}
+
+pub fn State.set_hidden(edit self, _keeper: Staff, id: Str, is_hidden: Bool) {
+  is_found = @places.update(id, place => { place.is_hidden = is_hidden })
+  if not is_found { fail calls.not_found(no_such_place) }
 }

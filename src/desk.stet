@@ -2,10 +2,14 @@
 import fields
 import server/backend { Staff }
 import ../share/field { Field }
-import ../share/listing { unnamed }
+import ../share/listing { Listing, unnamed }
 import ./account { name_of }
 import ./detail { Fate }
 import ./state { State, VisiblePlace }
+
+export query hidden_places(staff: Staff, db: State) -> List<Listing> {
+  db.hidden_places(staff).map(place => db.listing(place))
+}
 
 const recent_count = 1_000
 

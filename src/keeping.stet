@@ -36,3 +36,8 @@ export mutation restore(staff: Staff, edit db: State, seen: Seen<Preview>) {
 }
 
 fn ReportId.stored_key(self) -> state.ReportKey { (@place_id, @field.name, @position) }
+
+// This is for a duplicate or a made-up place. One that has closed is reported as any change is.
+export mutation set_hidden(staff: Staff, edit db: State, place_id: Text, is_hidden: Bool) {
+  db.set_hidden(staff, place_id, is_hidden)
+}

@@ -6,6 +6,7 @@ import ./main { play }
 import ./people { invited }
 import ./places { add_bakery, shown }
 import ./reports { report_phone }
+import ./checks
 
 with scenarios, test_tabs
 
@@ -90,5 +91,30 @@ test "a member has no Strike button, and the server refuses her too" {
 
     missing = ReportId { ..report, position: each(-1, 1) }
     expect kim.send(Server.keeping.preview(missing)) fails e and e.kind is :not_found
+  })
+}
+
+test "only a keeper hides a place, which is then gone for everyone else until she lists it again" {
+  play(() => {
+    (ann, bo, (kim, _)) = (joined("ann"), joined("bo"), invited("kim", :keeper))
+    id = add_bakery(ann)
+    expect not ann.open_tab("/places/{id}").is_visible("Hide this place")
+    expect ann.send(Server.keeping.set_hidden(id, true)) fails e and e.kind is :forbidden
+
+    tab = kim.open_tab("/places/{id}")
+    tab.click("Hide this place")
+    tab.click("Hide it")
+    expect anonymous().send(Server.places.list()).is_empty()
+    expect bo.send(Server.checks.list()).is_empty() and bo.send(Server.checks.count()) == 0
+    expect shown(id) fails e and e.kind is :not_found
+    expect ann.send(Server.history.list(id, :phone)) fails e and e.kind is :not_found
+    expect report_phone(ann, id, "555 0199") fails e and e.kind is :not_found
+    expect tab.count(css(".detail button")) == 0
+    expect report_phone(kim, id, "555 0199") fails e and e.message.contains("is hidden")
+
+    tab.click("Keeper's desk")
+    tab.click("Rye Bakery")
+    tab.click("List it again")
+    expect shown(id) == "555 0100, unconfirmed"
   })
 }

@@ -25,6 +25,7 @@ fn columns() -> List<data_table.Column> {
 
 view DeskScreen() at "/desk" in Layout {
   live reports = await Server.desk.reports()
+  live hidden = await Server.desk.hidden_places()
   live table =
     data_table.table(@reports, row => "{row.place_id} {row.field.name} {row.position}", columns())
   var striking: Target? = none
@@ -41,6 +42,21 @@ view DeskScreen() at "/desk" in Layout {
       <Cell row={row} name={name} on.strike={@striking = value}/>
     }
   </DataTable>
+  if not @hidden.is_empty() {
+    <section>
+      <h2>"Hidden places"</h2>
+      <ul class="list">
+        for place in @hidden {
+          <li>
+            <div>
+              <a href="/places/{place.id}">{place.title()}</a>
+              <small>{place.value(:address) else ""}</small>
+            </div>
+          </li>
+        }
+      </ul>
+    </section>
+  }
   if @striking is some(target) {
     <StrikeDialog target={target} on.close={@striking = none}/>
   }

@@ -2,6 +2,7 @@
 import avatar { Avatar }
 import icons { Icon }
 import router
+import widgets/dialog
 import widgets/menus
 import widgets/toasts
 import widgets/tooltips
@@ -30,6 +31,7 @@ pub view Layout(children: view()) {
       }
     </header>
     <main class="flow">children()</main>
+    <dialog.ConfirmDialog/>
     <toasts.ToastList/>
     <tooltips.Tooltips/>
   </div>

@@ -1,7 +1,10 @@
 // One place, with each of its details.
 import icons { Icon }
+import widgets/dialog
 import ../../share/field { Field }
+import ../../share/listing { Listing }
 import ../../src/account
+import ../../src/keeping
 import ../../src/places
 import ../../src/reports
 import ./detail_row { DetailRow }
@@ -28,6 +31,7 @@ view PlaceScreen(id: Text) at "/places/{id}" in Layout {
       <p>"{kind_of(@place).label} " <ClosedBadge place={@place}/></p>
     </hgroup>
   </header>
+  if @place.is_hidden { <HiddenNotice id={id}/> }
   <ul class="card details">
     for field in fields {
       <DetailRow
@@ -55,7 +59,36 @@ view PlaceScreen(id: Text) at "/places/{id}" in Layout {
       "Found something different? " <SignInButton class="link">"Join to report it"</SignInButton>
     </div>
   }
+  if @me?.is_keeper == true and not @place.is_hidden { <HideButton place={@place}/> }
   if @correcting is some(subject) {
     <ReportDialog subject={subject} on.close={@correcting = none}/>
   }
+}
+
+view HideButton(place: Listing) {
+  fn hide() {
+    detail = "Only keepers will see it. Its reports are kept, and you can list it again."
+    if await dialog.confirm(
+      "Hide {place.title()}?",
+      detail: detail,
+      accept: "Hide it",
+      is_destructive: true,
+    ) {
+      await Server.keeping.set_hidden(place.id, true)
+    }
+  }
+
+  <p class="muted">
+    "A duplicate, or not a real place? "
+    <button class="link" on.click={await hide()}>"Hide this place"</button>
+  </p>
+}
+
+view HiddenNotice(id: Text) {
+  <div class="alert warning row">
+    <p>"This place is hidden, so only keepers can see it."</p>
+    <button class="end" on.click={await Server.keeping.set_hidden(id, false)}>
+      "List it again"
+    </button>
+  </div>
 }
