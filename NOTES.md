@@ -3,7 +3,7 @@
 ## Open questions about the spec
 Each has the answer that the app gives today.
 
-- **Where does a first value come from?** Whoever adds a place gives its opening values, which show at once, marked as needing a second check. A detail that she leaves blank takes two neighbors to fill in, like any other change.
+- **Where does a first value come from?** Whoever adds a place gives its opening values, which show at once, marked as checked once. A detail that she leaves blank takes two neighbors to fill in, like any other change.
 - **What does "independently" ask for?** That the second neighbor can't copy the first. So a correction is sealed until it's accepted. Keepers have to read reports to strike them, and are trusted not to copy one. Nothing stops two people from talking, or one person from joining with two email addresses.
 - **Does a strike undo a change?** Yes. The detail is worked out again with that report counting for nothing, so its value may go back, go blank, or go to one that two other people agreed on. The keeper is shown which before she strikes.
 - **If someone's latest report is struck, does her earlier one count again?** No. She had taken it back, so nothing of hers counts until she reports again.
@@ -34,7 +34,7 @@ Who may see and do what:
 ## Other rules
 - A place's name, kind and whether it's still in business are details too, and change by the same rule.
 - A value is in doubt while a report that counts, made since it was accepted, says something else.
-- A value is twice checked while two or more people's reports back it and it isn't in doubt.
+- A value is twice checked while two or more people's reports back it and it isn't in doubt. With fewer, it's checked once.
 - "Last backed up" is the date of the newest report that backs the value and still counts. If there's none, it's the date that the value was accepted.
 - A member is asked to check a detail that's in doubt, a blank that someone has offered a value for, and a value with fewer than two backers. She isn't asked to second herself, or to answer the same doubt twice.
 - A value that nobody has backed up for 180 days is listed as getting old.

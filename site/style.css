@@ -5,15 +5,19 @@
 :root {
   --font-size: 16px;
   --font-heading: "Iowan Old Style", Charter, Georgia, "Liberation Serif", serif;
-  --background: #fbf9f3;
+  --paper: #fbf9f3;
   --tint: #e6efdf;
   --doubt-tint: #fffaeb;
 }
 @media screen and (prefers-color-scheme: dark) {
-  :root { --background: #151613; --tint: #1c2a21; --doubt-tint: #2a2417 }
+  :root { --paper: var(--background); --tint: #1c2a21; --doubt-tint: #2a2417 }
 }
 
-h2, p { margin-block: 0 }
+body { background: var(--paper) }
+h1, h2, p { margin-block: 0 }
+hgroup > p { margin-top: 0.25rem }
+main > :is(h1, h2) { margin-block: 1rem }
+main > p { margin-block: 1rem }
 h2 { font-family: var(--font-heading); font-size: 1.375rem }
 .badge { font-size: 0.8125rem }
 .brand { font-family: var(--font-heading); font-size: 1.25rem }
@@ -46,3 +50,5 @@ h2 { font-family: var(--font-heading); font-size: 1.375rem }
 .sign-in-again::backdrop { background: var(--background) }
 fieldset[name=code] { display: contents }
 .sign-in-dialog { width: 24rem; padding: 0; border: 0 }
+.sign-in-dialog .ghost { position: absolute; inset-block-start: 0.5rem; inset-inline-end: 0.5rem }
+.sign-in-dialog .card { margin: 0; border: 0 }

@@ -86,7 +86,7 @@ test "a visitor reads each detail of a place, and can call it or open its site" 
       "555 0100", "12 Elm Street", "Mon–Fri 7:30 AM–3:00 PM Sun 24 hours", "rye.example",
       "Not known yet", "In business", "Rye Bakery", "Food and drink",
     ]
-    expect phone_row(tab) == ["555 0100", "Needs a second check Last backed up Mar 1, 2027"]
+    expect phone_row(tab) == ["555 0100", "Checked once Last backed up Mar 1, 2027"]
     expect tab.attribute("555 0100", "href") == "tel:5550100"
     expect tab.attribute("rye.example", "href") == "https://rye.example"
 

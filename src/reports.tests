@@ -157,7 +157,8 @@ test "the directory marks every doubt, and lists a closed place last" with test_
     tab = open_tab("/")
     expect tab.texts(css("li header p")) == ["Food and drink", "Shops Closed for good"]
     expect tab.texts(css(".line p")) == ["555 0100", "12 Elm Street"]
-    expect tab.texts(css(".line small")) == ["In doubt Mar 1, 2027", "Twice checked Mar 2, 2027"]
+    expect tab.texts(css(".line small"))
+      == ["In doubt Backed up Mar 1, 2027", "Twice checked Backed up Mar 2, 2027"]
     expect tab.texts(css(".doubts")) == ["In doubt: status"]
   })
 }

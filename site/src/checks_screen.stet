@@ -92,6 +92,7 @@ view PlaceGroup(group: PlaceChecks, on.correct: Subject) {
           field={item.field}
           accepted={@place.details.get(item.field)}
           my_waiting={item.my_waiting}
+          if_blank="Reported, but not matched yet"
         >
           <ReportButtons subject={Subject(@place, item.field)} on.correct={on.correct(value)}/>
         </DetailRow>

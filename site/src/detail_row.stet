@@ -6,7 +6,13 @@ import ../../share/listing { Accepted }
 import ./place_parts { FieldIcon, LinkedValue, MarkBadge, Value }
 
 // The children are its buttons.
-pub view DetailRow(field: Field, accepted: Accepted?, my_waiting: Text?, children: view()) {
+pub view DetailRow(
+  field: Field,
+  accepted: Accepted?,
+  my_waiting: Text? = none,
+  if_blank: Str = "Not known yet",
+  children: view(),
+) {
   <li class="detail" data-field={field.name} class.doubted={accepted?.mark == :in_doubt}>
     <p class="label"><FieldIcon field={field}/>{field.label}</p>
     <div>
@@ -17,7 +23,7 @@ pub view DetailRow(field: Field, accepted: Accepted?, my_waiting: Text?, childre
           <span>" Last backed up {locale.moment_date(it.backed_at)}"</span>
         </p>
       } else {
-        <p class="value muted">"Not known yet"</p>
+        <p class="value muted">{if_blank}</p>
       }
       if my_waiting is some(value) {
         <p class="aside mine">

@@ -12,7 +12,13 @@
 .hero p { font-size: 1.0625rem }
 .hero input { width: 100%; height: 3rem; background-color: var(--card) }
 
-.legend { display: block; flex: none; padding: 1rem 1.25rem; border-radius: var(--radius); background: var(--card) }
+.legend {
+  display: none;
+  flex: none;
+  padding: 1rem 1.25rem;
+  border-radius: var(--radius);
+  background: var(--card);
+}
 .legend dd { margin: 0.125rem 0 0; color: var(--muted-foreground); font-size: 0.875rem }
 .legend dd + dt { margin-top: 0.625rem }
 
@@ -20,7 +26,9 @@
 .kinds button { flex: none; border-radius: 2rem; font-size: 0.875rem }
 .kinds [aria-pressed=true] { background: var(--primary); color: var(--primary-foreground) }
 .kinds small { color: inherit; font-size: inherit; font-weight: 400 }
+
 @media (width >= 48rem) {
+  .legend { display: block }
   .kinds { flex-wrap: wrap }
 }
 
@@ -33,7 +41,7 @@
 }
 .card { position: relative; display: flex; flex-direction: column; gap: 0.875rem; margin: 0; overflow-wrap: anywhere }
 .card:hover { border-color: var(--primary) }
-.card header { display: flex; align-items: center; gap: 0.75rem }
+.card header { display: flex; flex-wrap: nowrap; align-items: center; gap: 0.75rem; margin: 0 }
 .card h2 { font-size: 1.3rem; line-height: 1.2 }
 .card h2 a { color: inherit; text-decoration: none }
 

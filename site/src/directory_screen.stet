@@ -61,7 +61,7 @@ fn matches(place: Listing, search: Str) -> Bool {
 fn without_dashes(text: Str) -> Text { text.replace("-", " ").replace("(", " ").replace(")", " ") }
 
 view Legend() {
-  <dl class="legend wide-only">
+  <dl class="legend">
     <dt><MarkBadge mark={:twice_checked}/></dt>
     <dd>"Two or more neighbors found this."</dd>
     <dt><MarkBadge mark={:unconfirmed}/></dt>
@@ -122,7 +122,7 @@ view CardLine(field: Field, accepted: Accepted) {
     <p><LinkedValue field={field} value={accepted.value}/></p>
     <small class="muted">
       <MarkBadge mark={accepted.mark}/>
-      <span title="Last backed up">" {locale.moment_date(accepted.backed_at)}"</span>
+      <span>" Backed up {locale.moment_date(accepted.backed_at)}"</span>
     </small>
   </div>
 }

@@ -1,4 +1,4 @@
-.timeline { max-width: 44rem; padding: 0; list-style: none }
+.timeline { max-width: 44rem; margin-top: 1.5rem; padding: 0; list-style: none }
 .timeline li {
   position: relative;
   display: flex;

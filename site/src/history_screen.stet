@@ -21,7 +21,7 @@ view HistoryScreen(id: Text, field: Field) at "/places/{id}/{field}" in Layout {
   <a class="back" href="/places/{id}"><Icon name={icons.arrow_left}/>{@place.title()}</a>
   <h1>"History of the {field.noun}"</h1>
   <ul class="card details">
-    <DetailRow field={field} accepted={@place.details.get(field)} my_waiting={none}/>
+    <DetailRow field={field} accepted={@place.details.get(field)}/>
   </ul>
   if @entries.is_empty() { <p class="empty">"Nobody has reported on this yet."</p> }
   <ol class="timeline">

@@ -13,4 +13,4 @@
 .days, .times { display: flex; flex: 1 1 19rem; align-items: center; gap: 0.25rem; min-width: 0 }
 .days button { flex: 1; min-width: 0; padding-inline: 0; font-size: 0.8125rem }
 .days [aria-pressed=true] { background: var(--primary); color: var(--primary-foreground) }
-.times input { flex: 1; min-width: 0; padding-inline: 0.375rem }
+.times input { flex: 1; min-width: 0; padding-inline: 0.25rem; font-size: 0.9375rem }

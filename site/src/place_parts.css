@@ -24,3 +24,4 @@
 
 .hours { display: inline-grid; grid-template-columns: auto 1fr; column-gap: 0.75em }
 .days { white-space: nowrap }
+.spans { display: grid }

@@ -43,7 +43,7 @@ pub view MarkBadge(mark: Mark) {
     :twice_checked => <span class="badge success">
       <Icon name={icons.check_check}/>"Twice checked"
     </span>
-    :unconfirmed => <span class="badge"><Icon name={icons.check}/>"Needs a second check"</span>
+    :unconfirmed => <span class="badge"><Icon name={icons.check}/>"Checked once"</span>
     :in_doubt => <span class="badge warning"><Icon name={icons.triangle_alert}/>"In doubt"</span>
   }
 }
@@ -88,7 +88,9 @@ pub view Value(field: Field, value: Str) {
     <span class="hours">
       for run in runs key run.first {
         <span class="days">"{run.days_text()} "</span>
-        <span>"{run.spans.map(span_text).join(", ")} "</span>
+        <span class="spans">
+          for i, span in run.spans key i { <span>"{span_text(span)} "</span> }
+        </span>
       }
     </span>
   } else {

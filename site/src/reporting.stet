@@ -48,6 +48,7 @@ view ConfirmButton(subject: Subject, current: Text) {
 
 pub view ReportDialog(subject: Subject, on.close) {
   <dialog.Dialog aria-label="What did you find?" on.close={on.close()}>
+    // allow(unchecked-edit): A report is added beside the others, and overwrites nothing.
     <form
       key={"{subject.place_id} {subject.field.name}"}
       on.submit={

@@ -1,5 +1,6 @@
 // Signing in and joining. Either one loads the page afresh, at the same address.
 import calls
+import icons { Icon }
 import widgets/dialog
 import ../../share/joining { anyone_may_join }
 import ../../src/account
@@ -13,6 +14,9 @@ pub view SignInButton(children: view(), ...button) {
   if @is_open {
     <dialog.Dialog aria-label="Welcome" class="sign-in-dialog" on.close={@is_open = false}>
       <SignInForm/>
+      <button class="ghost icon" aria-label="Close" on.click={@is_open = false}>
+        <Icon name={icons.x}/>
+      </button>
     </dialog.Dialog>
   }
 }
