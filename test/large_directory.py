@@ -1,0 +1,102 @@
+#!/usr/bin/env python3
+"""Starts the built server with no data, fills it with 300 places and 10,000 reports, checks what it
+then shows, and prints how long each of its large queries takes."""
+import json
+import os
+import re
+import subprocess
+import time
+import urllib.request
+from pathlib import Path
+
+LOG = Path("server.log")
+TEAMS = 6
+PLACES_PER_TEAM = 50  # This keeps each member under her daily limit.
+
+
+def wait_for(find):
+    for _ in range(600):
+        if found := find():
+            return found
+        time.sleep(0.1)
+    raise TimeoutError
+
+
+class Client:
+    def __init__(self):
+        self.cookie = ""
+
+    def call(self, name, /, **arguments):
+        request = urllib.request.Request(
+            f"{os.environ['URL']}/_calls/{name}",
+            json.dumps(arguments).encode(),
+            {"content-type": "application/json", "cookie": self.cookie},
+        )
+        with urllib.request.urlopen(request, timeout=60) as reply:
+            if cookies := reply.headers.get_all("set-cookie"):
+                self.cookie = "; ".join(cookie.split(";")[0] for cookie in cookies)
+            return json.loads(reply.read() or "null")
+
+
+def joined(name):
+    member, email = Client(), f"{name}@example.com"
+    form = {"name": name, "email": email, "password": "a-long-password"}
+    member.call("account/join", **form)
+    mail = wait_for(lambda: re.search(rf"{email}.*\n.* mail: +(\S+)\n", LOG.read_text()))
+    member.call("account/join", code=mail[1], **form)
+    return member
+
+
+def fill(team):
+    """One member adds places, three back each detail, and two then change the phone number."""
+    adder, *checkers = [joined(f"member-{team}-{number}") for number in range(4)]
+    for number in range(PLACES_PER_TEAM):
+        place = {
+            "title": f"Shop {team}-{number}",
+            "kind": "Shops",
+            "address": f"{number} Elm Street",
+            "phone": "555 0100",
+            "hours": "Mon–Fri 09:00–17:00; Sat 10:00–14:00",
+            "website": "shop.example",
+            "entrance": "Step-free",
+        }
+        place_id = adder.call("places/add", place=place)
+        for member in checkers:
+            for field, value in {**place, "status": "In business"}.items():
+                member.call("reports/add", place_id=place_id, field=field, value=value)
+        for member in checkers[:2]:
+            member.call("reports/add", place_id=place_id, field="phone", value="555 0199")
+
+
+def timed(client, name):
+    started = time.monotonic()
+    result = client.call(name)
+    print(f"{name}: {(time.monotonic() - started) * 1000:.0f} ms")
+    return result
+
+
+def check():
+    for team in range(TEAMS):
+        fill(team)
+
+    details = [dict(place["details"]) for place in timed(Client(), "places/list")]
+    assert len(details) == TEAMS * PLACES_PER_TEAM
+    assert {place["phone"]["value"] for place in details} == {"555 0199"}
+    assert {detail["mark"] for place in details for detail in place.values()} == {"twice_checked"}
+
+    admin = Client()
+    admin.call("account/sign_in", email="admin@example.com", password="a-long-password")
+    assert timed(admin, "checks/count") == 0
+    assert timed(admin, "checks/list") == []
+    assert len(timed(admin, "desk/reports")) == 1000
+
+
+settings = {"SMTP": "log", "ADMIN_EMAIL": "admin@example.com", "ADMIN_PASSWORD": "a-long-password"}
+with LOG.open("w") as log:
+    server = subprocess.Popen(os.environ["PROGRAM"], env=os.environ | settings, stdout=log, stderr=log)
+    try:
+        wait_for(lambda: "ready" in LOG.read_text())
+        check()
+    finally:
+        server.terminate()
+        server.wait()
