@@ -108,16 +108,19 @@ pub State is saved_state.Stored {
     proved require kept_openings
 
     comes_last = reports.all_changes(before.reports, ((id, field, position), old_report, _) => {
-      old_report is not none or position == before.reports.count_under((id, field))
+      old_report is not none
+        or before.reports.count_under((id, field)) <= position < reports.count_under((id, field))
     })
 
-    tx.guard_rule("a new report goes after its detail's others", comes_last)
+    kept_order = tx.keeps_rule("a new report goes after its detail's others", comes_last)
+    proved require kept_order
 
     is_listed = reports.all_changes(before.reports, (key, old_report, _) => {
       old_report is not none or places.get(key.0)?.is_hidden == false
     })
 
-    tx.guard_rule("only a listed place takes reports", is_listed)
+    kept_listed = tx.keeps_rule("only a listed place takes reports", is_listed)
+    proved require kept_listed
   }
 }
 
@@ -139,7 +142,7 @@ pub fn State.add_place(edit self, edit tx: saved_state.Tx, opening: Map<Field, T
   @places.insert(id, Place {})
   for field, value in opening {
     report = Report { author_id: tx.user_id, value, at: tx.now, is_opening: true }
-    @reports.insert((id, field.name, 0), report)
+    @append(id, field, report)
   }
 
   id
@@ -153,8 +156,12 @@ pub fn State.add_report(edit self, tx: saved_state.Tx, place_id: Str, field: Fie
     fail calls.invalid("You've reported on this {recent} times in a day. Try tomorrow.")
   }
 
-  report = Report { author_id: tx.user_id, value, at: tx.now }
-  @reports.insert((place_id, field.name, earlier.size), report)
+  @append(place_id, field, Report { author_id: tx.user_id, value, at: tx.now })
+}
+
+fn State.append(edit self, place_id: Str, field: Field, take report: Report) {
+  position = @reports.count_under((place_id, field.name))
+  @reports.insert((place_id, field.name, position), report)
 }
 
 fn State.check_daily_limit(self, tx: saved_state.Tx, adding: Int) {
