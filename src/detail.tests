@@ -68,3 +68,8 @@ test "a second check is asked of just those who could give one" {
   expect asked("ann=A bo:B ann:A") == "cy"
   expect asked("ann=A bo:B ann:A cy:C") == "ann"
 }
+
+test "a struck report is sealed even if it agreed, so that the reason stays private" {
+  expect detail_from("ann=A bo:A").effect(1) == :backed
+  expect detail_from("ann=A bo:A!").effect(1) == :unmatched
+}

@@ -118,3 +118,21 @@ test "only a keeper hides a place, which is then gone for everyone else until sh
     expect shown(id) == "555 0100, unconfirmed"
   })
 }
+
+test "a second keeper can't strike a report again, or restore it from a screen that's behind" {
+  play(() => {
+    (ann, (kim, _), (lee, _)) = (joined("ann"), invited("kim", :keeper), invited("lee", :keeper))
+    id = add_bakery(ann)
+    _ = report_phone(ann, id, "555 0199")
+    previewing = Server.keeping.preview(ReportId { place_id: id, field: :phone, position: 1 })
+    unstruck = Seen.of(kim.send(previewing))
+    kim.send(Server.keeping.strike(unstruck, "A typo"))
+    expect lee.send(Server.keeping.strike(unstruck, "No")) fails e and e.code == "changed_elsewhere"
+
+    struck = Seen.of(lee.send(previewing))
+    expect lee.send(Server.keeping.strike(struck, "No")) fails e
+      and e.message == "That report is already struck."
+    _ = report_phone(kim, id, "555 0199")
+    expect lee.send(Server.keeping.restore(struck)) fails e and e.code == "changed_elsewhere"
+  })
+}

@@ -79,16 +79,18 @@ test "a visitor sees the places by name, and narrows them by kind or by a search
 test "a visitor reads each detail of a place, and can call it or open its site" with test_tabs {
   play(() => {
     hours = "Mon–Fri 07:30–15:00; Sun 00:00–00:00"
-    _ = joined("ann").send(Server.places.add(NewPlace { ..bakery, hours, website: "rye.example" }))
+    (website, link) =
+      each(("rye.example", "https://rye.example"), ("http://rye.example", "http://rye.example"))
+    _ = joined("ann").send(Server.places.add(NewPlace { ..bakery, hours, website }))
     tab = open_tab("/")
     tab.click("Rye Bakery")
     expect tab.texts(css(".value")) == [
-      "555 0100", "12 Elm Street", "Mon–Fri 7:30 AM–3:00 PM Sun 24 hours", "rye.example",
+      "555 0100", "12 Elm Street", "Mon–Fri 7:30 AM–3:00 PM Sun 24 hours", website,
       "Not known yet", "In business", "Rye Bakery", "Food and drink",
     ]
     expect phone_row(tab) == ["555 0100", "Checked once Last backed up Mar 1, 2027"]
     expect tab.attribute("555 0100", "href") == "tel:5550100"
-    expect tab.attribute("rye.example", "href") == "https://rye.example"
+    expect tab.attribute(website, "href") == link
 
     tab.visit("/places/nowhere")
     expect tab.is_visible("That place isn't in the directory.")

@@ -171,6 +171,9 @@ test "a correction to the hours starts from the accepted ones" with test_tabs {
     tab = joined("bo").open_tab("/places/{id}")
     tab.click("Correct it: hours of Rye Bakery")
     tab.click("Add other days or times")
+    tab.click("Sun, line 2")
+    tab.click("Remove line 2")
+    tab.click("Add other days or times")
     tab.click("Sat, line 2")
     tab.type("Opens, line 2", "10:00")
     tab.type("Closes, line 2", "14:00")
