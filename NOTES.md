@@ -33,6 +33,9 @@ Who may see and do what:
 
 ## Other rules
 - A place's name, kind and whether it's still in business are details too, and change by the same rule.
+- An accepted value is shown as the first of its two reporters wrote it. A report that differs only in spacing or capitals backs it, and doesn't respell it.
+- Hours are picked and not typed, so the same hours always match. A closing time that isn't after the opening time is on the next day.
+- "No phone", "No website", "No storefront" and "No set hours" are values like any other.
 - A value is in doubt while a report that counts, made since it was accepted, says something else.
 - A value is twice checked while two or more people's reports back it and it isn't in doubt. With fewer, it's checked once.
 - "Last backed up" is the date of the newest report that backs the value and still counts. If there's none, it's the date that the value was accepted.
