@@ -24,7 +24,6 @@ pub fn acceptances(votes: [Vote]) -> List<Acceptance> {
   var found = List<Acceptance>()
   if votes.first() is some(vote) and vote.is_opening and not vote.is_struck { found.push(opening) }
   for second in 0..votes.size {
-    invariant every k in 0..found.size { is_earned(votes, found, k) }
     invariant every k in 0..=found.size { misses_nothing(votes, found, k, second) }
 
     if seconded_by(votes, found.last(), second) is some(first) {

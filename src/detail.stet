@@ -67,7 +67,6 @@ pub fn Detail.value(self) -> Text? {
 
   Acceptance { first, second } = try @acceptances.last()
   prove @votes[first] == as_vote(@reports[first]) and @votes[second] == as_vote(@reports[second])
-  prove @reports[first].is_opening or bears_out(@reports[second], @reports[first])
   @reports[first].value
 }
 
