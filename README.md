@@ -1,6 +1,6 @@
 # The Twice Checked Directory
 
-A directory of local shops and services, in which each phone number, address and detail changes by itself, once two neighbors independently give the same correction.
+A directory of local shops and services, in which each phone number, address and detail changes separately, once two neighbors independently give the same correction.
 
 - **Visitors** search it, and see each value with the date it was last backed up, and a mark: twice checked, checked once or in doubt.
 - **Members** add places, report what they find, and get a list of details that need a second check. A correction is sealed until someone matches it, so the second neighbor can't just copy the first.
@@ -29,7 +29,7 @@ These hold for every input and every call that returns, taking the store and the
 
 ## What's only tested
 - That matching ignores spacing and capitals and nothing else that shows, and how values are tidied.
-- That each detail is worked out from its own reports, and that the queries send what was worked out.
+- That each detail is worked out from its own reports, and that the queries send the value that was accepted last.
 - The marks, the dates, the lists of checks, the preview of a strike and the daily limits.
 - That no other route gives a member a sealed value or a hidden place, or tells a visitor who reported.
 - Accounts, and everything on the page, including stale screens, lost replies, races and crashes.

@@ -77,6 +77,8 @@ pub fn State.reports_to_read(
 
 // A correction is sealed so that the second neighbor can't copy it.
 fn read_report(user: User, detail: Detail, position: Size) -> ReadReport {
+  claim result.effect == detail.effect(position)
+  claim result.contents is none or result.contents == detail.reports[position]
   claim if result.contents is some(shown) and result.effect is :unmatched {
     shown.author_id == user.id or user.role >= Role.keeper.rank()
   }
