@@ -20,11 +20,13 @@ pub fn acceptances(votes: [Vote]) -> List<Acceptance> {
   // As soon as two people agree, their value is accepted.
   claim every k in 0..=result.size { misses_nothing(votes, result, k, votes.size) }
   claim if has_opening(votes) { result.first() == opening }
+  claim result.last() == standing(votes, votes.size)
 
   var found = List<Acceptance>()
   if votes.first() is some(vote) and vote.is_opening and not vote.is_struck { found.push(opening) }
   for second in 0..votes.size {
     invariant every k in 0..=found.size { misses_nothing(votes, found, k, second) }
+    invariant found.last() == standing(votes, second)
 
     if seconded_by(votes, found.last(), second) is some(first) {
       found.push(Acceptance { first, second })
@@ -39,6 +41,7 @@ fn seconded_by(votes: [Vote], current: Acceptance?, second: Size) -> Size? {
   require second < votes.size
   claim if result is some(first) {
     agree(votes, current, first, second)
+      and every earlier in 0..first { not agree(votes, current, earlier, second) }
   } else {
     every first in 0..second { not agree(votes, current, first, second) }
   }
@@ -68,7 +71,7 @@ pub fn counts(votes: [Vote], position: Size, end: Size) -> Bool {
 // ## What's proved
 
 // The rule as SPEC.md gives it.
-spec fn agree(votes: [Vote], current: Acceptance?, first: Int, second: Int) -> Bool {
+pub spec fn agree(votes: [Vote], current: Acceptance?, first: Int, second: Int) -> Bool {
   0 <= first < second < votes.size
     and votes[first].author != votes[second].author
     and votes[first].value == votes[second].value
@@ -80,7 +83,24 @@ spec fn agree(votes: [Vote], current: Acceptance?, first: Int, second: Int) -> B
     })
 }
 
-spec fn has_opening(votes: [Vote]) -> Bool {
+// The acceptance that stands once the votes before `end` have been read, one at a time.
+pub spec fn standing(votes: [Vote], end: Size) -> Acceptance? {
+  claim if result is some(it) {
+    (it == opening and has_opening(votes))
+      or (it.second < end and agree(votes, none, it.first, it.second))
+  } else {
+    not has_opening(votes)
+  }
+
+  if end == 0 { return if has_opening(votes) { opening } else { none } }
+  second = end - 1
+  current = standing(votes, second)
+  first = range_list(0, second).find_where(it => agree(votes, current, it, second))
+    else return current
+  Acceptance { first, second }
+}
+
+pub spec fn has_opening(votes: [Vote]) -> Bool {
   votes.size > 0 and votes[0].is_opening and not votes[0].is_struck
 }
 
@@ -110,4 +130,14 @@ pub proof fn nobody_acts_alone(votes: [Vote], loner: Text, value: Text) {
   }
 
   claim every accepted in acceptances(votes) { votes[accepted.second].value != value }
+}
+
+// No two people have agreed on another value since the one that stands was accepted. If none stands,
+// no two have ever agreed.
+pub proof fn is_not_replaced(votes: [Vote], end: Size) {
+  claim every second in 0..end {
+    every first in 0..second { not agree(votes, standing(votes, end), first, second) }
+  }
+
+  if end > 0 { is_not_replaced(votes, end - 1) }
 }

@@ -1,4 +1,6 @@
 // One detail of one place, such as a bakery's phone number, and all that follows from its reports.
+part detail_spec
+
 import ../share/listing { Accepted, Mark }
 import ./agreement
 import ./agreement { Acceptance, Vote }
@@ -35,10 +37,8 @@ pub type Detail {
   acceptances: List<Acceptance>,
 }
   claim @votes.size == @reports.size
-  claim every i in 0..@votes.size {
-    as_vote(@reports[i]) returns _ and @votes[i] == as_vote(@reports[i])
-  }
-  claim @acceptances == agreement.acceptances(@votes)
+  claim every i in 0..@votes.size { is_vote_for(@votes[i], @reports[i]) }
+  claim agreement.acceptances(@votes) returns _ and @acceptances == agreement.acceptances(@votes)
 
 pub fn Detail.new(take reports: List<Report>) -> Detail {
   votes = reports.map(as_vote)
@@ -56,24 +56,20 @@ fn as_vote(report: Report) -> Vote {
 
 // The accepted value, as the first of its two reporters wrote it.
 pub fn Detail.value(self) -> Text? {
-  // No value is shown on one person's word, unless the place was added with it.
+  claim result == @value_by_rule()
+
+  // No value is shown on one person's word, unless the place was added with it, or on a word that
+  // was taken back before anyone bore it out.
   claim if result is some(value) {
-    any report in @reports {
+    any first, report in @reports {
       report.value == value
         and report.strike is none
-        and (report.is_opening or any other in @reports { bears_out(other, report) })
+        and (report.is_opening
+          or any second in 0..@reports.size { bears_out(@reports, first, second) })
     }
   }
 
-  Acceptance { first, second } = try @acceptances.last()
-  prove @votes[first] == as_vote(@reports[first]) and @votes[second] == as_vote(@reports[second])
-  @reports[first].value
-}
-
-spec fn bears_out(other: Report, report: Report) -> Bool {
-  other.strike is none
-    and other.author_id != report.author_id
-    and match_key(other.value) == match_key(report.value)
+  @reports[(try @acceptances.last()).first].value
 }
 
 // The value that would be accepted if this report were struck, or restored if it's struck now.
