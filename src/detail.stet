@@ -80,6 +80,8 @@ pub fn Detail.value_if_toggled(self, position: Size) -> Text? {
 }
 
 pub fn Detail.accepted(self) -> Accepted? {
+  claim @is_shown_as(result)
+
   current = try @acceptances.last()
   backing = @positions_of(:backing)
   Accepted {
@@ -96,6 +98,11 @@ table mark_for(backing: Int, waiting: Int) -> Mark {
 }
 
 pub fn Detail.fate(self, position: Size) -> Fate {
+  claim (result is :struck) == (@reports[position].strike is not none)
+  claim (result is :struck | :replaced) == not @counts(position)
+  claim (result is :backing) == @backs(position)
+  claim (result is :waiting) == @doubts(position)
+
   vote = @votes[position]
   if vote.is_struck { return :struck }
   if not agreement.counts(@votes, position, @votes.size) { return :replaced }
@@ -127,6 +134,15 @@ pub fn Detail.effect(self, position: Size) -> Effect {
 }
 
 pub fn Detail.positions_of(self, fate: Fate) -> List<Size> {
+  claim every position in result { position < @reports.size and @fate(position) == fate }
+  claim every position in 0..@reports.size {
+    if @fate(position) == fate { result.has(position) }
+  }
+
+  claim every j in 0..result.size {
+    every i in 0..j { result[i] < result[j] }
+  }
+
   var positions = List<Size>()
   for position in 0..@reports.size {
     if @fate(position) == fate { positions.push(position) }
@@ -140,12 +156,27 @@ fn Detail.latest_by(self, member_id: Str) -> Size? {
 }
 
 pub fn Detail.waiting_value_of(self, member_id: Str) -> Text? {
+  claim if result is some(value) {
+    any own, report in @reports {
+      @is_by(member_id, own) and @doubts(own) and report.value == value
+    }
+  } else {
+    not @is_doubted_by(member_id)
+  }
+
   position = try @latest_by(member_id)
   if @fate(position) is :waiting { @reports[position].value } else { none }
 }
 
 // Whether a report from this member would be a second check that the detail is waiting for.
 pub fn Detail.needs_check_from(self, member_id: Str) -> Bool {
+  claim result == @should_ask(member_id)
+
+  // A newcomer is asked about just those values that aren't marked twice checked.
+  claim if @accepted() is some(shown) and @reports.all(it => it.author_id != member_id) {
+    result == (shown.mark is not :twice_checked)
+  }
+
   own = @latest_by(member_id)
   own_fate = own.map(position => @fate(position))
   if own_fate == :waiting { return false }
