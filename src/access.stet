@@ -78,8 +78,10 @@ pub fn State.reports_to_read(
 // A correction is sealed so that the second neighbor can't copy it.
 fn read_report(user: User, detail: Detail, position: Size) -> ReadReport {
   claim result.effect == detail.effect(position)
-  claim result.contents is none or result.contents == detail.reports[position]
-  claim if result.contents is some(shown) and result.effect is :unmatched {
+  claim is_fit_for(user, detail, position, result.contents)
+
+  // No other member reads a correction that's waiting, or a struck report and the reason for that.
+  claim if result.contents is some(shown) and (detail.doubts(position) or shown.strike is not none) {
     shown.author_id == user.id or user.role >= Role.keeper.rank()
   }
 
@@ -87,6 +89,14 @@ fn read_report(user: User, detail: Detail, position: Size) -> ReadReport {
   may_read = effect is not :unmatched or report.author_id == user.id or is_keeper(user)
   contents = if may_read { some(report) } else { none }
   ReadReport { position, at: report.at, fate: detail.fate(position), effect, contents }
+}
+
+// She's given the whole report if it's open, if it's hers or if she's a keeper, and else none of it.
+pub spec fn is_fit_for(user: User, detail: Detail, position: Size, contents: Report?) -> Bool {
+  report = detail.reports.get(position) else return false
+  may_read =
+    detail.is_open(position) or report.author_id == user.id or user.role >= Role.keeper.rank()
+  if may_read { contents == report } else { contents is none }
 }
 
 // ## Keepers

@@ -20,6 +20,7 @@ pub fn acceptances(votes: [Vote]) -> List<Acceptance> {
   // As soon as two people agree, their value is accepted.
   claim every k in 0..=result.size { misses_nothing(votes, result, k, votes.size) }
   claim if has_opening(votes) { result.first() == opening }
+  claim every k in 0..result.size { every j in 0..k { result[j].second < result[k].first } }
   claim result.last() == standing(votes, votes.size)
 
   var found = List<Acceptance>()

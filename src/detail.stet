@@ -114,8 +114,8 @@ pub fn Detail.fate(self, position: Size) -> Fate {
 
 pub fn Detail.effect(self, position: Size) -> Effect {
   // Others may read any report but an unmatched one, so this is what keeps a correction sealed.
-  claim result is :unmatched
-    or any accepted in @acceptances { @votes[accepted.second].value == @votes[position].value }
+  claim (result is not :unmatched) == @is_open(position)
+  claim if @doubts(position) or @reports[position].strike is not none { result is :unmatched }
 
   vote = @votes[position]
   accepted = @acceptances.last_where(it => it.first <= position) else return :unmatched

@@ -73,3 +73,9 @@ test "a struck report is sealed even if it agreed, so that the reason stays priv
   expect detail_from("ann=A bo:A").effect(1) == :backed
   expect detail_from("ann=A bo:A!").effect(1) == :unmatched
 }
+
+test "a report stays sealed if its value was only accepted before it, or without it" {
+  expect detail_from("ann=A bo:B cy:B di:A").effect(3) == :unmatched
+  expect detail_from("ann=A bo:B bo:C cy:B di:B").effect(1) == :unmatched
+  expect detail_from("ann=A bo:B cy:A di:B").effect(2) == :backed
+}

@@ -47,7 +47,7 @@ spec fn Detail.backs(self, position: Int) -> Bool {
 }
 
 // Any report that counts is a doubt about a blank.
-spec fn Detail.doubts(self, position: Int) -> Bool {
+pub spec fn Detail.doubts(self, position: Int) -> Bool {
   @counts(position)
     and (if @standing() is some(current) {
       position > current.second and @votes[position].value != @votes[current.first].value
@@ -102,4 +102,17 @@ spec fn Detail.is_answered_by(self, member_id: Str) -> Bool {
 pub spec fn Detail.should_ask(self, member_id: Str) -> Bool {
   needs_check = @is_in_doubt() or (@standing() is not none and not @has_two_backers())
   needs_check and not @is_doubted_by(member_id) and not @is_answered_by(member_id)
+}
+
+// ## Sealing
+
+// Any member may read a report that got a value accepted, or that backed the value which stood when
+// it was made. It isn't enough that its value was accepted at some other time.
+pub spec fn Detail.is_open(self, position: Size) -> Bool {
+  position < @reports.size and @reports[position].strike is none and any accepted in @acceptances {
+    position == accepted.first
+      or (accepted.second <= position
+        and @votes[position].value == @votes[accepted.second].value
+        and every other in @acceptances { not (accepted.second < other.second < position) })
+  }
 }
