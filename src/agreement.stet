@@ -20,14 +20,18 @@ pub fn acceptances(votes: [Vote]) -> List<Acceptance> {
   // As soon as two people agree, their value is accepted.
   claim every k in 0..=result.size { misses_nothing(votes, result, k, votes.size) }
   claim if has_opening(votes) { result.first() == opening }
-  claim every k in 0..result.size { every j in 0..k { result[j].second < result[k].first } }
-  claim result.last() == standing(votes, votes.size)
+
+  // These are just the ones that have stood, in order.
+  claim result == in_turn(votes, votes.size)
+  claim every k in 0..result.size {
+    every j in 0..k { result[j].second < result[k].first }
+  }
 
   var found = List<Acceptance>()
   if votes.first() is some(vote) and vote.is_opening and not vote.is_struck { found.push(opening) }
   for second in 0..votes.size {
     invariant every k in 0..=found.size { misses_nothing(votes, found, k, second) }
-    invariant found.last() == standing(votes, second)
+    invariant found == in_turn(votes, second)
 
     if seconded_by(votes, found.last(), second) is some(first) {
       found.push(Acceptance { first, second })
@@ -40,9 +44,9 @@ pub fn acceptances(votes: [Vote]) -> List<Acceptance> {
 // Finds an earlier vote that joins with the one at `second` to replace the current value.
 fn seconded_by(votes: [Vote], current: Acceptance?, second: Size) -> Size? {
   require second < votes.size
+  claim result == first_to_agree(votes, current, second)
   claim if result is some(first) {
     agree(votes, current, first, second)
-      and every earlier in 0..first { not agree(votes, current, earlier, second) }
   } else {
     every first in 0..second { not agree(votes, current, first, second) }
   }
@@ -53,8 +57,13 @@ fn seconded_by(votes: [Vote], current: Acceptance?, second: Size) -> Size? {
 
   start = if current is some(accepted) { accepted.second + 1 } else { 0 }
   for first in start..second {
+    invariant if first_to_agree(votes, current, second) is some(earliest) { first <= earliest }
+
     // If both are one person's, the second has replaced the first, which then doesn't count.
-    if votes[first].value == vote.value and counts(votes, first, second + 1) { return first }
+    if votes[first].value == vote.value and counts(votes, first, second + 1) {
+      prove agree(votes, current, first, second)
+      return first
+    }
   }
 
   none
@@ -84,22 +93,33 @@ pub spec fn agree(votes: [Vote], current: Acceptance?, first: Int, second: Int) 
     })
 }
 
-// The acceptance that stands once the votes before `end` have been read, one at a time.
-pub spec fn standing(votes: [Vote], end: Size) -> Acceptance? {
-  claim if result is some(it) {
+// What has been accepted once the votes before `end` have been read, one at a time.
+spec fn in_turn(votes: [Vote], end: Size) -> [Acceptance] {
+  claim if result.last() is some(it) {
     (it == opening and has_opening(votes))
       or (it.second < end and agree(votes, none, it.first, it.second))
   } else {
     not has_opening(votes)
   }
 
-  if end == 0 { return if has_opening(votes) { opening } else { none } }
+  if end == 0 {
+    return if has_opening(votes) { [opening] } else { [] }
+  }
+
   second = end - 1
-  current = standing(votes, second)
-  first = range_list(0, second).find_where(it => agree(votes, current, it, second))
-    else return current
-  Acceptance { first, second }
+  earlier = in_turn(votes, second)
+  first = first_to_agree(votes, earlier.last(), second) else return earlier
+  earlier + [Acceptance { first, second }]
 }
+
+spec fn first_to_agree(votes: [Vote], current: Acceptance?, second: Size) -> Size? {
+  claim if result is some(first) { agree(votes, current, first, second) }
+  claim every earlier in 0..(result else second) { not agree(votes, current, earlier, second) }
+
+  range_list(0, second).find_where(first => agree(votes, current, first, second))
+}
+
+pub spec fn standing(votes: [Vote], end: Size) -> Acceptance? { in_turn(votes, end).last() }
 
 pub spec fn has_opening(votes: [Vote]) -> Bool {
   votes.size > 0 and votes[0].is_opening and not votes[0].is_struck
@@ -133,12 +153,27 @@ pub proof fn nobody_acts_alone(votes: [Vote], loner: Text, value: Text) {
   claim every accepted in acceptances(votes) { votes[accepted.second].value != value }
 }
 
-// No two people have agreed on another value since the one that stands was accepted. If none stands,
-// no two have ever agreed.
+// No two people have agreed on another value since the one that stands was accepted. If none
+// stands, no two have ever agreed.
 pub proof fn is_not_replaced(votes: [Vote], end: Size) {
   claim every second in 0..end {
     every first in 0..second { not agree(votes, standing(votes, end), first, second) }
   }
 
   if end > 0 { is_not_replaced(votes, end - 1) }
+}
+
+// Two lists of votes have the same outcome if the same pairs agree in both.
+pub proof fn stands_alike(votes: [Vote], others: [Vote], end: Size) {
+  require has_opening(votes) == has_opening(others)
+  require every second in 0..end {
+    every first in 0..second {
+      agree(votes, standing(votes, second), first, second)
+        == agree(others, standing(votes, second), first, second)
+    }
+  }
+
+  claim in_turn(votes, end) == in_turn(others, end)
+
+  if end > 0 { stands_alike(votes, others, end - 1) }
 }

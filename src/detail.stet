@@ -1,4 +1,5 @@
 // One detail of one place, such as a bakery's phone number, and all that follows from its reports.
+part detail_promises
 part detail_spec
 
 import ../share/listing { Accepted, Mark }
