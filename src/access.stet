@@ -81,7 +81,8 @@ fn read_report(user: User, detail: Detail, position: Size) -> ReadReport {
   claim is_fit_for(user, detail, position, result.contents)
 
   // No other member reads a correction that's waiting, or a struck report and the reason for that.
-  claim if result.contents is some(shown) and (detail.doubts(position) or shown.strike is not none) {
+  claim if result.contents is some(shown)
+      and (detail.doubts(position) or shown.strike is not none) {
     shown.author_id == user.id or user.role >= Role.keeper.rank()
   }
 
@@ -91,7 +92,8 @@ fn read_report(user: User, detail: Detail, position: Size) -> ReadReport {
   ReadReport { position, at: report.at, fate: detail.fate(position), effect, contents }
 }
 
-// She's given the whole report if it's open, if it's hers or if she's a keeper, and else none of it.
+// She's given the whole report if it's open, if it's hers or if she's a keeper, and else none of
+// it.
 pub spec fn is_fit_for(user: User, detail: Detail, position: Size, contents: Report?) -> Bool {
   report = detail.reports.get(position) else return false
   may_read =
@@ -106,8 +108,8 @@ pub fn State.whole_detail(self, _keeper: Staff, place_id: Str, field: Field) -> 
   @detail(place_id, field)
 }
 
-pub fn State.strike(edit self, keeper: Staff, key: ReportKey, reason: Reason) {
-  _ = @reports.update(key, report => { report.strike = Strike { keeper_id: keeper.id, reason } })
+pub fn State.strike(edit self, _keeper: Staff, tx: saved_state.Tx, key: ReportKey, reason: Reason) {
+  _ = @reports.update(key, report => { report.strike = Strike { keeper_id: tx.user_id, reason } })
 }
 
 pub fn State.restore(edit self, _keeper: Staff, key: ReportKey) {

@@ -1,6 +1,6 @@
 // What keepers do.
 import calls { Seen }
-import server/backend { Staff }
+import server/backend { Staff, Tx }
 import ../share/field { Field }
 import ./detail { Reason }
 import ./state { State }
@@ -22,11 +22,17 @@ export query preview(staff: Staff, db: State, report: ReportId) -> Preview {
   }
 }
 
-export mutation strike(staff: Staff, edit db: State, seen: Seen<Preview>, reason: Reason) {
+export mutation strike(
+  staff: Staff,
+  edit db: State,
+  edit tx: Tx,
+  seen: Seen<Preview>,
+  reason: Reason,
+) {
   report = seen.value.report
   seen.check_unchanged(preview(staff, db, report))
   if seen.value.is_struck { fail calls.invalid("That report is already struck.") }
-  db.strike(staff, report.stored_key(), reason)
+  db.strike(staff, tx, report.stored_key(), reason)
 }
 
 export mutation restore(staff: Staff, edit db: State, seen: Seen<Preview>) {

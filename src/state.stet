@@ -65,7 +65,9 @@ pub State is saved_state.Stored {
     by_keeper = tx.role >= Role.keeper.rank()
 
     only_own_name = names.all_changes(before.names, (member_id, _, _) => member_id == tx.user_id)
-    tx.guard_rule("only a keeper can set someone else's name", only_own_name or by_keeper)
+    kept_names =
+      tx.keeps_rule("only a keeper can set someone else's name", only_own_name or by_keeper)
+    proved require kept_names
 
     places_stay = places.all_changes(before.places, (_, old_place, new_place) => {
       new_place is some(place)
@@ -97,6 +99,14 @@ pub State is saved_state.Stored {
 
     kept_strikes = tx.keeps_rule("only a keeper strikes or restores a report", keeper_strikes)
     proved require kept_strikes
+
+    is_signed = reports.all_changes(before.reports, (_, old_report, new_report) => {
+      strike = new_report?.strike else return true
+      old_report?.strike == strike or strike.keeper_id == tx.user_id
+    })
+
+    kept_signed = tx.keeps_rule("a strike is in the name of the keeper who made it", is_signed)
+    proved require kept_signed
 
     // An opening report is accepted on one person's word, so this is what stops anyone acting
     // alone.
@@ -141,11 +151,25 @@ pub fn State.add_place(edit self, edit tx: saved_state.Tx, opening: Map<Field, T
   id = tx.new_id()
   @places.insert(id, Place {})
   for field, value in opening {
+    invariant @has_only_appended(old self)
+
     report = Report { author_id: tx.user_id, value, at: tx.now, is_opening: true }
     @append(id, field, report)
   }
 
   id
+}
+
+spec fn State.report_count(self, place_id: Str, field_name: Str) -> Int {
+  @reports.count_in(:under((place_id, field_name)))
+}
+
+spec fn State.has_only_appended(self, before: State) -> Bool {
+  every key: ReportKey {
+    (id, field, position) = key
+    (had, has) = (before.report_count(id, field), @report_count(id, field))
+    had <= has and (@reports.row(key) == before.reports.row(key) or had <= position < has)
+  }
 }
 
 pub fn State.add_report(edit self, tx: saved_state.Tx, place_id: Str, field: Field, value: Str) {
@@ -160,6 +184,14 @@ pub fn State.add_report(edit self, tx: saved_state.Tx, place_id: Str, field: Fie
 }
 
 fn State.append(edit self, place_id: Str, field: Field, take report: Report) {
+  spec key = (Text(place_id), Text(field.name), (old self).report_count(place_id, field.name))
+  claim @reports.differs_only_at(old @reports, key)
+  claim old @reports.row(key) is none and @reports.row(key) == old report
+  claim every other: ReportKey {
+    added = if other.0 == place_id and other.1 == field.name { 1 } else { 0 }
+    @report_count(other.0, other.1) == (old self).report_count(other.0, other.1) + added
+  }
+
   position = @reports.count_under((place_id, field.name))
   @reports.insert((place_id, field.name, position), report)
 }

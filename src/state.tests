@@ -4,17 +4,21 @@ const as_keeper = Role.keeper.rank()
 
 const first_key: ReportKey = ("bakery", "phone", 0)
 const next_key: ReportKey = ("bakery", "phone", 1)
+const struck_key: ReportKey = ("bakery", "address", 0)
 
 fn report_by(author_id: Str) -> Report {
   Report { author_id, value: "555 0100", at: Moment.epoch() }
 }
 
-// Ann has reported the bakery's phone number, and a keeper has hidden another place.
+// Ann has reported the bakery's phone number. Kim has struck another of her reports, and hidden a
+// place.
 fn sample_state() -> State {
   var sample = State {}
   sample.places.insert("bakery", Place {})
   sample.places.insert("spam", Place { is_hidden: true })
   sample.reports.insert(first_key, report_by("ann"))
+  strike = Strike { keeper_id: "kim", reason: "That's no address" }
+  sample.reports.insert(struck_key, Report { ..report_by("ann"), strike })
   sample
 }
 
@@ -59,6 +63,14 @@ test "only a keeper strikes a report" {
   struck = Report { ..report_by("ann"), strike: Strike { keeper_id: "kim", reason: "A typo" } }
   expect is_allowed("kim", as_keeper, db => db.reports.put(first_key, struck))
   expect not is_allowed(each("ann", "bo"), db => db.reports.put(first_key, struck))
+}
+
+test "a strike is in its keeper's name, and only a keeper takes it off" {
+  key = each(first_key, struck_key)
+  forged = Report { ..report_by("ann"), strike: Strike { keeper_id: "kim", reason: "Made up" } }
+  expect not is_allowed("lee", as_keeper, db => db.reports.put(key, forged))
+  expect is_allowed("lee", as_keeper, db => db.reports.put(struck_key, report_by("ann")))
+  expect not is_allowed(each("ann", "kim"), db => db.reports.put(struck_key, report_by("ann")))
 }
 
 test "only a new place gets opening values" {
