@@ -1,6 +1,7 @@
 // What the server saves, and the rules that it follows. Rows are held in memory, and each change is
 // synced to a log on disk before the reply is sent.
 part access
+part state_spec
 
 import calls
 import server/backend { Staff, User }
@@ -132,10 +133,49 @@ pub State is saved_state.Stored {
     kept_listed = tx.keeps_rule("only a listed place takes reports", is_listed)
     proved require kept_listed
   }
+
+  // A start tests this too, so it also covers rows from a backup or another release.
+  fn invariants(before: State, after: State, edit checks: saved_state.Checks) {
+    has_no_gaps = after.leaves_no_gaps(before)
+    checks.guard_rule("a detail's reports are numbered from 0, with no gaps", has_no_gaps)
+    proved require if before.is_numbered() and has_no_gaps and checks.have_passed() {
+      after.is_numbered()
+    }
+  }
+}
+
+// A keeper picks a report by its position in a list, and it's struck by the position in its key.
+fn State.leaves_no_gaps(self, before: State) -> Bool {
+  claim if result and @reports.has_same_origin(before.reports) and before.is_numbered() {
+    @is_numbered()
+  }
+
+  @reports.all_changes(before.reports, ((id, field, position), _, new_report) => {
+    new_report is not none
+      and (position == 0 or (position > 0 and @reports.has((id, field, position - 1))))
+  })
 }
 
 fn State.detail(self, place_id: Str, field: Field) -> Detail {
-  Detail(@reports.all().under((place_id, field.name)).values())
+  claim @holds(place_id, field, result.reports)
+
+  // This is a loop since a proof can't tell which row each of `values()` came from.
+  var reports = List<Report>()
+  for row in @reports.all().under((place_id, field.name)) {
+    invariant every key: ReportKey {
+      if @is_numbered() and key.0 == place_id and key.1 == field.name {
+        if key.2 < reports.size {
+          @reports.row(key) == reports.get(key.2) and _rest.rows_left().get(key) is none
+        } else {
+          @reports.row(key) == _rest.rows_left().get(key)
+        }
+      }
+    }
+
+    reports.push(row.value())
+  }
+
+  Detail(reports)
 }
 
 // ## Changing rows
@@ -158,18 +198,6 @@ pub fn State.add_place(edit self, edit tx: saved_state.Tx, opening: Map<Field, T
   }
 
   id
-}
-
-spec fn State.report_count(self, place_id: Str, field_name: Str) -> Int {
-  @reports.count_in(:under((place_id, field_name)))
-}
-
-spec fn State.has_only_appended(self, before: State) -> Bool {
-  every key: ReportKey {
-    (id, field, position) = key
-    (had, has) = (before.report_count(id, field), @report_count(id, field))
-    had <= has and (@reports.row(key) == before.reports.row(key) or had <= position < has)
-  }
 }
 
 pub fn State.add_report(edit self, tx: saved_state.Tx, place_id: Str, field: Field, value: Str) {

@@ -87,6 +87,15 @@ test "a new report goes after its detail's others, on a listed place" {
   expect not is_allowed("bo", db => db.reports.put((id, "phone", position), report_by("bo")))
 }
 
+test "a report can't follow a gap, even at the position that the count gives" {
+  var before = sample_state()
+  before.reports.insert(("bakery", "phone", 5), report_by("ann"))
+  var after = copy before, tx = saved_state.fake_tx("bo", Moment.epoch())
+  after.add_report(tx, "bakery", :phone, "555 0199")
+  saved_state.run_rules(before, after, edit tx)
+  expect tx.broken_rule is some(rule) and "{rule}".contains("with no gaps")
+}
+
 test "a member can make 500 reports in 24 hours" {
   var db = State {}, tx = saved_state.fake_tx("ann", Moment.epoch() + 48h)
   opening = Map.of([Field.title, Field.address], field => (field, Text("Elm")))
