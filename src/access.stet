@@ -12,15 +12,24 @@ pub fn is_keeper(user: User) -> Bool { user.role >= Role.keeper.rank() }
 pub type VisiblePlace { pub readonly id: Text, is_hidden: Bool }
 
 pub fn State.listed_places(self) -> List<VisiblePlace> {
+  claim every place in result { @is_listed(place.id) and not place.is_hidden }
+  claim every id: Text {
+    if @is_listed(id) {
+      any place in result { place.id == id }
+    }
+  }
+
   @all_places().filter(place => not place.is_hidden)
 }
 
 fn State.all_places(self) -> List<VisiblePlace> {
-  @places.all().map(row => VisiblePlace { id: row.key(), is_hidden: row.value().is_hidden })
+  @places.all().to_list().map(((id, place)) => VisiblePlace { id, is_hidden: place.is_hidden })
 }
 
 // A keeper may also read a hidden place.
 pub fn State.place_to_read(self, user: User?, id: Str) -> VisiblePlace {
+  claim succeeds == @is_visible_to(user, id)
+
   sees_hidden = user is some(member) and is_keeper(member)
   if @places.get(id) is some(place) and (sees_hidden or not place.is_hidden) {
     return VisiblePlace { id, is_hidden: place.is_hidden }
@@ -30,12 +39,20 @@ pub fn State.place_to_read(self, user: User?, id: Str) -> VisiblePlace {
 }
 
 pub fn State.accepted(self, place: VisiblePlace, field: Field) -> Accepted? {
+  claim @shows(place.id, field, result)
+
   @detail(place.id, field).accepted()
 }
 
 pub fn State.listing(self, place: VisiblePlace) -> Listing {
+  claim result.id == place.id and @is_faithful(result)
+
   var details = Map<Field, Accepted>()
-  for field in Field.all {
+  for done, field in Field.all {
+    invariant every it: Field {
+      if Int(it) < done { @shows(place.id, it, details.get(it)) } else { not details.has(it) }
+    }
+
     if @accepted(place, field) is some(accepted) { details[field] = accepted }
   }
 
@@ -55,10 +72,14 @@ pub fn State.place_to_report_on(self, user: User, id: Str) -> VisiblePlace {
 
 // Her correction to this detail, if it's still waiting for a second person.
 pub fn State.own_waiting(self, user: User, place: VisiblePlace, field: Field) -> Text? {
+  claim if result is some(value) { @has_said(user.id, place.id, field, value) }
+
   @detail(place.id, field).waiting_value_of(user.id)
 }
 
 pub fn State.needs_check_from(self, user: User, place: VisiblePlace, field: Field) -> Bool {
+  claim @asks(user.id, place.id, field, result)
+
   @detail(place.id, field).needs_check_from(user.id)
 }
 
@@ -78,7 +99,8 @@ pub fn State.reports_to_read(
 // A correction is sealed so that the second neighbor can't copy it.
 fn read_report(user: User, detail: Detail, position: Size) -> ReadReport {
   claim result.effect == detail.effect(position)
-  claim is_fit_for(user, detail, position, result.contents)
+  claim result.contents is none or result.contents == detail.reports[position]
+  claim (result.contents is not none) == may_read(user, detail, position)
 
   // No other member reads a correction that's waiting, or a struck report and the reason for that.
   claim if result.contents is some(shown)
@@ -87,18 +109,14 @@ fn read_report(user: User, detail: Detail, position: Size) -> ReadReport {
   }
 
   (report, effect) = (detail.reports[position], detail.effect(position))
-  may_read = effect is not :unmatched or report.author_id == user.id or is_keeper(user)
-  contents = if may_read { some(report) } else { none }
+  is_readable = effect is not :unmatched or report.author_id == user.id or is_keeper(user)
+  contents = if is_readable { some(report) } else { none }
   ReadReport { position, at: report.at, fate: detail.fate(position), effect, contents }
 }
 
-// She's given the whole report if it's open, if it's hers or if she's a keeper, and else none of
-// it.
-pub spec fn is_fit_for(user: User, detail: Detail, position: Size, contents: Report?) -> Bool {
+pub spec fn may_read(user: User, detail: Detail, position: Size) -> Bool {
   report = detail.reports.get(position) else return false
-  may_read =
-    detail.is_open(position) or report.author_id == user.id or user.role >= Role.keeper.rank()
-  if may_read { contents == report } else { contents is none }
+  detail.is_open(position) or report.author_id == user.id or user.role >= Role.keeper.rank()
 }
 
 // ## Keepers

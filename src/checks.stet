@@ -15,6 +15,12 @@ pub data Check { key field: Field, topic: Topic, my_waiting: Text? = none }
 pub data PlaceChecks { place: Listing, checks: List<Check> }
 
 export query list(user: User, db: State, now: Now) -> List<PlaceChecks> {
+  claim succeeds and every it in result {
+    db.is_listed(it.place.id)
+      and db.is_faithful(it.place)
+      and every check in it.checks { is_hers(user, db, it.place.id, check) }
+  }
+
   db.listed_places().filter_map(place => {
     checks = fields_to_check(db, place).filter_map(field => check_for(user, db, now, place, field))
     if checks.is_empty() { none } else { some(PlaceChecks { place: db.listing(place), checks }) }
@@ -29,6 +35,12 @@ export query count(user: User, db: State) -> Int {
 }
 
 fn check_for(user: User, db: State, now: Moment, place: VisiblePlace, field: Field) -> Check? {
+  claim if result is some(check) {
+    check.field == field and is_hers(user, db, place.id, check)
+  } else {
+    db.asks(user.id, place.id, field, false)
+  }
+
   if db.needs_check_from(user, place, field) { return Check { field, topic: :second_check } }
   if db.own_waiting(user, place, field) is some(value) {
     return Check { field, topic: :waiting, my_waiting: value }
@@ -42,4 +54,10 @@ fn check_for(user: User, db: State, now: Moment, place: VisiblePlace, field: Fie
 fn fields_to_check(db: State, place: VisiblePlace) -> List<Field> {
   has_gone = db.accepted(place, :status)?.value == closed_for_good
   Field.all.filter(field => field is :status or not has_gone)
+}
+
+// It's a second check just if she should be asked for one, and any correction in it is her own.
+spec fn is_hers(user: User, db: State, place_id: Str, check: Check) -> Bool {
+  db.asks(user.id, place_id, check.field, check.topic is :second_check)
+    and (if check.my_waiting is some(value) { db.has_said(user.id, place_id, check.field, value) })
 }

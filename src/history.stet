@@ -2,7 +2,7 @@
 import server/backend { User }
 import ../share/field { Field }
 import ./account { name_of }
-import ./detail { Effect, Fate, Report }
+import ./detail { Detail, Effect, Fate, Report }
 import ./state { State }
 
 // `said` is none for a report that's sealed from the caller.
@@ -12,6 +12,17 @@ pub data StrikeNote { keeper: Text, reason: Text }
 
 // Gives the newest first.
 export query list(user: User, db: State, place_id: Text, field: Field) -> List<Entry> {
+  claim succeeds == db.is_visible_to(user, place_id)
+  claim if succeeds {
+    any saved: Detail {
+      db.holds(place_id, field, saved.reports)
+        and result.size == saved.reports.size
+        and every i, entry in result {
+          entry.position == result.size - 1 - i and is_fit_for(user, saved, entry)
+        }
+    }
+  }
+
   reports = db.reports_to_read(user, db.place_to_read(user, place_id), field)
   reports.reversed().map(it => Entry {
     position: it.position,
@@ -31,4 +42,12 @@ fn said_in(db: State, report: Report) -> Said {
       reason: it.reason,
     }),
   }
+}
+
+spec fn is_fit_for(user: User, saved: Detail, entry: Entry) -> Bool {
+  report = saved.reports.get(entry.position) else return false
+  said = entry.said else return not state.may_read(user, saved, entry.position)
+  state.may_read(user, saved, entry.position)
+    and said.value == report.value
+    and said.strike?.reason == report.strike?.reason
 }

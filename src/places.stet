@@ -7,10 +7,21 @@ import ./state { State }
 import ./values { match_key, tidy }
 
 export query list(db: State) -> List<Listing> by anyone {
+  claim succeeds
+    and every listing in result { db.is_listed(listing.id) and db.is_faithful(listing) }
+  claim succeeds and every id: Text {
+    if db.is_listed(id) {
+      any listing in result { listing.id == id }
+    }
+  }
+
   db.listed_places().map(place => db.listing(place))
 }
 
 export query one(user: User?, db: State, id: Text) -> Listing by anyone {
+  claim succeeds == db.is_visible_to(user, id)
+  claim if succeeds { result.id == id and db.is_faithful(result) }
+
   db.listing(db.place_to_read(user, id))
 }
 

@@ -37,6 +37,12 @@ export mutation confirm(user: User, edit db: State, edit tx: Tx, seen: Seen<Show
 
 // The caller's corrections to one place that are waiting for a second person.
 export query my_waiting(user: User?, db: State, place_id: Text) -> Map<Field, Text> by anyone {
+  claim if succeeds {
+    every field, value in result {
+      user is some(me) and db.has_said(me.id, place_id, field, value)
+    }
+  }
+
   var waiting = Map<Field, Text>()
   member = user else return waiting
   place = db.place_to_read(member, place_id)
