@@ -75,8 +75,18 @@ pub fn Detail.value(self) -> Text? {
 
 // The value that would be accepted if this report were struck, or restored if it's struck now.
 pub fn Detail.value_if_toggled(self, position: Size) -> Text? {
+  claim every after: Detail {
+    if after.is_toggled(self, position) { result == after.value_by_rule() }
+  }
+
   var votes = copy @votes
   votes[position].is_struck = not votes[position].is_struck
+  prove every after: Detail {
+    if after.is_toggled(self, position) { after.votes == votes }
+  } by {
+    prove every i in 0..votes.size { after.votes[i] == votes[i] }
+  }
+
   @reports[(try agreement.acceptances(votes).last()).first].value
 }
 

@@ -66,3 +66,15 @@ spec fn Detail.is_struck_or_alone(self, position: Size) -> Bool {
     or (not vote.is_opening
       and every i, other in @votes { i == position or other.value != vote.value })
 }
+
+// A detail's reports leave no choice of what to show.
+pub proof fn is_shown_one_way(one: Detail, other: Detail, shown: Accepted?, also_shown: Accepted?) {
+  require one.reports == other.reports
+  require one.is_shown_as(shown) and other.is_shown_as(also_shown)
+
+  claim shown == also_shown
+
+  prove every i in 0..one.votes.size { one.votes[i] == other.votes[i] }
+  prove one.votes == other.votes
+  prove identical(one, other)
+}

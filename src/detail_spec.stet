@@ -116,3 +116,14 @@ pub spec fn Detail.is_open(self, position: Size) -> Bool {
         and every other in @acceptances { not (accepted.second < other.second < position) })
   }
 }
+
+// ## Striking
+
+// The only difference is that one report has been struck, or restored.
+pub spec fn Detail.is_toggled(self, before: Detail, position: Size) -> Bool {
+  @reports.size == before.reports.size and every i, was in before.reports {
+    now = @reports[i]
+    now == Report { ..was, strike: now.strike }
+      and ((now.strike is none) != (was.strike is none)) == (i == position)
+  }
+}

@@ -2,7 +2,7 @@
 import calls { Seen }
 import server/backend { Staff, Tx }
 import ../share/field { Field }
-import ./detail { Reason }
+import ./detail { Detail, Reason }
 import ./state { State }
 
 pub data ReportId { place_id: Text, field: Field, position: Int }
@@ -12,6 +12,13 @@ pub data ReportId { place_id: Text, field: Field, position: Int }
 pub data Preview { report: ReportId, is_struck: Bool, value_now: Text?, value_after: Text? }
 
 export query preview(staff: Staff, db: State, report: ReportId) -> Preview {
+  claim if succeeds {
+    any saved: Detail {
+      db.holds(report.place_id, report.field, saved.reports)
+        and saved.value_by_rule() == result.value_now
+    }
+  }
+
   whole = db.whole_detail(staff, report.place_id, report.field)
   saved = whole.reports.get(report.position) else fail calls.not_found("There's no such report.")
   Preview {
@@ -29,16 +36,38 @@ export mutation strike(
   seen: Seen<Preview>,
   reason: Reason,
 ) {
+  claim db.differs_only_in(old db, seen.value.report.place_id, seen.value.report.field)
+  claim if succeeds and (old db).is_numbered() { seen.value.has_come_true(db) }
+
   report = seen.value.report
   seen.check_unchanged(preview(staff, db, report))
   if seen.value.is_struck { fail calls.invalid("That report is already struck.") }
   db.strike(staff, tx, report.stored_key(), reason)
+  prove if (old db).is_numbered() { seen.value.has_come_true(db) } by {
+    state.toggles_its_detail(old db, db, report.place_id, report.field, report.position)
+  }
 }
 
 export mutation restore(staff: Staff, edit db: State, seen: Seen<Preview>) {
+  claim db.differs_only_in(old db, seen.value.report.place_id, seen.value.report.field)
+  claim if succeeds and (old db).is_numbered() { seen.value.has_come_true(db) }
+
   report = seen.value.report
   seen.check_unchanged(preview(staff, db, report))
+  if not seen.value.is_struck { fail calls.invalid("That report isn't struck.") }
   db.restore(staff, report.stored_key())
+  prove if (old db).is_numbered() { seen.value.has_come_true(db) } by {
+    state.toggles_its_detail(old db, db, report.place_id, report.field, report.position)
+  }
+}
+
+// The value that the keeper was promised is the one that visitors are now sent.
+spec fn Preview.has_come_true(self, db: State) -> Bool {
+  db.is_numbered() and every saved: Detail {
+    if db.holds(@report.place_id, @report.field, saved.reports) {
+      saved.value_by_rule() == @value_after
+    }
+  }
 }
 
 fn ReportId.stored_key(self) -> state.ReportKey { (@place_id, @field.name, @position) }

@@ -136,3 +136,12 @@ test "a second keeper can't strike a report again, or restore it from a screen t
     expect lee.send(Server.keeping.restore(struck)) fails e and e.code == "changed_elsewhere"
   })
 }
+
+test "a report that isn't struck can't be restored, since its preview is of a strike" {
+  play(() => {
+    (id, (kim, _)) = (add_bakery(joined("ann")), invited("kim", :keeper))
+    seen = kim.send(Server.keeping.preview(ReportId { place_id: id, field: :phone, position: 0 }))
+    expect kim.send(Server.keeping.restore(Seen.of(seen))) fails e
+      and e.message == "That report isn't struck."
+  })
+}

@@ -17,6 +17,8 @@ export mutation add(
   field: Field,
   value: Text,
 ) -> Outcome {
+  claim db.differs_only_in(old db, place_id, field)
+
   place = db.place_to_report_on(user, place_id)
   (found, before) = (tidy(field, value), db.accepted(place, field)?.value)
   db.add_report(tx, place.id, field, found)
@@ -29,6 +31,8 @@ pub data ShownValue { place_id: Text, field: Field, value: Text }
 // "Still right" is about the value on her screen. If that has just been replaced, one tap would put
 // the new value in doubt, so she's asked to look again.
 export mutation confirm(user: User, edit db: State, edit tx: Tx, seen: Seen<ShownValue>) {
+  claim db.differs_only_in(old db, seen.value.place_id, seen.value.field)
+
   (place, field) = (db.place_to_report_on(user, seen.value.place_id), seen.value.field)
   accepted = db.accepted(place, field) else fail calls.invalid("There's no value to confirm now.")
   seen.check_unchanged(ShownValue { place_id: place.id, field, value: accepted.value })

@@ -10,7 +10,7 @@ import server/saved_state
 import server/store
 import ../share/field { Field }
 import ../share/listing { Accepted, Listing }
-import ./detail { Detail, Effect, Fate, Reason, Report, Strike }
+import ./detail { Detail, Effect, Fate, Reason, Report, Strike, is_shown_one_way }
 import ./roles { Role }
 
 // A form shows the message that follows each `where`.

@@ -24,6 +24,13 @@ pub spec fn State.holds(self, place_id: Str, field: Field, reports: [Report]) ->
   }
 }
 
+proof fn holds_each(db: State, id: Text, field: Field, saved: Detail) {
+  require db.is_numbered() and db.holds(id, field, saved.reports)
+
+  claim every i, report in saved.reports { db.reports.row((id, field.name, i)) == report }
+  claim db.reports.row((id, field.name, saved.reports.size)) is none
+}
+
 pub spec fn State.is_listed(self, place_id: Str) -> Bool {
   @places.row(place_id)?.is_hidden == false
 }
@@ -68,5 +75,69 @@ spec fn State.has_only_appended(self, before: State) -> Bool {
     (id, field, position) = key
     (had, has) = (before.report_count(id, field), @report_count(id, field))
     had <= has and (@reports.row(key) == before.reports.row(key) or had <= position < has)
+  }
+}
+
+// No place was added or hidden, and no other detail's reports were touched.
+pub spec fn State.differs_only_in(self, before: State, place_id: Str, field: Field) -> Bool {
+  identical(@places, before.places) and every key: ReportKey {
+    (key.0 == place_id and key.1 == field.name) or @reports.row(key) == before.reports.row(key)
+  }
+}
+
+// So every other detail shows just the value, the date and the mark that it did before.
+pub proof fn others_show_the_same(
+  before: State,
+  after: State,
+  changed: (Text, Field),
+  other: (Text, Field),
+  was: Accepted?,
+  now: Accepted?,
+) {
+  require before.is_numbered() and after.is_numbered()
+  require after.differs_only_in(before, changed.0, changed.1) and other != changed
+  require before.shows(other.0, other.1, was) and after.shows(other.0, other.1, now)
+
+  claim was == now
+
+  (id, field) = other
+  prove every one: Detail {
+    if before.holds(id, field, one.reports) and one.is_shown_as(was) { was == now }
+  } by {
+    prove every two: Detail {
+      if after.holds(id, field, two.reports) and two.is_shown_as(now) { was == now }
+    } by {
+      holds_each(before, id, field, one)
+      holds_each(after, id, field, two)
+      is_shown_one_way(one, two, was, now)
+    }
+  }
+}
+
+// Striking or restoring a row does that to the report at the same position in its detail.
+pub proof fn toggles_its_detail(
+  before: State,
+  after: State,
+  id: Text,
+  field: Field,
+  position: Size,
+) {
+  require before.is_numbered()
+  require after.reports.differs_only_at(before.reports, (id, field.name, position))
+  require before.reports.row((id, field.name, position)) is some(was)
+    and after.reports.row((id, field.name, position)) is some(now)
+    and now == Report { ..was, strike: now.strike }
+    and (now.strike is none) != (was.strike is none)
+
+  claim after.is_numbered()
+  claim every one: Detail {
+    every two: Detail {
+      if before.holds(id, field, one.reports) and after.holds(id, field, two.reports) {
+        two.is_toggled(one, position)
+      }
+    }
+  } by {
+    holds_each(before, id, field, one)
+    holds_each(after, id, field, two)
   }
 }
