@@ -7,7 +7,7 @@ Each has the answer that the app gives today.
 - **What does "independently" ask for?** That the second neighbor can't copy the first. So a correction is sealed until it's accepted. Keepers have to read reports to strike them, and are trusted not to copy one. Nothing stops two people from talking, or one person from joining with two email addresses.
 - **Does a strike undo a change?** Yes. The detail is worked out again with that report counting for nothing, so its value may go back, go blank, or go to one that two other people agreed on. The keeper is shown which before she strikes.
 - **If someone's latest report is struck, does her earlier one count again?** No. She had taken it back, so nothing of hers counts until she reports again.
-- **Are 555-0142 and 555 0142 the same?** Yes. A phone number's dashes, dots and brackets are saved as spaces, and a website is saved without `https://` or a final slash. In a name or an address, punctuation and accents count.
+- **Are 555-0142 and 555 0142 the same?** Yes. A phone number's dashes, dots and brackets are saved as spaces, and a website is saved without `https://` or a final slash. In a name or an address, punctuation and accents count. The dot on an i doesn't, since I is the capital of both i and the Turkish ı.
 - **Can neighbors outvote a doubt?** No. It stays until the value changes, its author reports again, or a keeper strikes it.
 
 ## Rules that must always hold

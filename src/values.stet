@@ -12,7 +12,11 @@ pub fn match_key(value: Str) -> Text {
     if not char.is_space() and not unicode.is_default_ignorable(char) { kept.push_char(char) }
   }
 
-  unicode.name_key(kept)
+  key = unicode.name_key(kept)
+  if key.is_ascii() { return key }
+
+  // Turkish pairs ı with I and i with İ, and other languages pair i with I, so all four are alike.
+  unicode.nfd(key).replace("ı", "i").replace("i\u{307}", "i")
 }
 
 // Returns what was typed as it will be saved, or refuses it with a message for the form's `input`.

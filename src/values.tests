@@ -8,6 +8,80 @@ test "anything else does" {
     != match_key("12 Elm St")
 }
 
+test "capitals make no difference to a Turkish name" {
+  expect match_key("Işık Market") == match_key("IŞIK MARKET")
+  expect match_key(each("İPEK", "I\u{307}pek")) == match_key("ipek")
+}
+
+fn chars_with(property: Str) -> List<Char> {
+  ranges = unicode.property_ranges(property) else panic("no such property")
+  var chars = List<Char>()
+  for range in ranges.chunks(2) {
+    for code in range[0]..=range[1] {
+      if Char.of(code) is some(char) { chars.push(char) }
+    }
+  }
+
+  chars
+}
+
+test "every letter matches its capital, its small form and its decomposed form" {
+  for char in chars_with("Cased") {
+    letter = "{char}"
+    for other in [unicode.upper(letter), unicode.lower(letter), unicode.nfd(letter)] {
+      expect match_key(other) == match_key(letter)
+    }
+  }
+}
+
+test "every space and invisible mark is ignored, and no other character is" {
+  set_time_limit(120s)
+  ignored = Set.of(chars_with("White_Space") + chars_with("Default_Ignorable_Code_Point"))
+  for char in chars_with("Assigned") {
+    expect (match_key("1{char}2") == match_key("12")) == ignored.has(char)
+  }
+}
+
+// Each of these is a different thing to write, however much it's like another.
+const distinct: List<Text> =
+  "a b e é è i í l n ñ o ö s ş σ ж о 店 0 1 2 ² ２ . , - – ' ’ & /".words().map(it => Text(it))
+
+test "accents, punctuation, order and repeats all count" {
+  pairs = distinct.flat_map(first => distinct.map(second => "{first}{second}"))
+  expect Set.of((distinct + pairs).map(it => match_key(it))).size == distinct.size + pairs.size
+}
+
+table Gap | text: Str {
+  nothing | ""
+  space   | " "
+  spaces  | "   "
+  tab     | "\t"
+  hard    | "\u{a0}"
+  unseen  | "\u{200b}"
+  mixed   | " \u{feff} "
+}
+
+// How someone else might type the same thing, with a gap or a capital at some position.
+data Quirk { position: u8, gap: Gap, is_capital: Bool }
+type Quirks = List<Quirk> where it.size <= 6
+
+fn retyped(text: Str, quirks: Quirks) -> Text {
+  var pieces = List<Text>()
+  for char in text.chars { pieces.push("{char}") }
+  pieces.push("")
+  for quirk in quirks {
+    edit piece = pieces[Int(quirk.position) % pieces.size]
+    cased = if quirk.is_capital { unicode.upper(piece) } else { unicode.lower(piece) }
+    piece = "{quirk.gap.text}{cased}"
+  }
+
+  pieces.join("")
+}
+
+test "any text matches itself, however it's spaced and capitalized" (text: Text, quirks: Quirks) {
+  expect match_key(retyped(text, quirks)) == match_key(text)
+}
+
 test "a phone number is saved with spaces" {
   expect tidy(:phone, each("555 010 0142", "(555) 010-0142", "555.010–0142 ")) == "555 010 0142"
   expect tidy(:phone, "\u{202a}+44 (0)20 7946 0958\u{202c}") == "+44 20 7946 0958"
