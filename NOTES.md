@@ -34,7 +34,8 @@ Who may see and do what:
 ## Other rules
 - A place's name, kind and whether it's still in business are details too, and change by the same rule.
 - An accepted value is shown as the first of its two reporters wrote it. A report that differs only in spacing or capitals backs it, and doesn't respell it.
-- Hours are picked and not typed, so the same hours always match. A closing time that isn't after the opening time is on the next day.
+- Hours are picked and not typed, so the same days and times match in whatever order they're entered. Two sets of hours that touch aren't joined into one. A closing time that isn't after the opening time is on the next day.
+- A value is saved without the invisible marks that reorder text, and "(0)" is dropped from a number that starts with +.
 - "No phone", "No website", "No storefront" and "No set hours" are values like any other.
 - A value is in doubt while a report that counts, made since it was accepted, says something else.
 - A value is twice checked while two or more people's reports back it and it isn't in doubt. With fewer, it's checked once.

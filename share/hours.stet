@@ -93,5 +93,11 @@ fn read_day(text: Str) -> Day? { Day.all.first_where(day => day.label == text) }
 
 fn read_span(text: Str) -> Span? {
   (opens, closes) = text.cut_text("–")
-  Span { opens: try TimeOfDay.parse(opens), closes: try TimeOfDay.parse(try closes) }
+  Span { opens: try read_time(opens), closes: try read_time(try closes) }
+}
+
+// This refuses seconds, which would be lost when the hours are written.
+fn read_time(text: Str) -> TimeOfDay? {
+  at = try TimeOfDay.parse(text)
+  if at.second == 0 and at.ms == 0 { at } else { none }
 }

@@ -29,8 +29,7 @@ pub fn tidy(field: Field, typed: Str, input: Str = "value") -> Text {
 type Unfit { why: Text }
 
 fn read_value(field: Field, text: Str) -> Text {
-  limit = if field is :hours { 400 } else { 120 }
-  if text.char_count() > limit { fail Unfit { why: "Keep it to {limit} characters." } }
+  check_length(field, text)
   wanted = match_key(text)
   if wanted.is_empty() { fail Unfit { why: "Enter the {field.noun}." } }
   if field.absent is some(absent) and match_key(absent) == wanted { return absent }
@@ -45,20 +44,41 @@ fn read_value(field: Field, text: Str) -> Text {
   }
 }
 
-// This also drops the marks that reverse text, since a value that has them shows something other
+fn check_length(field: Field, text: Str) {
+  limit = if field is :hours { 400 } else { 120 }
+  if text.char_count() > limit { fail Unfit { why: "Keep it to {limit} characters." } }
+}
+
+// This also drops the marks that reorder text, since a value that has them shows something other
 // than what it's compared by.
 fn single_spaced(typed: Str) -> Text {
   var spaced = ""
   for char in typed.chars {
-    if char is '\u{202a}'..='\u{202e}' | '\u{2066}'..='\u{2069}' { continue }
+    if char is '\u{61c}' | '\u{200e}' | '\u{200f}' | '\u{202a}'..='\u{202e}'
+        | '\u{2066}'..='\u{2069}' {
+      continue
+    }
+
     spaced.push_char(if char.is_space() or unicode.category(char) is :control { ' ' } else { char })
   }
 
   spaced.words().list().join(" ")
 }
 
+// A name keeps these, since some scripts are spelled with them.
+fn without_invisible_marks(text: Str) -> Text {
+  var visible = ""
+  for char in text.chars {
+    if not unicode.is_default_ignorable(char) { visible.push_char(char) }
+  }
+
+  single_spaced(visible)
+}
+
 // Dashes, dots and brackets are only ways to space a number, so they're saved as spaces.
-fn read_phone(text: Str) -> Text? {
+fn read_phone(typed: Str) -> Text? {
+  text = without_invisible_marks(typed).replace("( ", "(").replace(" )", ")")
+
   // In "+44 (0)20", the 0 isn't dialed.
   dialed = if text.has('+') { text.replace("(0)", " ") } else { Text(text) }
   var spaced = ""
@@ -67,7 +87,7 @@ fn read_phone(text: Str) -> Text? {
       spaced.push_char(char)
     } else if char is ' ' | '.' | '(' | ')' or unicode.category(char) is :dash_punctuation {
       spaced.push(' ')
-    } else if not unicode.is_default_ignorable(char) {
+    } else {
       return none
     }
   }
@@ -78,9 +98,10 @@ fn read_phone(text: Str) -> Text? {
 const host_chars = ascii_set_where(c => c is 'a'..='z' | '0'..='9' | '-')
 
 // A link gets https:// unless the value starts with http://, so only that one is kept.
-fn read_website(text: Str) -> Text? {
+fn read_website(typed: Str) -> Text? {
+  text = without_invisible_marks(typed)
   scheme = ["http://", "https://"].first_where(it => text.lower_ascii().starts_with(it)) else ""
-  address = text[scheme.size..].trim_suffix("/")
+  (address, _) = unicode.split_suffix_where(text[scheme.size..], char => char == '/')
   host = address.cut('/').0.lower_ascii()
   labels = host.split('.').list()
   is_host = labels.size >= 2
@@ -96,5 +117,8 @@ fn read_hours(text: Str) -> Text {
     fail Unfit { why: "{day.label} has two sets of hours that overlap." }
   }
 
-  hours.write(openings)
+  // A second neighbor's page will send them in this form, which can be the longer one.
+  written = hours.write(openings)
+  check_length(:hours, written)
+  written
 }

@@ -120,3 +120,111 @@ test "a place may have no phone, but a report can't be blank or endless" {
 test "a value can't be made to read backward" {
   expect tidy(:address, "\u{202e}12\u{202c}  Elm Street") == "12 Elm Street"
 }
+
+// With a right-to-left mark before each digit, "12" shows as "21", and still matches "12".
+test "no mark that reorders text is saved" {
+  for mark in chars_with("Bidi_Control") {
+    expect tidy(:address, "{mark}1{mark}2 Elm Street") == "12 Elm Street"
+  }
+}
+
+test "spacing doesn't change whether a 0 in brackets is dialed" {
+  expect tidy(:phone, each("+44 ( 0 ) 20 7946", "+44 (\u{200b}0)20 7946")) == "+44 20 7946"
+  expect tidy(:phone, "(0)20 7946") == "0 20 7946"
+}
+
+test "a website keeps no final slash, even behind an invisible mark" {
+  expect tidy(:website, each("example.com//", "example.com/\u{200b}")) == "example.com"
+}
+
+test "hours are refused if a second person couldn't give them as they'd be saved" {
+  expect tidy(:hours, "Mon 09:00:10–09:00:20, 09:00:30–09:00:40") fails e
+    and e.message == "Pick the days and the times."
+
+  shifts = "01:00–02:00, 03:00–04:00, 05:00–06:00, 07:00–08:00"
+  expect tidy(:hours, "Mon–Sun {shifts}; Tue 09:00–10:00; Thu 09:00–10:00; Sat 09:00–10:00") fails e
+    and e.message == "Keep it to 400 characters."
+}
+
+const samples: List<(Field, Text)> = [
+  (:title, "Işık Café"),
+  (:kind, "Food and drink"),
+  (:address, "12 Große Straße"),
+  (:address, "No storefront"),
+  (:phone, "+44 (0)20"),
+  (:phone, "(555) 010-01.42"),
+  (:website, "https://a.com/"),
+  (:website, "http://a.com/b/"),
+  (:entrance, "Step-free"),
+  (:status, "Closed for good"),
+  (:hours, "Mon–Tue 09:00–17:00"),
+]
+
+test "two reports still match once they're tidied, however each was typed" (quirks: Quirks) {
+  for (field, text) in samples {
+    saved = tidy(field, retyped(text, quirks)) catch _ {
+      // A website can't have a space in it, and hours are only read as the page writes them.
+      expect field is :website | :hours
+      continue
+    }
+
+    expect match_key(saved) == match_key(tidy(field, text))
+  }
+}
+
+// Random text is seldom a number or a website, so this builds text from their parts.
+const fragments: List<Text> = [
+  "https://",
+  "http://",
+  "a.com",
+  "/",
+  "B",
+  "+",
+  "(",
+  ")",
+  "0",
+  "555",
+  "-",
+  ".",
+  " ",
+  "\u{200b}",
+]
+
+test "a saved value can be reported again, and is saved alike" (picks: List<u8>, other: Text) {
+  built = picks.map(pick => fragments[Int(pick) % fragments.size]).join("")
+  for field in Field.all {
+    for typed in [copy other, copy built, "a.com{built}", "555{built}"] {
+      saved = tidy(field, typed) catch _ { continue }
+      expect tidy(field, saved) == saved and not match_key(saved).is_empty()
+    }
+  }
+}
+
+type Digit = Int where 0 <= it <= 9
+
+test "a phone number keeps each of its 3 to 15 digits" (keys: List<(Digit, u8)>, has_plus: Bool) {
+  separators: List<Text> = ["", " ", "-", ".", " (", "–"]
+  prefix = if has_plus { "+" } else { "" }
+  typed = prefix + keys.map(((digit, pick)) => "{digit}{separators[pick % 6]}").join("")
+  if 3 <= keys.size <= 15 {
+    expect tidy(:phone, typed).replace(" ", "") == prefix + keys.map(it => "{it.0}").join("")
+  } else {
+    expect tidy(:phone, typed) fails _
+  }
+}
+
+test "tidying a name or an address changes nothing that shows" (typed: Text) {
+  var visible = ""
+  for char in typed.chars {
+    if unicode.category(char) is not :control { visible.push_char(char) }
+  }
+
+  for field in [Field.title, :address] {
+    saved = tidy(field, typed) catch _ {
+      expect match_key(visible).is_empty() or typed.char_count() > 120
+      continue
+    }
+
+    expect match_key(saved) == match_key(visible)
+  }
+}
