@@ -1,11 +1,15 @@
+import calls { Seen }
 import server/access_test { Customer }
-import server/scenarios { anonymous }
+import server/scenarios { Reply, TestClient, anonymous, checkpoint }
 import server/two_worlds
-import ./account { joined, signed_in }
+import ./account { joined, mailed_code, signed_in }
+import ./keeping { ReportId }
 import ./main { play }
 import ./people { invited }
-import ./places { add_bakery }
-import ./reports
+import ./places { NewPlace, add_bakery, bakery }
+import ./reports { report_phone }
+import ./reset
+import ./desk
 
 // This fails if a user can see or change what's another's, or use what's only for keepers. It
 // finds each export by itself, and the list has those that are meant to be shared.
@@ -52,6 +56,8 @@ test "no other member, and no visitor, can tell what a correction says" with sce
       )
 
       expect bo.send(Server.reports.add(id, :phone, "555 0178")) == :waiting
+      try_previewing([bo, anonymous()], ReportId { place_id: id, field: :phone, position: 1 })
+      reset_passwords([bo, anonymous()])
     },
     except: ["POST /_calls/reports/add"],
   )
@@ -68,7 +74,93 @@ test "a visitor can't tell who backed a value" with scenarios {
       () => ann.post_call(backing),
       () => bo.post_call(backing),
     )
+
+    reset_passwords([anonymous()])
   })
+}
+
+test "no other member can tell if a correction goes back to an earlier value" with scenarios {
+  set_time_limit(5m)
+  two_worlds.run(
+    play,
+    worlds => {
+      (ann, bo) = (joined("ann"), joined("bo"))
+      id = add_bakery(bo)
+      for member in [copy ann, copy bo] { _ = report_phone(member, id, "555 0177") }
+      _ = worlds.secretly_either(
+        owner: ann,
+        outsiders: [bo, anonymous()],
+        () => ann.post_call(Server.reports.add(id, :phone, "555 0100")),
+        () => ann.post_call(Server.reports.add(id, :phone, "555 0199")),
+      )
+
+      expect report_phone(bo, id, "555 0178") == :waiting
+      try_previewing([bo, anonymous()], ReportId { place_id: id, field: :phone, position: 3 })
+      reset_passwords([bo, anonymous()])
+    },
+    except: ["POST /_calls/reports/add"],
+  )
+}
+
+test "no other member can tell why a report was struck, even one that agreed" with scenarios {
+  set_time_limit(5m)
+  two_worlds.run(play, worlds => {
+    (ann, bo, admin) = (joined("ann"), joined("bo"), signed_in("admin"))
+    report = ReportId { place_id: add_bakery(bo), field: :phone, position: 1 }
+    expect report_phone(ann, report.place_id, "555 0100") == :backed
+    seen = Seen.of(admin.send(Server.keeping.preview(report)))
+    _ = worlds.secretly_either(
+      owner: admin,
+      outsiders: [bo, anonymous()],
+      () => admin.post_call(Server.keeping.strike(seen, "She never called")),
+      () => admin.post_call(Server.keeping.strike(seen, "She owns it")),
+    )
+
+    struck = Seen.of(admin.send(Server.keeping.preview(report)))
+    for outsider in [copy bo, anonymous()] {
+      expect outsider.send(Server.keeping.restore(struck)) fails e
+        and e.kind is :forbidden | :signed_out
+    }
+
+    try_previewing([bo, anonymous()], report)
+    reset_passwords([bo, anonymous()])
+  })
+}
+
+test "only keepers can tell what a hidden place is called" with scenarios {
+  set_time_limit(5m)
+  two_worlds.run(play, worlds => {
+    (bo, admin) = (joined("bo"), signed_in("admin"))
+    _ = worlds.secretly_either(
+      owner: admin,
+      outsiders: [bo, anonymous()],
+      () => add_and_hide(admin, bakery),
+      () => add_and_hide(admin, NewPlace { ..bakery, title: "Oat Bakery" }),
+    )
+
+    _ = add_bakery(bo)  // It would tell if this were refused as a duplicate.
+    reset_passwords([bo, anonymous()])
+  })
+}
+
+fn add_and_hide(keeper: TestClient, place: NewPlace) -> Reply {
+  keeper.post_call(Server.keeping.set_hidden(keeper.send(Server.places.add(place)), true))
+}
+
+fn try_previewing(outsiders: [TestClient], report: ReportId) {
+  for outsider in outsiders {
+    expect outsider.send(Server.keeping.preview(report)) fails e
+      and e.kind is :forbidden | :signed_out
+  }
+}
+
+// two_worlds can't make up a mailed code, so this has each outsider use a real one.
+fn reset_passwords(outsiders: [TestClient]) {
+  for i, outsider in outsiders {
+    (_, since) = (joined("spare-{i}"), checkpoint())
+    outsider.send(Server.reset.send_link("spare-{i}@example.com"))
+    outsider.send(Server.reset.set_password(mailed_code("spare-{i}", since), "another-password"))
+  }
 }
 
 // List what a lower role may use after `except`, so that a route that's added later is refused too.
@@ -84,6 +176,21 @@ fn set_up_users(name: Str) -> Customer {
   expect signed_out.post("/_calls/sign_out", "").status() == 204
   ((clerk, _), (leaver, leaver_id)) =
     (invited("clerk-{name}", :keeper), invited("left-{name}", :keeper))
+
+  // A preview only works on a detail that has a report, so this place has every one.
+  place_id = user.send(Server.places.add(NewPlace {
+    ..bakery,
+    title: "{name}'s bakery",
+    hours: "Mon 09:00–17:00",
+    website: "{name}.example",
+    entrance: "Step-free",
+  }))
+
+  for field in Field.all {
+    _ = admin.send(Server.keeping.preview(ReportId { place_id, field, position: 0 }))
+  }
+
+  _ = admin.send(Server.desk.reports())
   Customer {
     people: [user],
     staff: [copy admin, copy clerk],  // They may see every user's data.
