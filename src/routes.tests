@@ -1,0 +1,172 @@
+// The whole server against a plain model. This covers what lies past the proofs: the outcome that a
+// reporter is told, that her list and her count miss nothing, and that each change is saved.
+import calls { Seen }
+import tasks
+import server/scenarios { kill, start }
+import ../share/field { Field }
+import ./account { joined, signed_in }
+import ./keeping { ReportId }
+import ./main { play }
+import ./places { add_bakery, shown }
+import ./reports { Outcome, report_phone }
+
+with scenarios
+
+type Neighbor = ann | bo | cy
+
+// The bakery is added with the first of these statuses, and with no entrance.
+table Topic | field: Field {
+  status    | :status
+  entrance  | :entrance
+}
+
+type Choice = Int where 0 <= it <= 2
+type Step = report(Topic, Neighbor, Choice) | toggle(Topic, u8) | crash
+type Steps = List<Step> where it.size <= 9  // Nobody reaches her daily limit in so few.
+
+data Word { neighbor: Neighbor, value: Text, is_opening: Bool = false, is_struck: Bool = false }
+
+// Each person's latest word backs the value, or is waiting, or is forgotten.
+data Board {
+  value: Text? = none,
+  backers: Set<Neighbor> = Set(),
+  waiting: Map<Neighbor, Text> = Map(),
+}
+
+fn board_after(words: [Word]) -> Board {
+  var board = Board {}
+  for word in words {
+    _ = board.backers.swap_remove(word.neighbor)
+    _ = board.waiting.swap_remove(word.neighbor)
+    if word.is_struck { continue }
+    if word.is_opening { board.value = word.value }
+    if board.value == word.value {
+      _ = board.backers.add(word.neighbor)
+    } else if Neighbor.all.first_where(it => board.waiting.get(it) == word.value) is some(first) {
+      board = Board { value: word.value, backers: Set.of([first, word.neighbor]) }
+    } else {
+      board.waiting[word.neighbor] = word.value
+    }
+  }
+
+  board
+}
+
+fn Board.text(self) -> Text {
+  value = @value else return "blank"
+  if @waiting.size > 0 { return "{value}, in_doubt" }
+  if @backers.size >= 2 { "{value}, twice_checked" } else { "{value}, unconfirmed" }
+}
+
+fn compare_with_model(steps: [Step]) {
+  (members, keeper) = (Neighbor.all.map(it => joined(it.name)), signed_in("admin"))
+  id = add_bakery(members[0])
+  var words: List<List<Word>> = [
+    [Word { neighbor: :ann, value: "In business", is_opening: true }],
+    [],
+  ]
+  for step in steps {
+    match step {
+      :report(topic, neighbor, choice) => {
+        value = copy topic.field.choices()[choice]
+        before = board_after(words[Int(topic)]).value
+        words[Int(topic)].push(Word { neighbor, value })
+        after = board_after(words[Int(topic)]).value
+        outcome: Outcome = if after != before {
+          :changed
+        } else if after == value {
+          :backed
+        } else {
+          :waiting
+        }
+
+        expect members[Int(neighbor)].send(Server.reports.add(id, topic.field, value)) == outcome
+      }
+      :toggle(topic, pick) => {
+        if words[Int(topic)].is_empty() { continue }
+        position = Int(pick) % words[Int(topic)].size
+        report = ReportId { place_id: id, field: topic.field, position }
+        seen = Seen.of(keeper.send(Server.keeping.preview(report)))
+        edit word = words[Int(topic)][position]
+        if word.is_struck {
+          keeper.send(Server.keeping.restore(seen))
+        } else {
+          keeper.send(Server.keeping.strike(seen, "A mistake"))
+        }
+
+        word.is_struck = not word.is_struck
+      }
+      :crash => {
+        kill()
+        start([])
+      }
+    }
+
+    boards = words.map(it => board_after(it))
+    for topic in Topic.all { expect shown(id, topic.field) == boards[Int(topic)].text() }
+    for neighbor in Neighbor.all {
+      member = members[Int(neighbor)]
+      listed = member.send(Server.checks.list()).flat_map(it => it.checks)
+      asked = listed.filter(it => it.topic is :second_check).map(it => it.field)
+      own = member.send(Server.reports.my_waiting(id))
+      expect member.send(Server.checks.count()) == asked.size
+      for topic in Topic.all {
+        board = boards[Int(topic)]
+        expect own.get(topic.field) == board.waiting.get(neighbor)
+        if topic is :entrance and boards[0].value == "Closed for good" {
+          expect listed.all(it => it.field is :status)
+          continue
+        }
+
+        expect listed.first_where(it => it.field == topic.field)?.my_waiting == own.get(topic.field)
+        if not board.backers.has(neighbor) {
+          is_unsure = board.waiting.size > 0 or (board.value is not none and board.backers.size < 2)
+          expect asked.has(topic.field) == (is_unsure and not board.waiting.has(neighbor))
+        }
+      }
+    }
+  }
+}
+
+test "the server agrees with a plain model" (steps: Steps) {
+  set_time_limit(5m)
+  play(() => compare_with_model(steps))
+}
+
+test "it agrees while a value changes, changes back, and has each report struck in turn" {
+  topic = each(Topic.status, :entrance)
+  var steps: List<Step> = [
+    :report(topic, :bo, 1),
+    :report(topic, :cy, 1),
+    :report(topic, :ann, 0),
+    :report(topic, :bo, 0),
+  ]
+
+  for position in 0..4 {
+    steps += [:toggle(topic, u8(position)), :toggle(topic, u8(position))]
+  }
+
+  play(() => compare_with_model(steps))
+}
+
+test "a strike that races with a second report does what its preview said, or nothing" {
+  play(() => {
+    (ann, keeper) = (joined("ann"), signed_in("admin"))
+    id = add_bakery(ann)
+    _ = report_phone(keeper, id, "555 0199")
+    report = ReportId { place_id: id, field: :phone, position: 1 }
+    striking = Server.keeping.strike(Seen.of(keeper.send(Server.keeping.preview(report))), "A typo")
+    simulate(only: [], () => {
+      statuses = tasks.map_index(2, i => {
+        if i == 0 {
+          keeper.post_call(striking).status()
+        } else {
+          ann.post_call(Server.reports.add(id, :phone, "555 0199")).status()
+        }
+      })
+
+      expect (statuses == [200, 200] and shown(id) == "555 0100, in_doubt")
+        or (statuses == [400, 200] and shown(id) == "555 0199, twice_checked")
+    })
+  })
+}
