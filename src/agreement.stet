@@ -31,7 +31,7 @@ pub fn acceptances(votes: [Vote]) -> List<Acceptance> {
   if votes.first() is some(vote) and vote.is_opening and not vote.is_struck { found.push(opening) }
   for second in 0..votes.size {
     invariant every k in 0..=found.size { misses_nothing(votes, found, k, second) }
-    invariant found == in_turn(votes, second)
+    invariant found == in_turn(votes, second)  // The loop keeps step with the spec.
 
     if seconded_by(votes, found.last(), second) is some(first) {
       found.push(Acceptance { first, second })

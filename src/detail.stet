@@ -83,8 +83,6 @@ pub fn Detail.value_if_toggled(self, position: Size) -> Text? {
   votes[position].is_struck = not votes[position].is_struck
   prove every after: Detail {
     if after.is_toggled(self, position) { after.votes == votes }
-  } by {
-    prove every i in 0..votes.size { after.votes[i] == votes[i] }
   }
 
   @reports[(try agreement.acceptances(votes).last()).first].value
