@@ -10,6 +10,7 @@ import ./places { NewPlace, add_bakery, bakery }
 import ./reports { report_phone }
 import ./reset
 import ./desk
+import ./history
 
 // This fails if a user can see or change what's another's, or use what's only for keepers. It
 // finds each export by itself, and the list has those that are meant to be shared.
@@ -61,6 +62,44 @@ test "no other member, and no visitor, can tell what a correction says" with sce
     },
     except: ["POST /_calls/reports/add"],
   )
+}
+
+// Above, Bo reports last, which would hide a leak of just the newest correction.
+test "that holds for the newest correction to any field" with scenarios {
+  set_time_limit(5m)
+  two_worlds.run(
+    play,
+    worlds => {
+      (ann, bo) = (joined("ann"), joined("bo"))
+      id = add_bakery(bo)
+      _ = worlds.secretly_either(
+        owner: ann,
+        outsiders: [bo, anonymous()],
+        () => correct_everything(ann, id, 1),
+        () => correct_everything(ann, id, 2),
+      )
+
+      try_previewing([bo, anonymous()], ReportId { place_id: id, field: :phone, position: 1 })
+      reset_passwords([bo, anonymous()])
+    },
+    except: ["POST /_calls/reports/add"],
+  )
+}
+
+fn correct_everything(member: TestClient, id: Str, choice: Int) -> Reply {
+  replies = Field.all.map(field => {
+    value: Text = match field {
+      :title | :address | :phone => "555 017{choice}"
+      :hours => "Mon 0{choice}:00–17:00"
+      :website => "rye{choice}.example"
+      :kind | :entrance | :status => copy field.choices()[choice]
+    }
+
+    member.post_call(Server.reports.add(id, field, value))
+  })
+
+  expect replies.all(reply => reply.status() == 200)
+  copy replies[0]
 }
 
 test "a visitor can't tell who backed a value" with scenarios {
