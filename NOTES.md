@@ -26,7 +26,7 @@ Who may see and do what:
 4. A report on one detail never changes another.
 5. Nobody can put a value of her own in a listed place by herself, not even a keeper or an admin.
 6. Nobody can report in my name, backdate a report, or rewrite or erase one.
-7. Only a keeper can strike or restore a report, and a struck report backs nothing and casts no doubt.
+7. Only a keeper can strike or restore a report, and a strike is in her own name. A struck report backs nothing and casts no doubt.
 8. Only I and the keepers can read a correction of mine that hasn't been accepted.
 9. A visitor never learns who reported anything.
 10. Only a keeper can hide a place or bring it back, and a place is never erased.
@@ -40,13 +40,15 @@ Who may see and do what:
 - A value is in doubt while a report that counts, made since it was accepted, says something else.
 - A value is twice checked while two or more people's reports back it and it isn't in doubt. With fewer, it's checked once.
 - "Last backed up" is the date of the newest report that backs the value and still counts. If there's none, it's the date that the value was accepted.
-- A member is asked to check a detail that's in doubt, a blank that someone has offered a value for, and a value with fewer than two backers. She isn't asked to second herself, or to answer the same doubt twice.
+- A member is asked to check a detail that's in doubt, a blank that someone has offered a value for, and a value with fewer than two backers. She isn't asked while a correction of her own is waiting, or if she backs the value and no doubt is newer than her report.
 - A value that nobody has backed up for 180 days is listed as getting old.
 - Of a place that has closed for good, only the status is put on anyone's list.
 - "Still right" is refused if the value has changed since it was shown, and a strike is refused if its effect has.
 - A place can't be added if a listed one has the same name and address.
 - In any 24 hours, a member can make 10 reports on one detail, and 500 in all, counting opening values.
 - A hidden place takes no reports, and only keepers can see it.
+- A report is open to every member if it got a value accepted, or backed the one that stood when it was made. Any other is sealed, and so is a struck one.
+- Only an unstruck report can be struck, and only a struck one restored.
 - A sealed report is listed without its author's name, though a member may work that out from which earlier report it superseded.
 - The keeper's desk has the newest 1,000 reports on listed places, and any older one that's waiting. A detail's history has them all.
 - The reason for a strike is shown only to the report's author and the keepers.

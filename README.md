@@ -20,23 +20,39 @@ It's written in Stet, and needs Node 22.15 or later to run this way. One test sc
 It also starts with no settings, but then has no admin. Anyone can join, with a code that's mailed to them, and `stet run` prints the mail.
 
 ## What's proved
-These hold for every input and every call that returns, taking the store and the Unicode library on trust.
+These hold for every input and every call that returns. They take on trust the store, the Unicode library, and the server's word for who is calling. Two values are "the same" if `match_key` says so, and that function is only tested.
 
-- **The rule** (src/agreement.stet). Apart from the values that a place was added with, a value is accepted exactly when two different people have given it since the current one was accepted, each in her latest report so far, with neither struck. Nobody can get a value accepted alone.
-- **The accepted value** (src/detail.stet) is that of an unstruck report, which either opened the place or matches another person's unstruck report.
-- **No mutation** (src/state.stet) makes a report in someone else's name, misdates one, slips one in before others, rewrites or erases one, adds one to a hidden place, gives opening values to a place that was already there, or erases a place. None lets anyone but a keeper or an admin strike or restore a report, or hide or restore a place. These are also checked on every save.
-- **A detail's history** (src/access.stet) opens someone else's report to a member only if its value matches one that has been accepted.
+**Of one detail's reports** (src/agreement.stet, src/detail.stet and src/detail_promises.stet):
+- **The rule.** Apart from the values that a place was added with, a value is accepted exactly when two different people have given it since the current one was accepted, each in her latest report so far, with neither struck. Nobody can get a value accepted alone.
+- **The value** is the one that was accepted last, as its first reporter wrote it, and is blank only if none has been. A new report changes it exactly when it matches another person's waiting correction.
+- **The mark, the date and who is asked for a second check** are just as NOTES.md defines them. A report that's struck, or that isn't its author's latest, backs nothing and casts no doubt.
+- **What a struck report says, or a correction that no other report matches,** makes no difference to the value, the mark, the date, who is asked, or how any report is labeled.
+
+**Of what the queries return,** going by all of a detail's saved reports and no others:
+- **The directory** (src/places.stet) has every listed place and no hidden one, each detail with that value, mark and date. A place's own page and its histories are refused exactly if it doesn't exist, or is hidden and the caller isn't a keeper.
+- **A history** (src/history.stet) has every report. It opens another person's to a member exactly if it's unstruck, and either got a value accepted or backed the one that stood when it was made. So she never reads another's waiting correction there, or the reason for striking another's report.
+- **A member's list and her waiting corrections** (src/checks.stet and src/reports.stet) hold no correction but her own. Her list has no hidden place, and calls an item a second check exactly if she should be asked for one.
+
+**Of the mutations:**
+- **A strike or a restore** (src/keeping.stet) that succeeds leaves the value that its preview gave.
+- **A report, a confirmation, a strike or a restore** touches no other detail's reports, and so leaves every other value, mark and date as it was.
+- **No mutation** (src/state.stet) makes a report or a strike in someone else's name, misdates a report, slips one in before others, rewrites or erases one, adds one to a hidden place, gives opening values to a place that was already there, or erases a place. None lets anyone but a keeper or an admin strike or restore a report, hide or restore a place, or set another person's name. Unlike the rest, this covers routes that are added later, and none may skip the proof.
+
+## What's checked as it runs
+- Each detail's reports are numbered from 0 with no gaps. That's checked on every save, and at a start on rows that another build may have saved. The proofs about queries, previews and other details rest on it.
+- The rules under "No mutation" are checked on every save too.
 
 ## What's only tested
-- That matching ignores spacing and capitals and nothing else that shows, and how values are tidied.
-- That each detail is worked out from its own reports, and that the queries send the value that was accepted last.
-- The marks, the dates, the lists of checks, the preview of a strike and the daily limits.
-- That no other route gives a member a sealed value or a hidden place, or tells a visitor who reported.
-- Accounts, and everything on the page, including stale screens, lost replies, races and crashes.
-- Its size. Values are worked out afresh on each read, and with 300 places and 10,000 reports the largest query took about 35 ms. A whole city's directory would need them cached.
+- That matching ignores spacing and capitals and nothing else that shows, apart from the dot on an i. It's tried on every assigned character, on look-alikes and on generated text.
+- That tidying keeps two matching reports matching, keeps a number's digits, and saves a value that can be reported again.
+- That a valid report or strike is taken, and saved as it was given, and what its reporter is told. That a member's list, its count and her waiting corrections leave nothing out. The server is compared with a plain model for these.
+- Values that are getting old, places that have closed, duplicates, the keeper's desk, the names and dates in a history, and the daily limits.
+- That no other route, and no refusal, gives a member a sealed value, the reason for a strike or a hidden place, or tells a visitor who reported. `reports/add` is only tried with a wrong guess, since a right one is meant to tell.
+- Accounts, that only keepers can call their queries, and everything on the page, including stale screens, lost replies, races and crashes.
+- Its size. Values are worked out afresh on each read, and with 300 places and 10,000 reports the largest query took under 35 ms. A whole city's directory would need them cached.
 
 ## Reading the code
-Start with src/agreement.stet, then src/detail.stet, src/state.stet and src/access.stet. The tables of places and reports are private to those last two. The screens are in site/src/, and share/ has what both sides use.
+Start with src/agreement.stet, then src/detail.stet, src/state.stet and src/access.stet. The tables of places and reports are private to those last two. src/detail_spec.stet and src/state_spec.stet define the words that the claims use. The screens are in site/src/, and share/ has what both sides use.
 
 The page uses Stet's look, data table, dialogs, toasts, tabs, menus and tooltips. It leaves out the combobox, since the search filters the cards in place and no list of choices is longer than eight. It has no use for shortcuts, as most checks are made on a phone, or for diff_view, as a value is too short to need one. The directory is cards and not a table, because visitors look up one place at a time.
 
