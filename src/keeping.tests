@@ -1,6 +1,6 @@
 import test_tabs { BrowserTab, css }
-import server/scenarios { anonymous, wait }
-import ./account { joined }
+import server/scenarios { TestClient, anonymous, wait }
+import ./account { joined, signed_in }
 import ./history { story }
 import ./main { play }
 import ./people { invited }
@@ -143,5 +143,38 @@ test "a report that isn't struck can't be restored, since its preview is of a st
     seen = kim.send(Server.keeping.preview(ReportId { place_id: id, field: :phone, position: 0 }))
     expect kim.send(Server.keeping.restore(Seen.of(seen))) fails e
       and e.message == "That report isn't struck."
+  })
+}
+
+fn seen_by(keeper: TestClient, place_id: Str, position: Int) -> Seen<Preview> {
+  Seen.of(keeper.send(Server.keeping.preview(ReportId { place_id, field: :phone, position })))
+}
+
+test "a strike doesn't bring back a correction that was taken back" {
+  play(() => {
+    (ann, bo, cy) = (joined("ann"), joined("bo"), joined("cy"))
+    (id, keeper) = (add_bakery(ann), signed_in("admin"))
+    _ = report_phone(ann, id, "555 0177")
+    for member in [bo, cy] { _ = report_phone(member, id, "555 0199") }
+
+    di = joined("di")
+    expect report_phone(di, id, "555 0177") == :waiting
+    expect report_phone(di, id, "555 0199") == :backed
+    keeper.send(Server.keeping.strike(seen_by(keeper, id, 2), "He never called"))
+    expect shown(id) == "555 0199, twice_checked"
+  })
+}
+
+test "nor does a restore" {
+  play(() => {
+    (ann, bo, keeper) = (joined("ann"), joined("bo"), signed_in("admin"))
+    id = add_bakery(ann)
+    _ = report_phone(bo, id, "555 0199")
+    keeper.send(Server.keeping.strike(seen_by(keeper, id, 1), "A typo"))
+
+    expect report_phone(ann, id, "555 0199") == :waiting
+    expect report_phone(ann, id, "555 0100") == :backed
+    keeper.send(Server.keeping.restore(seen_by(keeper, id, 1)))
+    expect shown(id) == "555 0100, in_doubt"
   })
 }
