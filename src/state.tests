@@ -105,3 +105,57 @@ test "a member can make 500 reports in 24 hours" {
   (author_id, later) = each(("bo", 0h), ("ann", 24h))
   db.check_daily_limit(saved_state.fake_tx(author_id, tx.now + later), adding: 500)
 }
+
+// ## Reports and strikes in any order
+
+type Neighbor = ann | bo | cy | di
+type Answer = a | b | c
+type Step = report(Neighbor, Answer) | toggle(u8)
+type Steps = List<Step> where it.size <= 40
+
+// Ann adds a place, and each step comes a day later. `watch` gets the detail before and after it.
+fn follow(steps: [Step], watch: fn(Detail, Detail)) {
+  var db = State {}, tx = saved_state.fake_tx("ann", Moment.epoch() + 24h)
+  id = db.add_place(edit tx, Map.of([Field.title], field => (field, Text("a"))))
+  for step in steps {
+    before = db.detail(id, :title)
+    match step {
+      :report(neighbor, answer) => {
+        tx = saved_state.fake_tx(neighbor.name, tx.now + 24h)
+        db.add_report(tx, id, :title, answer.name)
+      }
+      :toggle(pick) => _ = db.reports.update((id, "title", Int(pick) % before.reports.size), it => {
+        it.strike = if it.strike is none { Strike { keeper_id: "kim", reason: "No" } } else { none }
+      })
+    }
+
+    watch(before, db.detail(id, :title))
+  }
+}
+
+fn latest_reports(detail: Detail) -> List<Report> {
+  Map.of(detail.reports, report => (copy report.author_id, copy report)).values()
+}
+
+// The claims look at one list of reports at a time. This remembers what neighbors have been shown.
+test "a value that's new to everyone is in two people's latest reports" (steps: Steps) {
+  var published = Set<Text>()
+  follow(steps, (before, after) => {
+    for position, report in before.reports {
+      if before.effect(position) is not :unmatched { _ = published.add(report.value) }
+    }
+
+    for position, report in after.reports {
+      if after.effect(position) is :unmatched or published.has(report.value) { continue }
+      expect latest_reports(after).count(it => it.value == report.value and it.strike is none) >= 2
+    }
+  })
+}
+
+test "a correction that's taken back while it's waiting stays sealed" (steps: Steps) {
+  var taken_back = List<Size>()
+  follow(steps, (before, after) => {
+    taken_back += before.positions_of(:waiting).filter(it => after.fate(it) is :replaced)
+    for position in taken_back { expect after.effect(position) is :unmatched }
+  })
+}
