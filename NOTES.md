@@ -22,7 +22,7 @@ Who may see and do what:
 
 1. A value is replaced only when two different people report the same new value after the current one was accepted. When they do, it's replaced at once.
 2. Spacing and capitals make no difference to whether two reports are the same.
-3. Only my latest report on a detail counts. Changing my mind doesn't undo a change that has already been made.
+3. Only my latest report on a detail counts. Changing my mind doesn't undo a change that has already been made. But a correction that I take back while it's sealed is gone for good, whatever is struck or restored later.
 4. A report on one detail never changes another.
 5. Nobody can put a value of her own in a listed place by herself, not even a keeper or an admin.
 6. Nobody can report in my name, backdate a report, or rewrite or erase one.

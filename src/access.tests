@@ -10,7 +10,6 @@ import ./places { NewPlace, add_bakery, bakery }
 import ./reports { report_phone }
 import ./reset
 import ./desk
-import ./history
 
 // This fails if a user can see or change what's another's, or use what's only for keepers. It
 // finds each export by itself, and the list has those that are meant to be shared.

@@ -5,7 +5,13 @@
 // there's nothing that a mutation could overwrite, and a strike needs no code to undo a change.
 
 // A report, with just what the rule looks at. `value` has had its spacing and capitals removed.
-pub data Vote { author: Text, value: Text, is_opening: Bool = false, is_struck: Bool = false }
+pub data Vote {
+  author: Text,
+  value: Text,
+  is_opening: Bool = false,
+  is_struck: Bool = false,
+  is_withdrawn: Bool = false,  // Its author took it back before it had been matched.
+}
 
 // The positions of the two votes that got a value accepted. For an opening value, both are 0.
 pub data Acceptance { first: Size, second: Size }
@@ -52,12 +58,14 @@ fn seconded_by(votes: [Vote], current: Acceptance?, second: Size) -> Size? {
   }
 
   vote = votes[second]
-  if vote.is_struck { return none }
+  if vote.is_struck or vote.is_withdrawn { return none }
   if current is some(accepted) and votes[accepted.second].value == vote.value { return none }
 
   start = if current is some(accepted) { accepted.second + 1 } else { 0 }
   for first in start..second {
     invariant if first_to_agree(votes, current, second) is some(earliest) { first <= earliest }
+
+    if votes[first].is_withdrawn { continue }
 
     // If both are one person's, the second has replaced the first, which then doesn't count.
     if votes[first].value == vote.value and counts(votes, first, second + 1) {
@@ -87,6 +95,8 @@ pub spec fn agree(votes: [Vote], current: Acceptance?, first: Int, second: Int) 
     and votes[first].value == votes[second].value
     and not votes[first].is_struck
     and not votes[second].is_struck
+    and not votes[first].is_withdrawn
+    and not votes[second].is_withdrawn
     and (every between in first + 1..second { votes[between].author != votes[first].author })
     and (if current is some(accepted) {
       accepted.second < first and votes[accepted.second].value != votes[second].value
@@ -161,6 +171,20 @@ pub proof fn is_not_replaced(votes: [Vote], end: Size) {
   }
 
   if end > 0 { is_not_replaced(votes, end - 1) }
+}
+
+// Withdrawing a vote that got nothing accepted makes no difference to what has been.
+pub proof fn stands_without(votes: [Vote], others: [Vote], end: Size) {
+  require end <= votes.size and end <= others.size and has_opening(votes) == has_opening(others)
+  require every i in 0..end {
+    others[i] == votes[i]
+      or (others[i] == Vote { ..votes[i], is_withdrawn: true }
+        and every it in in_turn(votes, end) { it.first != i and it.second != i })
+  }
+
+  claim in_turn(votes, end) == in_turn(others, end)
+
+  if end > 0 { stands_without(votes, others, end - 1) }
 }
 
 // Two lists of votes have the same outcome if the same pairs agree in both.

@@ -14,6 +14,10 @@ pub data Report {
   at: Moment,
   is_opening: Bool = false,
   strike: Strike? = none,
+
+  // Whether its author's last report was still sealed when she made this one. That can't be worked
+  // out later, since a strike or a restore may change which reports match.
+  withdraws_last: Bool = false,
 }
 
 pub type Reason = Text
@@ -38,21 +42,37 @@ pub type Detail {
   acceptances: List<Acceptance>,
 }
   claim @votes.size == @reports.size
-  claim every i in 0..@votes.size { is_vote_for(@votes[i], @reports[i]) }
+  claim every i in 0..@votes.size { is_vote_for(@votes[i], @reports, i) }
   claim agreement.acceptances(@votes) returns _ and @acceptances == agreement.acceptances(@votes)
 
 pub fn Detail.new(take reports: List<Report>) -> Detail {
-  votes = reports.map(as_vote)
+  votes = List.filled_by(reports.size, position => as_vote(reports, position))
   Detail { acceptances: agreement.acceptances(votes), reports, votes }
 }
 
-fn as_vote(report: Report) -> Vote {
+fn as_vote(reports: [Report], position: Size) -> Vote {
+  claim is_vote_for(result, reports, position)
+
+  report = reports[position]
   Vote {
     author: report.author_id,
     value: match_key(report.value),
     is_opening: report.is_opening,
     is_struck: report.strike is not none,
+    is_withdrawn: is_withdrawn(reports, position),
   }
+}
+
+fn is_withdrawn(reports: [Report], position: Size) -> Bool {
+  claim result == was_taken_back_sealed(reports, position)
+
+  report = reports[position]
+  if report.is_opening { return false }
+  for later in position + 1..reports.size {
+    if reports[later].author_id == report.author_id { return reports[later].withdraws_last }
+  }
+
+  false
 }
 
 // The accepted value, as the first of its two reporters wrote it.
@@ -126,6 +146,9 @@ pub fn Detail.effect(self, position: Size) -> Effect {
   claim (result is not :unmatched) == @is_open(position)
   claim if @doubts(position) or @reports[position].strike is not none { result is :unmatched }
 
+  // No strike or restore gets a correction accepted, or opens it, once it has been taken back.
+  claim if was_taken_back_sealed(@reports, position) { result is :unmatched }
+
   vote = @votes[position]
   accepted = @acceptances.last_where(it => it.first <= position) else return :unmatched
   if position == accepted.second {
@@ -135,7 +158,7 @@ pub fn Detail.effect(self, position: Size) -> Effect {
   if position == accepted.first { return :proposed }
 
   standing = @acceptances.last_where(it => it.second < position) else return :unmatched
-  if not vote.is_struck and vote.value == @votes[standing.second].value {
+  if not vote.is_struck and not vote.is_withdrawn and vote.value == @votes[standing.second].value {
     :backed
   } else {
     :unmatched
@@ -162,6 +185,14 @@ pub fn Detail.positions_of(self, fate: Fate) -> List<Size> {
 
 fn Detail.latest_by(self, member_id: Str) -> Size? {
   @reports.find_last_where(report => report.author_id == member_id)
+}
+
+// The report to save when a member says what she has found.
+pub fn Detail.next_report(self, author_id: Str, value: Str, at: Moment) -> Report {
+  claim result == Report { author_id, value, at, withdraws_last: @is_last_sealed(author_id) }
+
+  withdraws_last = @latest_by(author_id) is some(last) and @effect(last) is :unmatched
+  Report { author_id, value, at, withdraws_last }
 }
 
 pub fn Detail.waiting_value_of(self, member_id: Str) -> Text? {

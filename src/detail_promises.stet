@@ -6,6 +6,7 @@ part of detail
 pub proof fn only_a_match_changes_it(before: Detail, after: Detail, report: Report) {
   require after.reports == before.reports + [report]
   require not report.is_opening and report.strike is none
+  require report.withdraws_last == before.is_last_sealed(report.author_id)
 
   claim every position, earlier in before.reports {
     if before.is_seconded(position, report) { after.value() == earlier.value }
@@ -15,9 +16,15 @@ pub proof fn only_a_match_changes_it(before: Detail, after: Detail, report: Repo
     == any position in 0..before.reports.size { before.is_seconded(position, report) }
 
   size = before.reports.size
-  prove every i in 0..size { after.votes[i] == before.votes[i] }
-  prove is_vote_for(after.votes[size], report)
-  agreement.stands_alike(before.votes, after.votes, size)
+  prove every i in 0..size {
+    after.votes[i] == before.votes[i]
+      or (after.votes[i] == Vote { ..before.votes[i], is_withdrawn: true }
+        and before.is_by(report.author_id, i)
+        and not before.is_open(i))
+  }
+
+  prove is_vote_for(after.votes[size], after.reports, size)
+  agreement.stands_without(before.votes, after.votes, size)
   agreement.is_not_replaced(before.votes, size)
   prove every i in 0..size {
     before.is_seconded(i, report) == agreement.agree(after.votes, before.standing(), i, size)

@@ -2,12 +2,24 @@
 // mustn't call the code that it judges, or one slip would change both.
 part of detail
 
-spec fn is_vote_for(vote: Vote, report: Report) -> Bool {
+spec fn is_vote_for(vote: Vote, reports: [Report], position: Int) -> Bool {
+  report = reports.get(position) else return false
   vote.author == report.author_id
     and match_key(report.value) returns _
     and vote.value == match_key(report.value)
     and vote.is_opening == report.is_opening
     and vote.is_struck == (report.strike is not none)
+    and vote.is_withdrawn == was_taken_back_sealed(reports, position)
+}
+
+// It's a correction, and its author's next report says that it was still sealed then.
+spec fn was_taken_back_sealed(reports: [Report], position: Int) -> Bool {
+  report = reports.get(position) else return false
+  not report.is_opening and any next in position + 1..reports.size {
+    reports[next].author_id == report.author_id
+      and reports[next].withdraws_last
+      and every between in position + 1..next { reports[between].author_id != report.author_id }
+  }
 }
 
 // ## The value
@@ -109,11 +121,20 @@ pub spec fn Detail.should_ask(self, member_id: Str) -> Bool {
 // Any member may read a report that got a value accepted, or that backed the value which stood when
 // it was made. It isn't enough that its value was accepted at some other time.
 pub spec fn Detail.is_open(self, position: Size) -> Bool {
+  if was_taken_back_sealed(@reports, position) { return false }
   position < @reports.size and @reports[position].strike is none and any accepted in @acceptances {
     position == accepted.first
       or (accepted.second <= position
         and @votes[position].value == @votes[accepted.second].value
         and every other in @acceptances { not (accepted.second < other.second < position) })
+  }
+}
+
+pub spec fn Detail.is_last_sealed(self, member_id: Str) -> Bool {
+  any own in 0..@reports.size {
+    @is_by(member_id, own)
+      and not @is_open(own)
+      and every later in own + 1..@reports.size { not @is_by(member_id, later) }
   }
 }
 

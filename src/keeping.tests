@@ -165,7 +165,7 @@ test "a strike doesn't bring back a correction that was taken back" {
   })
 }
 
-test "nor does a restore" {
+test "a restore doesn't bring one back either" {
   play(() => {
     (ann, bo, keeper) = (joined("ann"), joined("bo"), signed_in("admin"))
     id = add_bakery(ann)

@@ -24,13 +24,20 @@ type Choice = Int where 0 <= it <= 2
 type Step = report(Topic, Neighbor, Choice) | toggle(Topic, u8) | crash
 type Steps = List<Step> where it.size <= 9  // Nobody reaches her daily limit in so few.
 
-data Word { neighbor: Neighbor, value: Text, is_opening: Bool = false, is_struck: Bool = false }
+data Word {
+  neighbor: Neighbor,
+  value: Text,
+  is_opening: Bool = false,
+  is_struck: Bool = false,
+  is_withdrawn: Bool = false,
+}
 
 // Each person's latest word backs the value, or is waiting, or is forgotten.
 data Board {
   value: Text? = none,
   backers: Set<Neighbor> = Set(),
   waiting: Map<Neighbor, Text> = Map(),
+  matched: Set<Neighbor> = Set(),  // Those whose latest word has ever backed a value.
 }
 
 fn board_after(words: [Word]) -> Board {
@@ -38,15 +45,19 @@ fn board_after(words: [Word]) -> Board {
   for word in words {
     _ = board.backers.swap_remove(word.neighbor)
     _ = board.waiting.swap_remove(word.neighbor)
-    if word.is_struck { continue }
+    _ = board.matched.swap_remove(word.neighbor)
+    if word.is_struck or word.is_withdrawn { continue }
     if word.is_opening { board.value = word.value }
     if board.value == word.value {
       _ = board.backers.add(word.neighbor)
     } else if Neighbor.all.first_where(it => board.waiting.get(it) == word.value) is some(first) {
-      board = Board { value: word.value, backers: Set.of([first, word.neighbor]) }
+      backers = Set.of([first, word.neighbor])
+      board = Board { value: word.value, backers, matched: board.matched }
     } else {
       board.waiting[word.neighbor] = word.value
     }
+
+    for backer in board.backers { _ = board.matched.add(backer) }
   }
 
   board
@@ -69,10 +80,15 @@ fn compare_with_model(steps: [Step]) {
     match step {
       :report(topic, neighbor, choice) => {
         value = copy topic.field.choices()[choice]
-        before = board_after(words[Int(topic)]).value
+        before = board_after(words[Int(topic)])
+        if words[Int(topic)].find_last_where(it => it.neighbor == neighbor) is some(position) {
+          edit last = words[Int(topic)][position]
+          last.is_withdrawn = not last.is_opening and not before.matched.has(neighbor)
+        }
+
         words[Int(topic)].push(Word { neighbor, value })
         after = board_after(words[Int(topic)]).value
-        outcome: Outcome = if after != before {
+        outcome: Outcome = if after != before.value {
           :changed
         } else if after == value {
           :backed
@@ -145,6 +161,20 @@ test "it agrees while a value changes, changes back, and has each report struck 
   for position in 0..4 {
     steps += [:toggle(topic, u8(position)), :toggle(topic, u8(position))]
   }
+
+  play(() => compare_with_model(steps))
+}
+
+test "it agrees when someone reports again between a strike and its restore" {
+  (struck, neighbor) = each((0, Neighbor.ann), (1, :bo), (1, :cy), (2, :bo))
+  steps: List<Step> = [
+    :report(:status, :bo, 1),
+    :report(:status, :cy, 1),
+    :toggle(:status, u8(struck)),
+    :report(:status, neighbor, 2),
+    :crash,
+    :toggle(:status, u8(struck)),
+  ]
 
   play(() => compare_with_model(steps))
 }

@@ -202,13 +202,13 @@ pub fn State.add_place(edit self, edit tx: saved_state.Tx, opening: Map<Field, T
 
 pub fn State.add_report(edit self, tx: saved_state.Tx, place_id: Str, field: Field, value: Str) {
   @check_daily_limit(tx, adding: 1)
-  earlier = @reports.all().under((place_id, field.name)).values()
-  recent = earlier.count(report => report.author_id == tx.user_id and report.at > tx.now - 24h)
+  earlier = @detail(place_id, field)
+  recent = earlier.reports.count(it => it.author_id == tx.user_id and it.at > tx.now - 24h)
   if recent >= daily_limit_per_detail {
     fail calls.invalid("You've reported on this {recent} times in a day. Try tomorrow.")
   }
 
-  @append(place_id, field, Report { author_id: tx.user_id, value, at: tx.now })
+  @append(place_id, field, earlier.next_report(tx.user_id, value, tx.now))
 }
 
 fn State.append(edit self, place_id: Str, field: Field, take report: Report) {
