@@ -18,6 +18,9 @@ export mutation add(
   value: Text,
 ) -> Outcome {
   claim db.differs_only_in(old db, place_id, field)
+  claim if succeeds {
+    db.has_added(old db, tx, place_id, field, tidy(field, value))
+  }
 
   place = db.place_to_report_on(user, place_id)
   (found, before) = (tidy(field, value), db.accepted(place, field)?.value)
@@ -32,6 +35,9 @@ pub data ShownValue { place_id: Text, field: Field, value: Text }
 // the new value in doubt, so she's asked to look again.
 export mutation confirm(user: User, edit db: State, edit tx: Tx, seen: Seen<ShownValue>) {
   claim db.differs_only_in(old db, seen.value.place_id, seen.value.field)
+  claim if succeeds {
+    db.has_added(old db, tx, seen.value.place_id, seen.value.field, seen.value.value)
+  }
 
   (place, field) = (db.place_to_report_on(user, seen.value.place_id), seen.value.field)
   accepted = db.accepted(place, field) else fail calls.invalid("There's no value to confirm now.")

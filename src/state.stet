@@ -201,6 +201,8 @@ pub fn State.add_place(edit self, edit tx: saved_state.Tx, opening: Map<Field, T
 }
 
 pub fn State.add_report(edit self, tx: saved_state.Tx, place_id: Str, field: Field, value: Str) {
+  claim if succeeds { @has_added(old self, tx, place_id, field, value) }
+
   @check_daily_limit(tx, adding: 1)
   earlier = @detail(place_id, field)
   recent = earlier.reports.count(it => it.author_id == tx.user_id and it.at > tx.now - 24h)

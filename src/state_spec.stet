@@ -78,6 +78,25 @@ spec fn State.has_only_appended(self, before: State) -> Bool {
   }
 }
 
+// Her report is the one new row, and comes after that detail's others.
+pub spec fn State.has_added(
+  self,
+  before: State,
+  tx: saved_state.Tx,
+  place_id: Str,
+  field: Field,
+  value: Str,
+) -> Bool {
+  position = before.report_count(place_id, field.name)
+  if position > Int.max_value() { return false }
+  key = (Text(place_id), Text(field.name), position)
+  @reports.differs_only_at(before.reports, key) and any earlier: Detail {
+    withdraws_last = earlier.is_last_sealed(tx.user_id)
+    before.holds(place_id, field, earlier.reports)
+      and @reports.row(key) == Report { author_id: tx.user_id, value, at: tx.now, withdraws_last }
+  }
+}
+
 // No place was added or hidden, and no other detail's reports were touched.
 pub spec fn State.differs_only_in(self, before: State, place_id: Str, field: Field) -> Bool {
   identical(@places, before.places) and every key: ReportKey {
