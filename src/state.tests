@@ -1,5 +1,7 @@
 // These tests break each rule in `State.rules` on purpose. The mutations never do, so nothing else
 // would notice if a rule were weakened or removed.
+import sim
+
 const as_keeper = Role.keeper.rank()
 
 const first_key: ReportKey = ("bakery", "phone", 0)
@@ -158,4 +160,23 @@ test "a correction that's taken back while it's waiting stays sealed" (steps: St
     taken_back += before.positions_of(:waiting).filter(it => after.fate(it) is :replaced)
     for position in taken_back { expect after.effect(position) is :unmatched }
   })
+}
+
+// Returns the bytes that a read allocates, which follow its work and are the same on every machine.
+fn cost_of_reading(values: [Text]) -> Int {
+  var db = sample_state()
+  for day, value in values {
+    db.add_report(saved_state.fake_tx("bo", Moment.epoch() + 24h * day), "bakery", :title, value)
+  }
+
+  sim.bytes_allocated(() => { expect db.detail("bakery", :title).accepted() is none })
+}
+
+// Both are 336 bytes, but the Greek letter is among the slowest to compare.
+test "corrections that were taken back cost a reader no more for being hard to compare" {
+  [plain, hard] = ["abc", "ᾂ"].map(letters => {
+    cost_of_reading(List.filled_by(100, number => "{letters.repeat(112)}{number}"))
+  }) else panic("there are two")
+
+  expect hard <= plain + plain / 2
 }
