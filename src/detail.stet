@@ -53,6 +53,9 @@ pub fn Detail.new(take reports: List<Report>) -> Detail {
 fn as_vote(reports: [Report], position: Size) -> Vote {
   claim is_vote_for(result, reports, position)
 
+  // One member can pile these up without end, and making a key is most of what a read costs.
+  claim if result.is_withdrawn { match_key never called }
+
   report = reports[position]
   Vote {
     author: report.author_id,
