@@ -10,7 +10,7 @@ pub data Vote {
   value: Text,
   is_opening: Bool = false,
   is_struck: Bool = false,
-  is_withdrawn: Bool = false,  // Its author took it back before it had been matched.
+  is_withdrawn: Bool = false,  // Its author took it back unmatched, so `value` isn't needed.
 }
 
 // The positions of the two votes that got a value accepted. For an opening value, both are 0.
@@ -178,7 +178,7 @@ pub proof fn stands_without(votes: [Vote], others: [Vote], end: Size) {
   require end <= votes.size and end <= others.size and has_opening(votes) == has_opening(others)
   require every i in 0..end {
     others[i] == votes[i]
-      or (others[i] == Vote { ..votes[i], is_withdrawn: true }
+      or (others[i] == Vote { ..votes[i], value: "", is_withdrawn: true }
         and every it in in_turn(votes, end) { it.first != i and it.second != i })
   }
 

@@ -56,17 +56,17 @@ fn as_vote(reports: [Report], position: Size) -> Vote {
   // One member can pile these up without end, and making a key is most of what a read costs.
   claim if result.is_withdrawn { match_key never called }
 
-  report = reports[position]
+  (report, is_withdrawn) = (reports[position], was_withdrawn(reports, position))
   Vote {
     author: report.author_id,
-    value: match_key(report.value),
+    value: if is_withdrawn { "" } else { match_key(report.value) },
     is_opening: report.is_opening,
     is_struck: report.strike is not none,
-    is_withdrawn: is_withdrawn(reports, position),
+    is_withdrawn,
   }
 }
 
-fn is_withdrawn(reports: [Report], position: Size) -> Bool {
+fn was_withdrawn(reports: [Report], position: Size) -> Bool {
   claim result == was_taken_back_sealed(reports, position)
 
   report = reports[position]

@@ -18,7 +18,7 @@ pub proof fn only_a_match_changes_it(before: Detail, after: Detail, report: Repo
   size = before.reports.size
   prove every i in 0..size {
     after.votes[i] == before.votes[i]
-      or (after.votes[i] == Vote { ..before.votes[i], is_withdrawn: true }
+      or (after.votes[i] == Vote { ..before.votes[i], value: "", is_withdrawn: true }
         and before.is_by(report.author_id, i)
         and not before.is_open(i))
   }
@@ -37,10 +37,11 @@ spec fn Detail.is_seconded(self, position: Size, by_report: Report) -> Bool {
     and match_key(@reports[position].value) == match_key(by_report.value)
 }
 
-// What a report says makes no difference to anyone else if it's struck, or if it's a correction
-// that no other report matches. So it can't be worked out from a mark, a date, a history or a list.
+// What a report says makes no difference to anyone else if it's struck or withdrawn, or if it's a
+// correction that no other report matches. So it can't be worked out from a mark, a date, a history
+// or a list.
 pub proof fn sealed_words_change_nothing(one: Detail, other: Detail, sealed: Size, member_id: Str) {
-  require one.is_struck_or_alone(sealed) and other.is_struck_or_alone(sealed)
+  require one.is_void_or_alone(sealed) and other.is_void_or_alone(sealed)
   require one.reports.size == other.reports.size
   require every i, report in one.reports { i == sealed or other.reports[i] == report }
   require other.reports[sealed]
@@ -66,9 +67,10 @@ pub proof fn sealed_words_change_nothing(one: Detail, other: Detail, sealed: Siz
   prove one.is_answered_by(member_id) == other.is_answered_by(member_id)
 }
 
-spec fn Detail.is_struck_or_alone(self, position: Size) -> Bool {
+spec fn Detail.is_void_or_alone(self, position: Size) -> Bool {
   vote = @votes.get(position) else return false
   vote.is_struck
+    or vote.is_withdrawn
     or (not vote.is_opening
       and every i, other in @votes { i == position or other.value != vote.value })
 }

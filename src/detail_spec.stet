@@ -5,8 +5,11 @@ part of detail
 spec fn is_vote_for(vote: Vote, reports: [Report], position: Int) -> Bool {
   report = reports.get(position) else return false
   vote.author == report.author_id
-    and match_key(report.value) returns _
-    and vote.value == match_key(report.value)
+    and (if vote.is_withdrawn {
+      vote.value == ""
+    } else {
+      match_key(report.value) returns _ and vote.value == match_key(report.value)
+    })
     and vote.is_opening == report.is_opening
     and vote.is_struck == (report.strike is not none)
     and vote.is_withdrawn == was_taken_back_sealed(reports, position)
