@@ -124,3 +124,11 @@ test "a newcomer joins and adds a place, and is told of her mistakes" with test_
     expect anonymous().send(Server.places.list()).size == 1
   })
 }
+
+test "hours from one morning to the next aren't shown as the whole first day" with test_tabs {
+  play(() => {
+    id = joined("ann").send(Server.places.add(NewPlace { ..bakery, hours: "Sat 09:00–09:00" }))
+    expect open_tab("/places/{id}").texts(css("[data-field=hours] .value"))
+      == ["Sat 9:00 AM–9:00 AM"]
+  })
+}
