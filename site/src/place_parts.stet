@@ -99,7 +99,10 @@ pub view Value(field: Field, value: Str) {
 }
 
 fn span_text(span: hours.Span) -> Text {
-  if span.opens == span.closes { return "24 hours" }
+  if span.opens == span.closes and span.opens.hour == 0 and span.opens.minute == 0 {
+    return "24 hours"
+  }
+
   "{locale.time(span.opens)}–{locale.time(span.closes)}"
 }
 
