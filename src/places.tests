@@ -132,3 +132,12 @@ test "hours from one morning to the next aren't shown as the whole first day" wi
       == ["Sat 9:00 AM–9:00 AM"]
   })
 }
+
+test "a visitor finds a number that she types with dots, or a link that she pastes" with test_tabs {
+  play(() => {
+    _ = joined("ann").send(Server.places.add(NewPlace { ..bakery, website: "rye.example" }))
+    tab = open_tab("/")
+    tab.type("Search", each("555.0100", "https://rye.example/"))
+    expect tab.texts(css("li h2")) == ["Rye Bakery"]
+  })
+}
