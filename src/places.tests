@@ -2,6 +2,7 @@ import test_tabs { BrowserTab, css, open_tab }
 import server/scenarios { TestClient, anonymous, wait }
 import ./account { join_by_form, joined }
 import ./main { play }
+import ./values { chars_with }
 
 with scenarios
 
@@ -139,5 +140,34 @@ test "a visitor finds a number that she types with dots, or a link that she past
     tab = open_tab("/")
     tab.type("Search", each("555.0100", "https://rye.example/"))
     expect tab.texts(css("li h2")) == ["Rye Bakery"]
+  })
+}
+
+// The ways to write a number come from the server, so this fails if it learns one that the search
+// doesn't.
+test "each way to report a place's number or website finds it, and no other" with test_tabs {
+  play(() => {
+    (ann, phone) = (joined("ann"), "+44 121 496")
+    _ = ann.send(Server.places.add(NewPlace { ..bakery, phone, website: "rye.example/menu" }))
+    _ = ann.send(Server.places.add(NewPlace { ..bakery, title: "Deli", website: "deli.example" }))
+
+    var searches: List<Text> = [
+      "+44 (0)121 496", "+44 ( 0 ) 121496", "HTTPS://rye.example/menu//", "http://rye.example/menu",
+    ]
+    for property in ["Punctuation", "Symbol", "Space_Separator", "Bidi_Control", "Join_Control"] {
+      for gap in chars_with(property) {
+        typed = "+44{gap}121{gap}496"
+        saved = tidy(:phone, typed) catch _ { continue }
+        if match_key(saved) == match_key(phone) { searches.push(typed) }
+      }
+    }
+
+    tab = open_tab("/")
+    missed = searches.filter(search => {
+      tab.type("Search", search)
+      tab.texts(css("li h2")) != ["Rye Bakery"]
+    })
+
+    expect missed == []
   })
 }

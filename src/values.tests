@@ -13,7 +13,7 @@ test "capitals make no difference to a Turkish name" {
   expect match_key(each("İPEK", "I\u{307}pek")) == match_key("ipek")
 }
 
-fn chars_with(property: Str) -> List<Char> {
+pub fn chars_with(property: Str) -> List<Char> {
   ranges = unicode.property_ranges(property) else panic("no such property")
   var chars = List<Char>()
   for range in ranges.chunks(2) {
