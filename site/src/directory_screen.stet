@@ -2,6 +2,7 @@
 import icons { Icon }
 import locale
 import text_search
+import unicode
 import ../../share/field { Field, Kind, closed_for_good }
 import ../../share/listing { Accepted, Listing }
 import ../../src/places
@@ -53,12 +54,22 @@ fn in_order(take listings: List<Listing>) -> List<Listing> {
 fn matches(place: Listing, search: Str) -> Bool {
   words =
     [Field.title, :kind, :address, :website, :entrance].filter_map(field => place.value(field))
-  text = without_dashes("{words.join(" ")} {(place.value(:phone) else "").replace(" ", "")}")
-  without_dashes(search).words().list().all(word => text_search.contains(text, word))
+  text = "{words.join(" ")} {(place.value(:phone) else "").replace(" ", "")}"
+  search_words(search).all(word => text_search.contains(text, word))
 }
 
-// This lets "(555) 0142" and "555-0142" find a number that's saved with spaces.
-fn without_dashes(text: Str) -> Text { text.replace("-", " ").replace("(", " ").replace(")", " ") }
+// Leaves out whatever a number or a website may have been saved without.
+fn search_words(search: Str) -> List<Text> {
+  bare = search.lower_ascii().replace("https://", " ").replace("http://", " ")
+  var spaced = ""
+  for char in bare.replace("( ", "(").replace(" )", ")").replace("(0)", " ").chars {
+    is_gap = char is '.' | '(' | ')' | '/'
+      or unicode.category(char) is :dash_punctuation | :space_separator | :format
+    spaced.push_char(if is_gap { ' ' } else { char })
+  }
+
+  spaced.words().map(word => Text(word))
+}
 
 view Legend() {
   <dl class="legend">
