@@ -171,3 +171,12 @@ test "each way to report a place's number or website finds it, and no other" wit
     expect missed == []
   })
 }
+
+test "hours are still there after No set hours is ticked by mistake" with test_tabs {
+  play(() => {
+    tab = joined("ann").open_tab("/add")
+    tab.type("Opens, line 1", "07:30")
+    for _ in 0..2 { tab.click("No set hours") }
+    expect tab.value("Opens, line 1") == "07:30"
+  })
+}
