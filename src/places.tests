@@ -180,3 +180,33 @@ test "hours are still there after No set hours is ticked by mistake" with test_t
     expect tab.value("Opens, line 1") == "07:30"
   })
 }
+
+test "each field that a place may lack is saved as it's last shown, however often that's ticked"
+    with test_tabs {
+  play(() => {
+    (tab, ticks) = (joined("ann").open_tab("/add"), each(0..4))
+    tab.type("Name", "Rye Bakery")
+    tab.type("Kind", "Shops")
+    tab.type("Address", "12 Elm Street")
+    tab.type("Phone", "555 0100")
+    tab.type("Website", "rye.example")
+    tab.click("Mon, line 1")
+    tab.type("Opens, line 1", "07:30")
+
+    // Half a line mustn't stop the form once it's out of sight.
+    is_absent = ticks % 2 == 1
+    if not is_absent { tab.type("Closes, line 1", "15:00") }
+    absent = Field.all.filter_map(field => field.absent.map(it => Text(it)))
+    for label in absent {
+      for _ in 0..ticks { tab.click(label) }
+    }
+
+    tab.click("Add to the directory")
+    entered: List<Text> = ["12 Elm Street", "555 0100", "Mon 07:30–15:00", "rye.example"]
+    saved = anonymous().send(Server.places.list()).flat_map(place => {
+      Field.all.filter(field => field.absent is not none).filter_map(field => place.value(field))
+    })
+
+    expect saved == if is_absent { absent } else { entered }
+  })
+}
