@@ -40,6 +40,7 @@ h2 { font-family: var(--font-heading); font-size: 1.375rem }
 .new-place { width: 100%; max-width: 44rem; margin-inline: auto; gap: 1.5rem }
 .value-input { display: grid; grid-template-columns: minmax(0, 1fr); gap: 0.375rem }
 .value-input > * { margin: 0 }
+.value-input[hidden] { display: none }
 
 /* Signing in */
 .sign-in { width: 100%; max-width: 24rem; margin-inline: auto }

@@ -201,6 +201,7 @@ test "each field that a place may lack is saved as it's last shown, however ofte
       for _ in 0..ticks { tab.click(label) }
     }
 
+    expect tab.is_visible("Add other days or times") == not is_absent
     tab.click("Add to the directory")
     entered: List<Text> = ["12 Elm Street", "555 0100", "Mon 07:30–15:00", "rye.example"]
     saved = anonymous().send(Server.places.list()).flat_map(place => {
