@@ -5,7 +5,7 @@ import ./history { story }
 import ./main { play }
 import ./people { invited }
 import ./places { add_bakery, shown }
-import ./reports { report_phone }
+import ./reports { report_phone, tap_beside_dialog }
 import ./checks
 
 with scenarios, test_tabs
@@ -143,6 +143,16 @@ test "a report that isn't struck can't be restored, since its preview is of a st
     seen = kim.send(Server.keeping.preview(ReportId { place_id: id, field: :phone, position: 0 }))
     expect kim.send(Server.keeping.restore(Seen.of(seen))) fails e
       and e.message == "That report isn't struck."
+  })
+}
+
+test "a tap beside the dialog doesn't throw away a strike's reason" {
+  play(() => {
+    tab = signed_in("admin").open_tab("/places/{add_bakery(joined("ann"))}/phone")
+    tab.click("Strike ann's 555 0100")
+    tab.type("Reason, which its author can read", "That's the fax.")
+    tap_beside_dialog(tab)
+    expect tab.count(css("dialog")) == 1 and tab.value(css("dialog input")) == "That's the fax."
   })
 }
 

@@ -199,3 +199,35 @@ test "Still right is refused if the change overtakes it" with test_tabs {
     expect shown(id) == "555 0199, twice_checked"
   })
 }
+
+test "a tap beside the dialog doesn't throw away a correction" with test_tabs {
+  play(() => {
+    ann = joined("ann")
+    tab = ann.open_tab("/places/{add_bakery(ann)}")
+    tab.click("Correct it: phone number of Rye Bakery")
+    tab.type("Phone", "555 0199")
+    tap_beside_dialog(tab)
+    expect tab.count(css("dialog")) == 1 and tab.value("Phone") == "555 0199"
+  })
+}
+
+test "a tap beside the dialog doesn't throw away the form to join" with test_tabs {
+  play(() => {
+    tab = open_tab("/")
+    tab.click("Join or sign in")
+    tab.click("Create an account")
+    tab.type("Email", "ann@example.com")
+    tab.type("Name", "ann")
+    tab.type("Password", "a-password")
+    tab.click("Join")
+    tap_beside_dialog(tab)
+    expect tab.is_visible("We've emailed you a code.")
+  })
+}
+
+// This runs its test in Chromium, since the simulated browser has no layout.
+pub fn tap_beside_dialog(tab: BrowserTab) {
+  tab.point_at(css("dialog"), -20.0, -20.0)
+  tab.pointer_down()
+  tab.pointer_up()
+}

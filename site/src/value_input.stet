@@ -19,7 +19,9 @@ pub view ValueInput(field: Field, name: HtmlName, current: Text? = none) {
       <Control field={field} name={name} current={current}/>
     </fieldset>
     if field.absent is some(absent) {
-      if @is_absent { <label>{field.label} <input name={name} value={absent} readonly/></label> }
+      if @is_absent {
+        <label>{field.label} <input name={name} value={absent} readonly/></label>
+      }
       <label><input type="checkbox" checked={edit @is_absent}/>{absent}</label>
     }
   </fieldset>
