@@ -150,6 +150,7 @@ test "a tap beside the dialog doesn't throw away a strike's reason" {
   play(() => {
     tab = signed_in("admin").open_tab("/places/{add_bakery(joined("ann"))}/phone")
     tab.click("Strike ann's 555 0100")
+    expect tab.is_focused("Reason, which its author can read")
     tab.type("Reason, which its author can read", "That's the fax.")
     tap_beside_dialog(tab)
     expect tab.count(css("dialog")) == 1 and tab.value(css("dialog input")) == "That's the fax."

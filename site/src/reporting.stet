@@ -47,7 +47,7 @@ view ConfirmButton(subject: Subject, current: Text) {
 }
 
 pub view ReportDialog(subject: Subject, on.close) {
-  <dialog.Dialog aria-label="What did you find?" on.close={on.close()}>
+  <dialog.AlertDialog aria-label="What did you find?" on.close={on.close()}>
     // allow(unchecked-edit): A report is added beside the others, and overwrites nothing.
     <form
       key={"{subject.place_id} {subject.field.name}"}
@@ -74,7 +74,7 @@ pub view ReportDialog(subject: Subject, on.close) {
         <button type="button" on.click={on.close()}>"Cancel"</button>
       </footer>
     </form>
-  </dialog.Dialog>
+  </dialog.AlertDialog>
 }
 
 fn thank(outcome: Outcome) { toasts.show(thanks(outcome), kind: :success) }

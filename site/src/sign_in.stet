@@ -12,12 +12,12 @@ pub view SignInButton(children: view(), ...button) {
 
   <button on.click={@is_open = true} ...>children()</button>
   if @is_open {
-    <dialog.Dialog aria-label="Welcome" class="sign-in-dialog" on.close={@is_open = false}>
+    <dialog.AlertDialog aria-label="Welcome" class="sign-in-dialog" on.close={@is_open = false}>
       <SignInForm/>
       <button class="ghost icon" aria-label="Close" on.click={@is_open = false}>
         <Icon name={icons.x}/>
       </button>
-    </dialog.Dialog>
+    </dialog.AlertDialog>
   }
 }
 

@@ -24,7 +24,7 @@ pub view StrikeButton(target: Target, on.choose: Target) {
 pub view StrikeDialog(target: Target, on.close) {
   live preview = Server.keeping.preview(target.report)
 
-  <dialog.Dialog aria-label="{target.verb()} this report?" on.close={on.close()}>
+  <dialog.AlertDialog aria-label="{target.verb()} this report?" on.close={on.close()}>
     <div class="stack">
       <h2>"{target.verb()} this report?"</h2>
       <div class="quoted">
@@ -38,9 +38,11 @@ pub view StrikeDialog(target: Target, on.close) {
           <p role="status">"That has just been done."</p>
           <button on.click={on.close()}>"Close"</button>
         }
+      } else {
+        <button on.click={on.close()}>"Cancel"</button>
       }
     </div>
-  </dialog.Dialog>
+  </dialog.AlertDialog>
 }
 
 view DecisionForm(preview: Preview, on.close) {
