@@ -61,3 +61,13 @@ test "a report is saved once, even if the server crashes or its disk fails" {
     expect ann.send(Server.history.list(id, :phone)).size == 2
   })
 }
+
+test "the keyboard can find out what a report's badge means" with test_tabs {
+  play(() => {
+    ann = joined("ann")
+    tab = ann.open_tab("/places/{add_bakery(ann)}/phone")
+    tab.press_in(css(".value a"), "tab")
+    wait(1s)
+    expect tab.is_visible("It agrees with the accepted value.")
+  })
+}
