@@ -71,3 +71,26 @@ test "the keyboard can find out what a report's badge means" with test_tabs {
     expect tab.is_visible("It agrees with the accepted value.")
   })
 }
+
+test "every tooltip on every screen is on something that Tab stops at" with test_tabs {
+  play(() => {
+    id = add_bakery(joined("ann"))
+    tab = signed_in("admin").open_tab("/")
+    screens: List<Text> = [
+      "/",
+      "/add",
+      "/checks",
+      "/desk",
+      "/people",
+      "/account",
+      "/places/{id}",
+      "/places/{id}/phone",
+    ]
+    mouse_only = screens.filter(screen => {
+      tab.visit(screen)
+      tab.count(css("[data-tip]:not(a):not(button):not([tabindex='0'])")) > 0
+    })
+
+    expect mouse_only == []
+  })
+}
