@@ -71,6 +71,7 @@ pub view FateBadge(fate: Fate) {
     class.warning={fate is :waiting}
     class.danger={fate is :struck}
     data-tip={fate_meaning(fate)}
+    tabindex="0"
   >
     {fate_label(fate)}
   </span>
