@@ -4,8 +4,15 @@
 Each has the answer that the app gives today.
 
 - **Where does a first value come from?** Whoever adds a place gives its opening values, which show at once, marked as checked once. A detail that she leaves blank takes two neighbors to fill in, like any other change.
-- **What does "independently" ask for?** That the second neighbor can't copy the first. So a correction is sealed until it's accepted. Keepers have to read reports to strike them, and are trusted not to copy one. Nothing stops two people from talking, or one person from joining with two email addresses.
-- **Does a strike undo a change?** Yes. The detail is worked out again with that report counting for nothing, so its value may go back, go blank, or go to one that two other people agreed on. The keeper is shown which before she strikes.
+- **What does "independently" ask for?** That the second neighbor can't copy the first. So a correction is sealed until it's accepted. Keepers have to read reports to strike them, and are trusted not to copy one. Nothing stops two people from talking. A status, an entrance or a kind has so few choices that a member can second one by trying each in turn. A wait before a changed answer counts would slow that, and slow an honest second thought too.
+- **Are two accounts two people?** Yes. So one person can change any value by joining twice, even from one mailbox, as ann@ and ann+1@. The alternative is that keepers invite everyone, by `anyone_may_join` in share/joining.stet.
+- **Can one person get round the rule by adding a place?** Yes. A member can list "Rye Bakery." beside "Rye Bakery", with her own number, until a keeper hides it. A keeper can hide the real one and add her own, and listing the first again leaves both. The alternative is that a new place waits for a second neighbor.
+- **Can two members have one name?** Yes, even "Admin". A history and the keeper's desk show only names, so a keeper may disable the wrong one. Names could be unique, or keepers could be shown each author's address.
+- **What if the mistake is only in spacing or capitals?** It can't be corrected, since SPEC.md ignores those. Two reports of "12 3rd Street" mark "1 23rd Street" as twice checked, and a link's path has the same trouble with capitals. The alternative is that those two cases count.
+- **Are 09–12 with 12–17 the same as 09–17, or Joe's the same as Joe’s?** No, so two neighbors who agree may not match. They could be saved alike, as a number's dashes are.
+- **Does disabling a member cancel her reports?** No. They count until they're struck, one at a time, so one of hers can still be seconded.
+- **Can junk be erased?** No, and each report on a listed place is read for each list. Two accounts that second each other's long names all day add about 20 ms to the directory and 70 ms to a member's list, until those places are hidden. The alternatives are to cache each detail, or to let keepers erase reports.
+- **Does a strike undo a change?** Yes. The detail is worked out again with that report counting for nothing, so its value may go back, go blank, or go to one that's in two other people's latest reports. It stays if someone else had backed it, even one who has since changed her mind. The keeper is shown which before she strikes.
 - **If someone's latest report is struck, does her earlier one count again?** No. She had taken it back, so nothing of hers counts until she reports again.
 - **Are 555-0142 and 555 0142 the same?** Yes. A phone number's dashes, dots and brackets are saved as spaces, and a website is saved without `https://` or a final slash. In a name or an address, punctuation and accents count. The dot on an i doesn't, since I is the capital of both i and the Turkish ı.
 - **Can neighbors outvote a doubt?** No. It stays until the value changes, its author reports again, or a keeper strikes it.
@@ -24,8 +31,8 @@ Who may see and do what:
 2. Spacing and capitals make no difference to whether two reports are the same.
 3. Only my latest report on a detail counts. Changing my mind doesn't undo a change that has already been made. But a correction that I take back while it's sealed is gone for good, whatever is struck or restored later.
 4. A report on one detail never changes another.
-5. Nobody can put a value of her own in a listed place by herself, not even a keeper or an admin.
-6. Nobody can report in my name, backdate a report, or rewrite or erase one.
+5. No one account can put a value of its own in a place that's already listed, not even a keeper's or an admin's.
+6. Nobody else can report from my account, backdate a report, or rewrite or erase one.
 7. Only a keeper can strike or restore a report, and a strike is in her own name. A struck report backs nothing and casts no doubt.
 8. Only I and the keepers can read a correction of mine that hasn't been accepted.
 9. A visitor never learns who reported anything.
@@ -34,7 +41,8 @@ Who may see and do what:
 ## Other rules
 - A place's name, kind and whether it's still in business are details too, and change by the same rule.
 - An accepted value is shown as the first of its two reporters wrote it. A report that differs only in spacing or capitals backs it, and doesn't respell it.
-- Hours are picked and not typed, so the same days and times match in whatever order they're entered. Two sets of hours that touch aren't joined into one. A closing time that isn't after the opening time is on the next day.
+- Hours are picked and not typed, so the same days and times match in whatever order they're entered. A closing time that isn't after the opening time is on the next day, and only midnight to midnight is shown as "24 hours". Hours that overlap are refused only if they start on the same day.
+- A phone number can't have an extension, and a website's host can't have an accent or a port.
 - A value is saved without the invisible marks that reorder text, and "(0)" is dropped from a number that starts with +.
 - "No phone", "No website", "No storefront" and "No set hours" are values like any other.
 - A value is in doubt while a report that counts, made since it was accepted, says something else.
@@ -48,8 +56,7 @@ Who may see and do what:
 - In any 24 hours, a member can make 10 reports on one detail, and 500 in all, counting opening values.
 - A hidden place takes no reports, and only keepers can see it.
 - A report is open to every member if it got a value accepted, or backed the one that stood when it was made. Any other is sealed, and so is a struck one.
-- Only an unstruck report can be struck, and only a struck one restored.
+- Only an unstruck report can be struck, and only a struck one restored. A restore doesn't redo a change if either reporter has taken her correction back since the strike.
 - A sealed report is listed without its author's name, though a member may work that out from which earlier report it superseded.
 - The keeper's desk has the newest 1,000 reports on listed places, and any older one that's waiting. A detail's history has them all.
 - The reason for a strike is shown only to the report's author and the keepers.
-- A disabled member's reports go on counting until they're struck.

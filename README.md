@@ -10,7 +10,7 @@ A directory of local shops and services, in which each phone number, address and
 NOTES.md has the rules, and what was decided where SPEC.md is silent.
 
 ## Starting it
-It's written in Stet, and needs Node 22.15 or later to run this way. One test script needs Python 3.
+It's written in Stet, and needs Node 22.15 or later to run this way. One test script needs Python 3, and three tests need Chromium.
 
     ADMIN_EMAIL=you@example.com ADMIN_PASSWORD=… stet run --watch   # http://127.0.0.1:8081
     stet prove --thorough
@@ -20,20 +20,22 @@ It's written in Stet, and needs Node 22.15 or later to run this way. One test sc
 It also starts with no settings, but then has no admin. Anyone can join, with a code that's mailed to them, and `stet run` prints the mail.
 
 ## What's proved
-These hold for every input and every call that returns. They take on trust the store, the Unicode library, and the server's word for who is calling. Two values are "the same" if `match_key` says so, and that function is only tested.
+These hold for every input and every call that returns. They take on trust the store, the Unicode library, and the server's word for who is calling. Two values are "the same" if `match_key` says so, and that function is only tested. A "person" is an account, and nothing stops someone from having two.
 
 **Of one detail's reports** (src/agreement.stet, src/detail.stet and src/detail_promises.stet):
-- **The rule.** Apart from the values that a place was added with, a value is accepted exactly when two different people have given it since the current one was accepted, each in her latest report so far, with neither struck. Nobody can get a value accepted alone.
-- **The value** is the one that was accepted last, as its first reporter wrote it, and is blank only if none has been. A new report changes it exactly when it matches another person's waiting correction.
+- **The rule.** Apart from the values that a place was added with, a value is accepted exactly when two different people have given it since the current one was accepted, each in her latest report so far, with neither struck or withdrawn. Nobody can get a value accepted alone.
+- **A correction is withdrawn** if its author reports again while it's sealed. It then never gets a value accepted, and is never opened to other members, whatever is struck or restored.
+- **The value** is the last that the rule accepts, going by what's struck now, as its first reporter wrote it, and is blank only if there's none. A new report changes it exactly when it matches another person's waiting correction.
 - **The mark, the date and who is asked for a second check** are just as NOTES.md defines them. A report that's struck, or that isn't its author's latest, backs nothing and casts no doubt.
-- **What a struck report says, or a correction that no other report matches,** makes no difference to the value, the mark, the date, who is asked, or how any report is labeled.
+- **What a struck or withdrawn report says, or a correction that no other report matches,** makes no difference to the value, the mark, the date, who is asked, or how any report is labeled.
 
 **Of what the queries return,** going by all of a detail's saved reports and no others:
 - **The directory** (src/places.stet) has every listed place and no hidden one, each detail with that value, mark and date. A place's own page and its histories are refused exactly if it doesn't exist, or is hidden and the caller isn't a keeper.
-- **A history** (src/history.stet) has every report. It opens another person's to a member exactly if it's unstruck, and either got a value accepted or backed the one that stood when it was made. So she never reads another's waiting correction there, or the reason for striking another's report.
+- **A history** (src/history.stet) has every report. It opens another person's to a member exactly if it isn't struck or withdrawn, and either got a value accepted or backed the one that stood when it was made. So she never reads another's waiting correction there, or the reason for striking another's report.
 - **A member's list and her waiting corrections** (src/checks.stet and src/reports.stet) hold no correction but her own. Her list has no hidden place, and calls an item a second check exactly if she should be asked for one.
 
 **Of the mutations:**
+- **A report or a confirmation** (src/reports.stet) that succeeds saves just one report, with the tidied value or the one that she was shown.
 - **A strike or a restore** (src/keeping.stet) that succeeds leaves the value that its preview gave.
 - **A report, a confirmation, a strike or a restore** touches no other detail's reports, and so leaves every other value, mark and date as it was.
 - **No mutation** (src/state.stet) makes a report or a strike in someone else's name, misdates a report, slips one in before others, rewrites or erases one, adds one to a hidden place, gives opening values to a place that was already there, or erases a place. None lets anyone but a keeper or an admin strike or restore a report, hide or restore a place, or set another person's name. Unlike the rest, this covers routes that are added later, and none may skip the proof.
@@ -45,11 +47,15 @@ These hold for every input and every call that returns. They take on trust the s
 ## What's only tested
 - That matching ignores spacing and capitals and nothing else that shows, apart from the dot on an i. It's tried on every assigned character, on look-alikes and on generated text.
 - That tidying keeps two matching reports matching, keeps a number's digits, and saves a value that can be reported again.
-- That a valid report or strike is taken, and saved as it was given, and what its reporter is told. That a member's list, its count and her waiting corrections leave nothing out. The server is compared with a plain model for these.
+- That a valid report or strike is taken, that a new place and a strike's reason are saved as they were given, and what a reporter is told. That a member's list, its count and her waiting corrections leave nothing out. The server is compared with a plain model for these.
+- That after any order of reports, strikes and restores, a value that's new to everyone is in two people's latest reports.
 - Values that are getting old, places that have closed, duplicates, the keeper's desk, the names and dates in a history, and the daily limits.
 - That no other route, and no refusal, gives a member a sealed value, the reason for a strike or a hidden place, or tells a visitor who reported. `reports/add` is only tried with a wrong guess, since a right one is meant to tell.
 - Accounts, that only keepers can call their queries, and everything on the page, including stale screens, lost replies, races and crashes.
-- Its size. Values are worked out afresh on each read, and with 300 places and 10,000 reports the largest query took under 35 ms. A whole city's directory would need them cached.
+- Its size. Values are worked out afresh on each read, and with 300 places and 10,000 reports the largest query took under 35 ms. A whole city's directory would need them cached, and so would one that several accounts fill with junk (NOTES.md).
+
+## Known gap
+A reload can lose a form that hasn't been sent. The page may quote its text, but not its phone number, its days or its choices.
 
 ## Reading the code
 Start with src/agreement.stet, then src/detail.stet, src/state.stet and src/access.stet. The tables of places and reports are private to those last two. src/detail_spec.stet and src/state_spec.stet define the words that the claims use. The screens are in site/src/, and share/ has what both sides use.

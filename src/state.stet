@@ -183,7 +183,8 @@ fn State.detail(self, place_id: Str, field: Field) -> Detail {
 // Reports are kept for good, so this stops one member from filling the server.
 const daily_limit = 500
 
-// This stops a member from finding a sealed value by trying one after another.
+// This slows a member who tries one value after another to find a sealed one. It doesn't stop her
+// where there are only a few to pick from.
 const daily_limit_per_detail = 10
 
 pub fn State.add_place(edit self, edit tx: saved_state.Tx, opening: Map<Field, Text>) -> Text {
