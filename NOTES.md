@@ -12,7 +12,7 @@ Each has the answer that the app gives today.
 - **Are 09–12 with 12–17 the same as 09–17, or Joe's the same as Joe’s?** No, so two neighbors who agree may not match. They could be saved alike, as a number's dashes are.
 - **Does disabling a member cancel her reports?** No. They count until they're struck, one at a time, so one of hers can still be seconded.
 - **Can junk be erased?** No, and each report on a listed place is read for each list. Two accounts that second each other's long names all day add about 20 ms to the directory and 70 ms to a member's list, until those places are hidden. The alternatives are to cache each detail, or to let keepers erase reports.
-- **Does a strike undo a change?** Yes. The detail is worked out again with that report counting for nothing, so its value may go back, go blank, or go to one that's in two other people's latest reports. It stays if someone else had backed it, even one who has since changed her mind. The keeper is shown which before she strikes.
+- **Does a strike undo a change?** Yes. The detail is worked out again with that report counting for nothing, so its value may go back, go blank, or go to one that's in two other people's latest reports. It can also stay because someone else had backed it, even one who has since changed her mind. The keeper is shown which before she strikes.
 - **If someone's latest report is struck, does her earlier one count again?** No. She had taken it back, so nothing of hers counts until she reports again.
 - **Are 555-0142 and 555 0142 the same?** Yes. A phone number's dashes, dots and brackets are saved as spaces, and a website is saved without `https://` or a final slash. In a name or an address, punctuation and accents count. The dot on an i doesn't, since I is the capital of both i and the Turkish ı.
 - **Can neighbors outvote a doubt?** No. It stays until the value changes, its author reports again, or a keeper strikes it.
