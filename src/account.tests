@@ -1,28 +1,38 @@
 // Scenes get their users from `joined`, `signed_in` and `join_by_form`, and from people.tests.
+import tasks
 import test_tabs { BrowserTab, open_tab }
 import server/scenarios {
   Checkpoint, Reply, TestClient, anonymous, as_user, becomes_true, checkpoint, last_as_reply,
 }
 import ./main { play }
-import ./people { invited }
+import ./people { id_of, invited }
 
 // `Server.FILE.NAME(…)` makes the call that the page would. A client's `send` sends it and returns
 // the result, or fails as it would on the page. `post_call` returns the whole reply.
 pub fn joined(name: Str) -> TestClient {
   if not anyone_may_join { return invited(name).0 }
+  as_user(name).with_login(post_join(name, ask_for_code(name)))
+}
+
+// Wherever these helpers take a name, they also take a whole address.
+pub fn address_of(name: Str) -> Text {
+  if name.has('@') { name } else { "{name}@example.com" }
+}
+
+fn ask_for_code(name: Str) -> Text {
   since = checkpoint()
   _ = post_join(name, none)
-  as_user(name).with_login(post_join(name, mailed_code(name, since)))
+  mailed_code(name, since)
 }
 
 fn post_join(name: Str, code: Text?) -> Reply {
-  anonymous().post_call(Server.account.join(name, "{name}@example.com", "a-password", code))
+  anonymous().post_call(Server.account.join(name, address_of(name), "a-password", code))
 }
 
 // Returns the code in the newest mail to them, which starts with that or with a link that ends in
 // it.
 pub fn mailed_code(name: Str, since: Checkpoint) -> Text {
-  to_them: Text = "MAIL {name.lower_ascii()}@example.com"
+  to_them: Text = "MAIL {address_of(name).lower_ascii()}"
   expect becomes_true(20s, () => not since.outgoing_calls(to_them).is_empty())
   line = copy last_as_reply(since.outgoing_calls(to_them)).body.lines()[0]
   Text(line.cut('#').1 else line)
@@ -30,7 +40,7 @@ pub fn mailed_code(name: Str, since: Checkpoint) -> Text {
 
 // The settings in `play` add an admin, who is `signed_in("admin")`.
 pub fn signed_in(name: Str) -> TestClient {
-  signing_in = Server.account.sign_in("{name}@example.com", "a-password")
+  signing_in = Server.account.sign_in(address_of(name), "a-password")
   as_user(name).with_login(anonymous().post_call(signing_in))
 }
 
@@ -41,7 +51,7 @@ pub fn join_by_form(tab: BrowserTab, name: Str) {
   }
 
   tab.click("Create an account")
-  tab.type("Email", "{name}@example.com")
+  tab.type("Email", address_of(name))
   tab.type("Name", name)
   tab.type("Password", "a-password")
   since = checkpoint()
@@ -51,7 +61,7 @@ pub fn join_by_form(tab: BrowserTab, name: Str) {
 }
 
 pub fn sign_in_by_form(tab: BrowserTab, name: Str, password: Str) {
-  tab.type("Email", "{name}@example.com")
+  tab.type("Email", address_of(name))
   tab.type("Password", password)
   tab.click("Sign in")
 }
@@ -78,5 +88,78 @@ test "nobody joins without the code that was mailed to their address" with scena
     refusal = if anyone_may_join { "That code is wrong" } else { "You need an invitation" }
     expect post_join("bo", code).contains(refusal)
     expect anonymous().send(Server.account.sign_in("bo@example.com", "a-password")) fails _
+  })
+}
+
+// ## One mailbox is one neighbor
+
+const mailbox_is_taken = "That mailbox already has an account or an invitation."
+
+fn post_invitation(keeper: TestClient, address: Str) -> Reply {
+  keeper.post_call(Server.people.invite("A neighbor", address, :member))
+}
+
+fn addresses(keeper: TestClient) -> List<Text> {
+  keeper.send(Server.people.list()).map(person => person.email)
+}
+
+test "a mailbox can't get a second account, even once its first is disabled" with scenarios {
+  if not anyone_may_join { return }
+  play(() => {
+    (_, (kim, _)) = (joined("ann"), invited("kim", :keeper))
+    if each(false, true) {
+      kim.send(Server.people.set_disabled(id_of(kim, "ann"), true))
+    }
+
+    expect post_join("Ann+1", ask_for_code("Ann+1")).contains(mailbox_is_taken)
+    expect post_invitation(kim, "ann+2@example.com").contains(mailbox_is_taken)
+    _ = (joined("a.nn@example.com"), joined("ann@example.org"))
+    expect addresses(kim)[3..] == ["a.nn@example.com", "ann@example.org"]
+  })
+}
+
+test "nobody learns that a mailbox is taken without a code that was mailed to it" with scenarios {
+  play(() => {
+    _ = joined("ann")
+    for code in [none, some(Text("123456"))] {
+      (taken, free) = (post_join("Ann+1", code), post_join("Amy+1", code))
+      expect taken.status() == free.status() and taken.body == free.body
+    }
+  })
+}
+
+test "at gmail.com dots don't count, but an address is kept as it was given"
+    with scenarios, test_tabs {
+  if not anyone_may_join { return }
+  play(() => {
+    _ = joined("b.o+shops@gmail.com")
+    expect signed_in("b.o+shops@gmail.com").send(Server.account.me()) is not none
+
+    tab = open_tab("/account")
+    join_by_form(tab, "bo@gmail.com")
+    expect tab.is_visible(mailbox_is_taken)
+    expect anonymous().send(Server.account.sign_in("bo@gmail.com", "a-password")) fails _
+  })
+}
+
+test "of two requests for one mailbox that come at once, just one makes an account" with scenarios {
+  if not anyone_may_join { return }
+  play(() => {
+    (admin, invitations) = (signed_in("admin"), each(0..=2))
+    wanted = ["cy+1@example.com", "cy+2@example.com"]
+    codes = wanted.map(address => ask_for_code(address))
+    simulate(only: [], () => {
+      replies = tasks.map_index(2, i => {
+        if i < invitations {
+          post_invitation(admin, wanted[i])
+        } else {
+          post_join(wanted[i], codes[i])
+        }
+      })
+
+      winner = replies.find_where(it => it.status() == 200) else panic("both were refused")
+      expect replies[1 - winner].contains(mailbox_is_taken)
+      expect addresses(admin) == ["admin@example.com", wanted[winner]]
+    })
   })
 }
