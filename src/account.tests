@@ -2,7 +2,7 @@
 import tasks
 import test_tabs { BrowserTab, open_tab }
 import server/scenarios {
-  Checkpoint, Reply, TestClient, anonymous, as_user, becomes_true, checkpoint, last_as_reply,
+  Checkpoint, Reply, TestClient, anonymous, as_user, becomes_true, checkpoint, last_as_reply, wait,
 }
 import ./main { play }
 import ./people { id_of, invited }
@@ -162,4 +162,74 @@ test "of two requests for one mailbox that come at once, just one makes an accou
       expect addresses(admin) == ["admin@example.com", wanted[winner]]
     })
   })
+}
+
+// Each row is one mailbox, however much it's like another.
+const mailboxes: List<List<Text>> = [
+  ["ann@example.com", "ANN+1@Example.com", "ann+a.b+c@example.com"],
+  ["a.nn@example.com", "a.nn+@example.com", "A.nn+ann@example.com"],
+  ["ann@gmail.com", "a.n.n@GMAIL.com", "an.n+b.o@gmail.com"],
+]
+
+type Pick = Int where 0 <= it <= 2
+type Action = join | invite | withdraw | disable
+data Step { action: Action, mailbox: Pick, spelling: Pick }
+type Steps = List<Step> where it.size <= 10
+
+// A mailbox's one account or invitation.
+data Holder { id: Text, address: Text, is_invited: Bool, is_disabled: Bool = false }
+
+fn compare_with_model(steps: [Step]) {
+  admin = signed_in("admin")
+  var holders = Map<Int, Holder>()
+  for step in steps {
+    (address, holder) = (mailboxes[step.mailbox][step.spelling], copy holders.get(step.mailbox))
+    match step.action {
+      :join | :invite => {
+        is_invited = step.action is :invite or not anyone_may_join
+        reply = if is_invited {
+          post_invitation(admin, address)
+        } else {
+          post_join(address, ask_for_code(address))
+        }
+
+        if holder is some(it) {
+          is_sent_again =
+            is_invited and it.is_invited and not it.is_disabled and it.address == address
+          expect reply.status() == if is_sent_again { 200 } else { 400 }
+        } else {
+          expect reply.status() == 200
+          holders[step.mailbox] = Holder { id: id_of(admin, address), address, is_invited }
+        }
+      }
+      :withdraw => if holder is some(it) and it.is_invited {
+        admin.send(Server.people.withdraw(it.id))
+        _ = holders.swap_remove(step.mailbox)
+      }
+      :disable => if holder is some(it) {
+        admin.send(Server.people.set_disabled(it.id, true))
+        holders[step.mailbox] = Holder { ..it, is_disabled: true }
+      }
+    }
+
+    expect addresses(admin)[1..].sorted() == holders.values().map(it => it.address).sorted()
+    wait(5m)  // This lets its mail go out.
+  }
+}
+
+test "an address is let in just if its mailbox is free" (steps: Steps) with scenarios {
+  set_time_limit(5m)
+
+  // Drawn steps seldom meet at one mailbox, so every address is tried after them.
+  action = each(Action.join, :invite)
+  sweep = List.filled_by(9, i => Step { action, mailbox: i % 3, spelling: i / 3 })
+  play(() => compare_with_model(steps + sweep))
+}
+
+test "an invitation can be sent again, and holds its mailbox until it's withdrawn" with scenarios {
+  (first, other) = (
+    Step { action: :invite, mailbox: 0, spelling: 1 },
+    Step { action: each(:join, :invite), mailbox: 0, spelling: 0 },
+  )
+  play(() => compare_with_model([first, first, other, Step { ..first, action: :withdraw }, other]))
 }
