@@ -5,7 +5,6 @@ Each has the answer that the app gives today.
 
 - **Where does a first value come from?** Whoever adds a place gives its opening values, which show at once, marked as checked once. A detail that she leaves blank takes two neighbors to fill in, like any other change.
 - **What does "independently" ask for?** That the second neighbor can't copy the first. So a correction is sealed until it's accepted. Keepers have to read reports to strike them, and are trusted not to copy one. Nothing stops two people from talking. A status, an entrance or a kind has so few choices that a member can second one by trying each in turn. A wait before a changed answer counts would slow that, and slow an honest second thought too.
-- **Are two accounts two people?** Yes. So one person can change any value by joining twice, even from one mailbox, as ann@ and ann+1@. The alternative is that keepers invite everyone, by `anyone_may_join` in share/joining.stet.
 - **Can one person get round the rule by adding a place?** Yes. A member can list "Rye Bakery." beside "Rye Bakery", with her own number, until a keeper hides it. A keeper can hide the real one and add her own, and listing the first again leaves both. The alternative is that a new place waits for a second neighbor.
 - **Can two members have one name?** Yes, even "Admin". A history and the keeper's desk show only names, so a keeper may disable the wrong one. Names could be unique, or keepers could be shown each author's address.
 - **What if the mistake is only in spacing or capitals?** It can't be corrected, since SPEC.md ignores those. Two reports of "12 3rd Street" mark "1 23rd Street" as twice checked, and a link's path has the same trouble with capitals. The alternative is that those two cases count.
@@ -37,8 +36,11 @@ Who may see and do what:
 8. Only I and the keepers can read a correction of mine that hasn't been accepted.
 9. A visitor never learns who reported anything.
 10. Only a keeper can hide a place or bring it back, and a place is never erased.
+11. Joining and inviting never give one mailbox a second account, even when two requests come at once.
 
 ## Other rules
+- Two addresses are one mailbox if they're equal apart from capitals, and everything from the first + up to the @. At gmail.com, dots before the @ are ignored too. An address is saved, mailed and signed in with in full.
+- A mailbox is taken by an account, even a disabled one, and by an invitation until that's withdrawn, even an expired one. An invitation can be sent again, to the same address. Joining tells nobody that a mailbox is taken until she has entered the code that was mailed to it.
 - A place's name, kind and whether it's still in business are details too, and change by the same rule.
 - An accepted value is shown as the first of its two reporters wrote it. A report that differs only in spacing or capitals backs it, and doesn't respell it.
 - Hours are picked and not typed, so the same days and times match in whatever order they're entered. A closing time that isn't after the opening time is on the next day, and only midnight to midnight is shown as "24 hours". Hours that overlap are refused only if they start on the same day.

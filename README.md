@@ -19,8 +19,12 @@ It's written in Stet, and needs Node 22.15 or later to run this way. One test sc
 
 It also starts with no settings, but then has no admin. Anyone can join, with a code that's mailed to them, and `stet run` prints the mail.
 
+## Limits to know if you run it
+- **Someone with two mailboxes can pass for two people,** and so change any value alone. To go to invitations only, set `anyone_may_join` to false in share/joining.stet, and build and deploy again. Keepers then invite each neighbor on the People screen.
+- **Joining and inviting give a mailbox one account,** so ann+1@ is refused once ann@ has joined. But accounts and invitations that already share a mailbox still work, so look for those on the People screen. ADMIN_EMAIL can also add an admin at a mailbox that's taken.
+
 ## What's proved
-These hold for every input and every call that returns. They take on trust the store, the Unicode library, and the server's word for who is calling. Two values are "the same" if `match_key` says so, and that function is only tested. A "person" is an account, and nothing stops someone from having two.
+These hold for every input and every call that returns. They take on trust the store, the Unicode library, and the server's word for who is calling. Two values are "the same" if `match_key` says so, and that function is only tested. A "person" is an account.
 
 **Of one detail's reports** (src/agreement.stet, src/detail.stet and src/detail_promises.stet):
 - **The rule.** Apart from the values that a place was added with, a value is accepted exactly when two different people have given it since the current one was accepted, each in her latest report so far, with neither struck or withdrawn. Nobody can get a value accepted alone.
@@ -43,6 +47,7 @@ These hold for every input and every call that returns. They take on trust the s
 ## What's checked as it runs
 - Each detail's reports are numbered from 0 with no gaps. That's checked on every save, and at a start on rows that another build may have saved. The proofs about queries, previews and other details rest on it.
 - The rules under "No mutation" are checked on every save too.
+- A new account or invitation has a mailbox to itself, unless ADMIN_EMAIL added it. That's checked in the change that gives it a name, whichever route makes that.
 
 ## What's only tested
 - That matching ignores spacing and capitals and nothing else that shows, apart from the dot on an i. It's tried on every assigned character, on look-alikes and on generated text.
@@ -51,6 +56,7 @@ These hold for every input and every call that returns. They take on trust the s
 - That after any order of reports, strikes and restores, a value that's new to everyone is in two people's latest reports.
 - Values that are getting old, places that have closed, duplicates, the keeper's desk, the names and dates in a history, and the daily limits.
 - That no other route, and no refusal, gives a member a sealed value, the reason for a strike or a hidden place, or tells a visitor who reported. `reports/add` is only tried with a wrong guess, since a right one is meant to tell.
+- Which addresses are one mailbox. Joining and inviting are compared with a plain model, and raced against each other.
 - Accounts, that only keepers can call their queries, and everything on the page, including stale screens, lost replies, races and crashes.
 - Its size. Values are worked out afresh on each read, and with 300 places and 10,000 reports the largest query took under 35 ms. A whole city's directory would need them cached, and so would one that several accounts fill with junk (NOTES.md).
 

@@ -2,7 +2,8 @@
 import tasks
 import test_tabs { BrowserTab, open_tab }
 import server/scenarios {
-  Checkpoint, Reply, TestClient, anonymous, as_user, becomes_true, checkpoint, last_as_reply, wait,
+  Checkpoint, Reply, TestClient, anonymous, as_user, becomes_true, checkpoint, last_as_reply, start,
+  wait,
 }
 import ./main { play }
 import ./people { id_of, invited }
@@ -193,10 +194,11 @@ fn compare_with_model(steps: [Step]) {
           post_join(address, ask_for_code(address))
         }
 
-        if holder is some(it) {
-          is_sent_again =
-            is_invited and it.is_invited and not it.is_disabled and it.address == address
-          expect reply.status() == if is_sent_again { 200 } else { 400 }
+        if holder is some(it) and it.address == address {
+          may_resend = it.is_invited and not it.is_disabled
+          expect reply.status() == if not is_invited { 400 } else if may_resend { 200 } else { 409 }
+        } else if holder is not none {
+          expect reply.status() == 409 and reply.contains(mailbox_is_taken)
         } else {
           expect reply.status() == 200
           holders[step.mailbox] = Holder { id: id_of(admin, address), address, is_invited }
@@ -232,4 +234,19 @@ test "an invitation can be sent again, and holds its mailbox until it's withdraw
     Step { action: each(:join, :invite), mailbox: 0, spelling: 0 },
   )
   play(() => compare_with_model([first, first, other, Step { ..first, action: :withdraw }, other]))
+}
+
+test "ADMIN_EMAIL adds an admin at a mailbox that's taken, and what was there still works"
+    with scenarios {
+  play(() => {
+    (_, admin) = (joined("ann"), signed_in("admin"))
+    expect post_invitation(admin, "bo@example.com").status() == 200
+    for name in ["ann+admin", "bo+admin"] {
+      start(["ADMIN_EMAIL={address_of(name)}"])
+      expect signed_in(name).send(Server.account.is_admin())
+    }
+
+    expect not signed_in("ann").send(Server.account.is_admin())
+    expect invited("bo").0.send(Server.account.me())?.name == "bo"  // This sends it again.
+  })
 }

@@ -11,6 +11,7 @@ import server/store
 import ../share/field { Field }
 import ../share/listing { Accepted, Listing }
 import ./detail { Detail, Effect, Fate, Reason, Report, Strike, is_shown_one_way }
+import ./mailbox { shares_mailbox }
 import ./roles { Role }
 
 // A form shows the message that follows each `where`.
@@ -69,6 +70,20 @@ pub State is saved_state.Stored {
     kept_names =
       tx.keeps_rule("only a keeper can set someone else's name", only_own_name or by_keeper)
     proved require kept_names
+
+    // An account gets its name in the change that makes it. Only ADMIN_EMAIL makes one whose owner
+    // is already an admin in that change, and it has to work when no other admin can sign in.
+    has_own_mailbox = names.all_changes(before.names, (member_id, old_name, _) => {
+      is_from_settings = member_id == tx.user_id and tx.role >= Role.admin.rank()
+      old_name is not none or is_from_settings or not shares_mailbox(tx.members, member_id)
+    })
+
+    // Joining and inviting leave this test to the store, so it has a message and no proof.
+    tx.guard_rule(
+      "a mailbox never gets a second account",
+      has_own_mailbox,
+      message: "That mailbox already has an account or an invitation.",
+    )
 
     places_stay = places.all_changes(before.places, (_, old_place, new_place) => {
       new_place is some(place)

@@ -1,0 +1,18 @@
+// One mailbox can have many addresses, and is still one neighbor.
+import unicode
+import server/members { Members }
+
+// Two addresses are one mailbox if their keys are equal. Nothing is saved or mailed by its key.
+fn mailbox_key(address: Str) -> Text {
+  folded = unicode.fold_simple(address)
+  (tagged, some(domain)) = folded.cut('@') else panic("every account's name is an email address")
+  (user, _) = tagged.cut('+')
+  if domain == "gmail.com" { "{user.replace(".", "")}@{domain}" } else { "{user}@{domain}" }
+}
+
+// The others include those who are disabled, or have only been invited.
+pub fn shares_mailbox(accounts: Members, member_id: Str) -> Bool {
+  member = accounts.get(member_id) else return false
+  own = mailbox_key(member.name)
+  accounts.list().items.any(other => other.id != member_id and mailbox_key(other.name) == own)
+}
