@@ -27,7 +27,7 @@ fn ask_for_code(name: Str) -> Text {
 }
 
 fn post_join(name: Str, code: Text?) -> Reply {
-  anonymous().post_call(Server.account.join(name, address_of(name), "a-password", code))
+  anonymous().post_call(Server.account.join(name.cut('@').0, address_of(name), "a-password", code))
 }
 
 // Returns the code in the newest mail to them, which starts with that or with a link that ends in

@@ -2,6 +2,7 @@ import test_tabs { BrowserTab, css }
 import server/scenarios { anonymous, wait }
 import ./account { joined, signed_in }
 import ./main { play }
+import ./people { invited }
 import ./places { add_bakery }
 import ./reports { correct_phone, report_phone }
 
@@ -92,5 +93,33 @@ test "every tooltip on every screen is on something that Tab stops at" with test
     })
 
     expect mouse_only == []
+  })
+}
+
+test "a keeper tells two members with one name apart, and a member can't" with test_tabs {
+  play(() => {
+    (ann, (kim, _)) = (joined("ann"), invited("kim", :keeper))
+    id = add_bakery(ann)
+    for address in ["sam@example.com", "sam@example.org"] {
+      _ = report_phone(joined(address), id, "555 0100")
+    }
+
+    tab = kim.open_tab("/places/{id}/phone")
+    expect tab.texts(css(".entry p:first-child")) == [
+      "sam (sam@example.org) backed up",
+      "sam (sam@example.com) backed up",
+      "ann (ann@example.com) added the place with",
+    ]
+
+    tab.visit("/desk")
+    expect tab.texts(css("tbody tr > :nth-child(4)"))[..3]
+      == ["sam sam@example.org", "sam sam@example.com", "ann ann@example.com"]
+    tab.type(css("[type=search]"), "sam@example.org")
+    wait(1s)
+    expect tab.texts(css("tbody tr > :nth-child(4)")) == ["sam sam@example.org"]
+
+    expect ann.open_tab("/places/{id}/phone").texts(css(".entry p:first-child"))
+      == ["sam backed up", "sam backed up", "ann added the place with"]
+    expect not ann.post_call(Server.history.list(id, :phone)).contains("@")
   })
 }
