@@ -10,6 +10,7 @@ import ./places { NewPlace, add_bakery, bakery }
 import ./reports { report_phone }
 import ./reset
 import ./desk
+import ./history
 
 // This fails if a user can see or change what's another's, or use what's only for keepers. It
 // finds each export by itself, and the list has those that are meant to be shared.
@@ -37,6 +38,26 @@ test "only keepers can tell what a member's email address is" with scenarios {
       () => admin.post_call(Server.people.invite("Ann", "ann@example.com", :member)),
       () => admin.post_call(Server.people.invite("Ann", "amy@example.com", :member)),
     )
+  })
+}
+
+test "that holds for the author of a report that members may read" with scenarios {
+  set_time_limit(5m)
+  two_worlds.run(play, worlds => {
+    (admin, bo) = (signed_in("admin"), joined("bo"))
+    (sam, other_sam) = (joined("sam@example.com"), joined("sam@example.org"))
+    report = ReportId { place_id: add_bakery(bo), field: :phone, position: 1 }
+    backing = Server.reports.add(report.place_id, :phone, "555 0100")
+    _ = worlds.secretly_either(
+      owner: admin,
+      outsiders: [bo, anonymous()],
+      () => sam.post_call(backing),
+      () => other_sam.post_call(backing),
+    )
+
+    expect bo.send(Server.history.list(report.place_id, :phone))[0].said?.author == "sam"
+    try_previewing([bo, anonymous()], report)
+    reset_passwords([bo, anonymous()])
   })
 }
 

@@ -1,10 +1,12 @@
 import test_tabs { BrowserTab, css }
 import server/scenarios { anonymous, wait }
 import ./account { joined, signed_in }
+import ./keeping { seen_by }
 import ./main { play }
 import ./people { invited }
 import ./places { add_bakery }
 import ./reports { correct_phone, report_phone }
+import ./roles { Role }
 
 with scenarios
 
@@ -121,5 +123,49 @@ test "a keeper tells two members with one name apart, and a member can't" with t
     expect ann.open_tab("/places/{id}/phone").texts(css(".entry p:first-child"))
       == ["sam backed up", "sam backed up", "ann added the place with"]
     expect not ann.post_call(Server.history.list(id, :phone)).contains("@")
+  })
+}
+
+type Pick = Int where 0 <= it <= 2
+type Picks = List<Pick> where it.size <= 6
+
+test "on either screen, each report has its own author's address" (picks: Picks) with test_tabs {
+  set_time_limit(5m)
+  play(() => {
+    (admin, roles) = (signed_in("admin"), Role.all)
+    sams = roles.map(role => invited("sam@{role.name}.example", role))
+    id = add_bakery(admin)
+    var expected: List<Text> = ["admin@example.com"]  // newest first
+    for i, pick in picks + [0, 1, 2] {
+      wait(1m)
+      _ = report_phone(sams[pick].0, id, "555 010{i / 2}")
+      expected.insert(0, "sam@{roles[pick].name}.example")
+    }
+
+    admin.send(Server.people.set_disabled(sams[0].1, true))
+    admin.send(Server.keeping.strike(seen_by(admin, id, 1), "A typo"))
+    tab = sams[1].0.open_tab("/places/{id}/phone")
+    expect tab.texts(css(".entry")).map(address_in) == expected
+    tab.visit("/desk")
+    expect tab.texts(css("tbody tr")).filter(it => it.contains("Phone")).map(address_in) == expected
+  })
+}
+
+fn address_in(text: Text) -> Text {
+  text.replace("(", " ").replace(")", " ").words().list().filter(word => word.has('@')).join(" ")
+}
+
+test "a long address fits on a keeper's phone" with test_tabs {
+  play(() => {
+    address = "sam@{"a".repeat(60)}.example"
+    id = add_bakery(joined(address))
+    tab = signed_in("admin").open_tab("/")
+    tab.resize(360, 740)
+    for screen in ["/places/{id}/phone", Text("/desk")] {
+      tab.visit(screen)
+      boxes = tab.bounding_boxes(css(".email"))
+      expect tab.screen().contains(address) and not boxes.is_empty()
+      expect boxes.all(box => box.width > 0.0 and box.x >= 0.0 and box.x + box.width <= 360.0)
+    }
   })
 }

@@ -157,7 +157,7 @@ test "a tap beside the dialog doesn't throw away a strike's reason" {
   })
 }
 
-fn seen_by(keeper: TestClient, place_id: Str, position: Int) -> Seen<Preview> {
+pub fn seen_by(keeper: TestClient, place_id: Str, position: Int) -> Seen<Preview> {
   Seen.of(keeper.send(Server.keeping.preview(ReportId { place_id, field: :phone, position })))
 }
 
