@@ -6,7 +6,6 @@ Each has the answer that the app gives today.
 - **Where does a first value come from?** Whoever adds a place gives its opening values, which show at once, marked as checked once. A detail that she leaves blank takes two neighbors to fill in, like any other change.
 - **What does "independently" ask for?** That the second neighbor can't copy the first. So a correction is sealed until it's accepted. Keepers have to read reports to strike them, and are trusted not to copy one. Nothing stops two people from talking. A status, an entrance or a kind has so few choices that a member can second one by trying each in turn. A wait before a changed answer counts would slow that, and slow an honest second thought too.
 - **Can one person get round the rule by adding a place?** Yes. A member can list "Rye Bakery." beside "Rye Bakery", with her own number, until a keeper hides it. A keeper can hide the real one and add her own, and listing the first again leaves both. The alternative is that a new place waits for a second neighbor.
-- **Can two members have one name?** Yes, even "Admin". A history and the keeper's desk show only names, so a keeper may disable the wrong one. Names could be unique, or keepers could be shown each author's address.
 - **What if the mistake is only in spacing or capitals?** It can't be corrected, since SPEC.md ignores those. Two reports of "12 3rd Street" mark "1 23rd Street" as twice checked, and a link's path has the same trouble with capitals. The alternative is that those two cases count.
 - **Are 09–12 with 12–17 the same as 09–17, or Joe's the same as Joe’s?** No, so two neighbors who agree may not match. They could be saved alike, as a number's dashes are.
 - **Does disabling a member cancel her reports?** No. They count until they're struck, one at a time, so one of hers can still be seconded.
@@ -37,6 +36,7 @@ Who may see and do what:
 9. A visitor never learns who reported anything.
 10. Only a keeper can hide a place or bring it back, and a place is never erased.
 11. Joining and inviting never give one mailbox a second account, even when two requests come at once.
+12. Only keepers and admins ever see another person's email address.
 
 ## Other rules
 - Two addresses are one mailbox if they're equal apart from capitals, and everything from the first + up to the @. At gmail.com, dots before the @ are ignored too. An address is saved, mailed and signed in with in full.
@@ -60,5 +60,6 @@ Who may see and do what:
 - A report is open to every member if it got a value accepted, or backed the one that stood when it was made. Any other is sealed, and so is a struck one.
 - Only an unstruck report can be struck, and only a struck one restored. A restore doesn't redo a change if either reporter has taken her correction back since the strike.
 - A sealed report is listed without its author's name, though a member may work that out from which earlier report it superseded.
+- Two members can have one name, even "Admin". In a history and on the desk, a keeper sees each author's email address with the name, and the desk's search finds it.
 - The keeper's desk has the newest 1,000 reports on listed places, and any older one that's waiting. A detail's history has them all.
 - The reason for a strike is shown only to the report's author and the keepers.

@@ -10,7 +10,7 @@ A directory of local shops and services, in which each phone number, address and
 NOTES.md has the rules, and what was decided where SPEC.md is silent.
 
 ## Starting it
-It's written in Stet, and needs Node 22.15 or later to run this way. One test script needs Python 3, and three tests need Chromium.
+It's written in Stet, and needs Node 22.15 or later to run this way. One test script needs Python 3, and four tests need Chromium.
 
     ADMIN_EMAIL=you@example.com ADMIN_PASSWORD=… stet run --watch   # http://127.0.0.1:8081
     stet prove --thorough
@@ -35,7 +35,7 @@ These hold for every input and every call that returns. They take on trust the s
 
 **Of what the queries return,** going by all of a detail's saved reports and no others:
 - **The directory** (src/places.stet) has every listed place and no hidden one, each detail with that value, mark and date. A place's own page and its histories are refused exactly if it doesn't exist, or is hidden and the caller isn't a keeper.
-- **A history** (src/history.stet) has every report. It opens another person's to a member exactly if it isn't struck or withdrawn, and either got a value accepted or backed the one that stood when it was made. So she never reads another's waiting correction there, or the reason for striking another's report.
+- **A history** (src/history.stet) has every report. It opens another person's to a member exactly if it isn't struck or withdrawn, and either got a value accepted or backed the one that stood when it was made. So she never reads another's waiting correction there, or the reason for striking another's report. A report has its own author's email address if a keeper or an admin reads it, and none for anyone else.
 - **A member's list and her waiting corrections** (src/checks.stet and src/reports.stet) hold no correction but her own. Her list has no hidden place, and calls an item a second check exactly if she should be asked for one.
 
 **Of the mutations:**
@@ -55,7 +55,8 @@ These hold for every input and every call that returns. They take on trust the s
 - That a valid report or strike is taken, that a new place and a strike's reason are saved as they were given, and what a reporter is told. That a member's list, its count and her waiting corrections leave nothing out. The server is compared with a plain model for these.
 - That after any order of reports, strikes and restores, a value that's new to everyone is in two people's latest reports.
 - Values that are getting old, places that have closed, duplicates, the keeper's desk, the names and dates in a history, and the daily limits.
-- That no other route, and no refusal, gives a member a sealed value, the reason for a strike or a hidden place, or tells a visitor who reported. `reports/add` is only tried with a wrong guess, since a right one is meant to tell.
+- That the history's query passes its caller, the saved rows and the accounts to `entries`, which has the claims about a history.
+- That no other route, and no refusal, gives a member or a visitor a sealed value, the reason for a strike, a hidden place or another person's email address, or tells a visitor who reported. `reports/add` is only tried with a wrong guess, since a right one is meant to tell.
 - Which addresses are one mailbox. Joining and inviting are compared with a plain model, and raced against each other.
 - Accounts, that only keepers can call their queries, and everything on the page, including stale screens, lost replies, races and crashes.
 - Its size. Values are worked out afresh on each read, and with 300 places and 10,000 reports the largest query took under 35 ms. A whole city's directory would need them cached, and so would one that several accounts fill with junk (NOTES.md).

@@ -119,6 +119,21 @@ pub spec fn may_read(user: User, detail: Detail, position: Size) -> Bool {
   detail.is_open(position) or report.author_id == user.id or user.role >= Role.keeper.rank()
 }
 
+// Names can repeat, so a keeper is also given each author's address. Anyone else gets none.
+pub fn email_to_read(user: User, accounts: Members, author_id: Str) -> Text? {
+  claim is_email_fit_for(user, accounts, author_id, result)
+
+  if is_keeper(user) { accounts.get(author_id)?.name } else { none }
+}
+
+pub spec fn is_email_fit_for(user: User, accounts: Members, author_id: Str, email: Text?) -> Bool {
+  if user.role >= Role.keeper.rank() {
+    email == accounts.get(author_id)?.name
+  } else {
+    email is none
+  }
+}
+
 // ## Keepers
 // The server only gives a `Staff` to an export that a keeper or an admin has called.
 

@@ -1,11 +1,12 @@
 // The keepers' view of the whole directory.
 import fields
-import server/backend { Staff }
+import server/backend { Request, Staff, User }
+import server/members { Members }
 import ../share/field { Field }
 import ../share/listing { Listing, unnamed }
 import ./account { name_of }
 import ./detail { Fate }
-import ./state { State, VisiblePlace }
+import ./state { database, State, VisiblePlace }
 
 export query hidden_places(staff: Staff, db: State) -> List<Listing> {
   db.hidden_places(staff).map(place => db.listing(place))
@@ -21,6 +22,7 @@ pub data ReportRow {
   value: Text,
   accepted: Text?,
   author: Text,
+  email: Text?,
   at: Moment,
   fate: Fate,
 }
@@ -28,8 +30,12 @@ pub data ReportRow {
 pub ReportRow is fields.Fields
 
 // The newest reports, and any older one that's still waiting.
-export query reports(staff: Staff, db: State) -> List<ReportRow> {
-  recent_or_waiting(db.listed_places().flat_map(place => rows_for(staff, db, place)), recent_count)
+export query reports(staff: Staff, request: Request) -> List<ReportRow> {
+  accounts = database.members()
+  database.read(request, db => {
+    rows = db.listed_places().flat_map(place => rows_for(staff, db, accounts, place))
+    recent_or_waiting(rows, recent_count)
+  })
 }
 
 fn recent_or_waiting(take rows: List<ReportRow>, count: Int) -> List<ReportRow> {
@@ -43,7 +49,7 @@ fn recent_or_waiting(take rows: List<ReportRow>, count: Int) -> List<ReportRow> 
   kept
 }
 
-fn rows_for(staff: Staff, db: State, place: VisiblePlace) -> List<ReportRow> {
+fn rows_for(staff: Staff, db: State, accounts: Members, place: VisiblePlace) -> List<ReportRow> {
   var rows = List<ReportRow>()
   title = db.accepted(place, :title)?.value else unnamed
   for field in Field.all {
@@ -57,6 +63,7 @@ fn rows_for(staff: Staff, db: State, place: VisiblePlace) -> List<ReportRow> {
         value: report.value,
         accepted: whole.value(),
         author: name_of(db, report.author_id),
+        email: state.email_to_read(User.of_staff(staff), accounts, report.author_id),
         at: report.at,
         fate: whole.fate(position),
       })

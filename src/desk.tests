@@ -17,7 +17,8 @@ test "a keeper finds a report at her desk, and striking it ends the doubt"
     tab.click("Keeper's desk")
     rows = tab.texts(css("tbody tr"))
     expect rows.size == 6
-    expect rows[0] == "Rye Bakery Phone 555 0199 Listed: 555 0100 bo 5 minutes ago Waiting Strike"
+    expect rows[0]
+      == "Rye Bakery Phone 555 0199 Listed: 555 0100 bo bo@example.com 5 minutes ago Waiting Strike"
 
     tab.type(css("[type=search]"), "0199")
     wait(1s)
@@ -47,6 +48,7 @@ test "an old report stays on the desk only while it's waiting" {
     value: "555 0100",
     accepted: none,
     author: "ann",
+    email: "ann@example.com",
     at: Moment.epoch() + 1h * position,
     fate: fates[position],
   })

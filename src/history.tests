@@ -34,8 +34,9 @@ test "a member reads who gave each accepted value, but not another's correction"
     expect tab.texts(css(".when .badge"))
       == ["Waiting", "Superseded", "Backs it", "Backs it", "Superseded", "Superseded"]
 
-    for reader in [cy, signed_in("admin")] {
-      expect story(reader.open_tab("/places/{id}/phone")).starts_with("cy reported / 555 0100")
+    for (reader, author) in [(cy, "cy"), (signed_in("admin"), "cy (cy@example.com)")] {
+      expect story(reader.open_tab("/places/{id}/phone"))
+        .starts_with("{author} reported / 555 0100")
     }
 
     expect anonymous().send(Server.history.list(id, :phone)) fails e and e.kind is :signed_out
@@ -153,6 +154,16 @@ test "on either screen, each report has its own author's address" (picks: Picks)
 
 fn address_in(text: Text) -> Text {
   text.replace("(", " ").replace(")", " ").words().list().filter(word => word.has('@')).join(" ")
+}
+
+test "a newcomer's report comes to a screen that's open, with her address" with test_tabs {
+  play(() => {
+    (admin, id) = (signed_in("admin"), add_bakery(joined("ann")))
+    tabs = [admin.open_tab("/places/{id}/phone"), admin.open_tab("/desk")]
+    _ = report_phone(joined("bo"), id, "555 0199")
+    wait(5s)
+    expect tabs.all(tab => tab.screen().contains("bo@example.com"))
+  })
 }
 
 test "a long address fits on a keeper's phone" with test_tabs {

@@ -6,6 +6,7 @@ part state_spec
 import calls
 import server/backend { Staff, User }
 import server/members
+import server/members { Members }
 import server/saved_state
 import server/store
 import ../share/field { Field }
@@ -34,7 +35,7 @@ pub ReportIndexes is store.Indexes<ReportKey, Report> {
 
 // Only this module can reach a table that isn't `pub`, so a query has to ask access.stet for rows.
 pub type State {
-  // By user id. Show these to others, and not email addresses.
+  // By user id. Only keepers may be shown an email address as well.
   pub names: store.Table<Text, UserName> = store.Table(),
   places: store.Table<Text, Place> = store.Table(),  // by id
   reports: store.Table<ReportKey, Report, store.InMemory, ReportIndexes> = store.Table(),

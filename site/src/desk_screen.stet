@@ -16,7 +16,7 @@ fn columns() -> List<data_table.Column> {
     column("place", "Place"),
     column("field", "Detail", filter: true, options: fields),
     column("value", "Reported", sortable: false),
-    column("author", "By"),
+    column("author", "By", also_shows: ["email"]),
     column("at", "When", searchable: false),
     column("fate", "Standing", filter: true, options: fates),
     data_table.actions_column("Strike or restore", width: 104),
@@ -72,7 +72,10 @@ view Cell(row: ReportRow, name: Str, on.strike: Target) {
         <small class="muted">" Listed: {row.accepted else "nothing yet"}"</small>
       }
     </div>
-    "author" => "{row.author}"
+    "author" => <div class="wraps">
+      {row.author}
+      if row.email is some(email) { <small class="email muted">" {email}"</small> }
+    </div>
     "at" => <RelativeTime at={row.at} is_past={true}/>
     "fate" => <FateBadge fate={row.fate}/>
     else => <StrikeButton target={target_of(row)} on.choose={on.strike(value)}/>

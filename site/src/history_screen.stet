@@ -58,7 +58,12 @@ view EntryRow(field: Field, entry: Entry, children: view()) {
     <span class="dot" class.changed={entry.effect is :changed}><Icon name={icon}/></span>
     <div class="entry">
       if entry.said is some(said) {
-        <p><b>{said.author}</b>" {verb} "</p>
+        <p>
+          // Without bdi, a mark in a name could make the address after it read backward.
+          <b><bdi>{said.author}</bdi></b>
+          if said.email is some(email) { " " <span class="email muted">"({email})"</span> }
+          " {verb} "
+        </p>
         <p class="said" class.struck={said.strike is not none}>
           <Value field={field} value={said.value}/>
         </p>
