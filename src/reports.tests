@@ -163,6 +163,25 @@ test "the directory marks every doubt, and lists a closed place last" with test_
   })
 }
 
+test "a name matches whichever apostrophe it's typed with, but not without one" with test_tabs {
+  play(() => {
+    (ann, bo, cy) = (joined("ann"), joined("bo"), joined("cy"))
+    place = NewPlace { ..bakery, address: "1 Elm St" }
+    id = ann.send(Server.places.add(place))
+    _ = ann.send(Server.reports.add(id, :title, "Joe’s"))
+    _ = bo.send(Server.reports.add(id, :title, "Joes"))
+    expect shown(id, :title) == "Rye Bakery, in_doubt"
+    _ = cy.send(Server.reports.add(id, :title, "JOE'S"))
+    expect shown(id, :title) == "Joe’s, twice_checked"
+
+    tab = open_tab("/")
+    tab.type("Search", "joe's")
+    expect tab.texts(css("li h2")) == ["Joe’s"]
+    expect bo.send(Server.places.add(NewPlace { ..place, title: "Joe's" })) fails e
+      and e.message.contains("already listed")
+  })
+}
+
 test "a correction to the hours starts from the accepted ones" with test_tabs {
   play(() => {
     ann = joined("ann")
