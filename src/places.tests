@@ -1,8 +1,8 @@
 import test_tabs { BrowserTab, css, open_tab }
 import server/scenarios { TestClient, anonymous, wait }
-import ./account { join_by_form, joined }
+import ./account { join_by_form, joined, signed_in }
 import ./main { play }
-import ./values { chars_with }
+import ./values { apostrophes, chars_with }
 
 with scenarios
 
@@ -170,6 +170,27 @@ test "each way to report a place's number or website finds it, and no other" wit
 
     expect missed == []
   })
+}
+
+test "any apostrophe finds any other in either search, and makes a duplicate" with test_tabs {
+  play(() => {
+    (admin, saved) = (signed_in("admin"), apostrophes[each(0..4)])
+    _ = (add_bakery(admin), admin.send(Server.places.add(joes(saved))))
+    (directory, desk) = (open_tab("/"), admin.open_tab("/desk"))
+    for typed in apostrophes {
+      directory.type("Search", "joe{typed}s o{typed}hara")
+      expect directory.texts(css("li h2")) == ["Joe{saved}s"]
+      desk.type(css("[type=search]"), "o{typed}hara")
+      wait(1s)
+      expect desk.texts(css("tbody a")) == ["Joe{saved}s"]
+      expect admin.send(Server.places.add(joes(typed))) fails e
+        and e.message.contains("already listed")
+    }
+  })
+}
+
+fn joes(apostrophe: Char) -> NewPlace {
+  NewPlace { ..bakery, title: "Joe{apostrophe}s", address: "1 O{apostrophe}Hara St" }
 }
 
 test "hours are still there after No set hours is ticked by mistake" with test_tabs {

@@ -42,6 +42,22 @@ test "every space and invisible mark is ignored, and no other character is" {
   }
 }
 
+pub const apostrophes: List<Char> = ['\'', '‘', '’', 'ʼ']
+
+test "the four apostrophes match each other, and no other character matches them" {
+  set_time_limit(120s)
+  plain = match_key("1'2")
+  for char in chars_with("Assigned") {
+    expect (match_key("1{char}2") == plain) == apostrophes.has(char)
+  }
+}
+
+test "any text matches itself, whichever apostrophes it has" (pieces: List<(Text, u8, u8)>) {
+  one = pieces.map(((text, pick, _)) => "{text}{apostrophes[pick % 4]}").join("")
+  other = pieces.map(((text, _, pick)) => "{text}{apostrophes[pick % 4]}").join("")
+  expect match_key(one) == match_key(other)
+}
+
 // Each of these is a different thing to write, however much it's like another.
 const distinct: List<Text> =
   "a b e é è i í l n ñ o ö s ş σ ж о 店 0 1 2 ² ２ . , - – ' ’ & /".words().map(it => Text(it))
