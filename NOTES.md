@@ -7,12 +7,12 @@ Each has the answer that the app gives today.
 - **What does "independently" ask for?** That the second neighbor can't copy the first. So a correction is sealed until it's accepted. Keepers have to read reports to strike them, and are trusted not to copy one. Nothing stops two people from talking. A status, an entrance or a kind has so few choices that a member can second one by trying each in turn. A wait before a changed answer counts would slow that, and slow an honest second thought too.
 - **Can one person get round the rule by adding a place?** Yes. A member can list "Rye Bakery." beside "Rye Bakery", with her own number, until a keeper hides it. A keeper can hide the real one and add her own, and listing the first again leaves both. The alternative is that a new place waits for a second neighbor.
 - **What if the mistake is only in spacing or capitals?** It can't be corrected, since SPEC.md ignores those. Two reports of "12 3rd Street" mark "1 23rd Street" as twice checked, and a link's path has the same trouble with capitals. The alternative is that those two cases count.
-- **Are 09–12 with 12–17 the same as 09–17, or Joe's the same as Joe’s?** No, so two neighbors who agree may not match. They could be saved alike, as a number's dashes are.
+- **Are 09–12 with 12–17 the same as 09–17?** No, so two neighbors who agree may not match. They could be saved alike, as a number's dashes are.
 - **Does disabling a member cancel her reports?** No. They count until they're struck, one at a time, so one of hers can still be seconded.
 - **Can junk be erased?** No, and each report on a listed place is read for each list. Two accounts that second each other's long names all day add about 20 ms to the directory and 70 ms to a member's list, until those places are hidden. The alternatives are to cache each detail, or to let keepers erase reports.
 - **Does a strike undo a change?** Yes. The detail is worked out again with that report counting for nothing, so its value may go back, go blank, or go to one that's in two other people's latest reports. It can also stay because someone else had backed it, even one who has since changed her mind. The keeper is shown which before she strikes.
 - **If someone's latest report is struck, does her earlier one count again?** No. She had taken it back, so nothing of hers counts until she reports again.
-- **Are 555-0142 and 555 0142 the same?** Yes. A phone number's dashes, dots and brackets are saved as spaces, and a website is saved without `https://` or a final slash. In a name or an address, punctuation and accents count. The dot on an i doesn't, since I is the capital of both i and the Turkish ı.
+- **Are 555-0142 and 555 0142 the same?** Yes. A phone number's dashes, dots and brackets are saved as spaces, and a website is saved without `https://` or a final slash. In a name or an address, punctuation and accents count, though not which apostrophe is used. The dot on an i doesn't, since I is the capital of both i and the Turkish ı.
 - **Can neighbors outvote a doubt?** No. It stays until the value changes, its author reports again, or a keeper strikes it.
 
 ## Rules that must always hold
@@ -42,7 +42,8 @@ Who may see and do what:
 - Two addresses are one mailbox if they're equal apart from capitals, and everything from the first + up to the @. At gmail.com, dots before the @ are ignored too. An address is saved, mailed and signed in with in full.
 - A mailbox is taken by an account, even a disabled one, and by an invitation until that's withdrawn, even an expired one. An invitation can be sent again, to the same address. Joining tells nobody that a mailbox is taken until she has entered the code that was mailed to it.
 - A place's name, kind and whether it's still in business are details too, and change by the same rule.
-- An accepted value is shown as the first of its two reporters wrote it. A report that differs only in spacing or capitals backs it, and doesn't respell it.
+- An accepted value is shown as the first of its two reporters wrote it. A report that differs only in spacing, capitals or its kind of apostrophe backs it, and doesn't respell it.
+- The marks ' ‘ ’ and ʼ count as one in matching, in a search, and in refusing a duplicate place. That goes for every report, whenever it was saved, apart from one that was taken back while it was sealed (rule 3).
 - Hours are picked and not typed, so the same days and times match in whatever order they're entered. A closing time that isn't after the opening time is on the next day, and only midnight to midnight is shown as "24 hours". Hours that overlap are refused only if they start on the same day.
 - A phone number can't have an extension, and a website's host can't have an accent or a port.
 - A value is saved without the invisible marks that reorder text, and "(0)" is dropped from a number that starts with +.

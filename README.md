@@ -50,7 +50,7 @@ These hold for every input and every call that returns. They take on trust the s
 - A new account or invitation has a mailbox to itself, unless ADMIN_EMAIL added it. That's checked in the change that gives it a name, whichever route makes that.
 
 ## What's only tested
-- That matching ignores spacing and capitals and nothing else that shows, apart from the dot on an i. It's tried on every assigned character, on look-alikes and on generated text.
+- That matching ignores spacing and capitals and nothing else that shows, apart from the dot on an i and the kind of apostrophe. It's tried on every assigned character, on look-alikes and on generated text.
 - That tidying keeps two matching reports matching, keeps a number's digits, and saves a value that can be reported again.
 - That a valid report or strike is taken, that a new place and a strike's reason are saved as they were given, and what a reporter is told. That a member's list, its count and her waiting corrections leave nothing out. The server is compared with a plain model for these.
 - That after any order of reports, strikes and restores, a value that's new to everyone is in two people's latest reports.

@@ -79,3 +79,12 @@ test "a report stays sealed if its value was only accepted before it, or without
   expect detail_from("ann=A bo:B bo:C cy:B di:B").effect(1) == :unmatched
   expect detail_from("ann=A bo:B cy:A di:B").effect(2) == :backed
 }
+
+test "saved reports that differ in an apostrophe match, unless one was taken back" {
+  var reports = detail_from("cy=A ann:B bo:C").reports
+  (reports[1].value, reports[2].value) = ("Joe’s", "Joe's")
+  expect Detail(reports).value() == "Joe’s"
+
+  reports.push(Report { author_id: "ann", value: "A", at: day(3), withdraws_last: true })
+  expect Detail(reports).value() == "A"
+}

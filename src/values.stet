@@ -5,14 +5,20 @@ import ../share/field { Field }
 import ../share/hours
 
 // Two values are the same if their keys are equal. A key has no capitals and no spacing, nor the
-// invisible marks that come with pasted text.
+// invisible marks that come with pasted text, and has only the plain apostrophe.
 pub fn match_key(value: Str) -> Text {
   var kept = ""
   for char in value.chars {
     if not char.is_space() and not unicode.is_default_ignorable(char) { kept.push_char(char) }
   }
 
-  key = unicode.name_key(kept)
+  var key = unicode.name_key(kept)
+
+  // This comes after name_key, which writes ŉ as ʼn.
+  if not key.is_ascii() {
+    key = key.replace("‘", "'").replace("’", "'").replace("ʼ", "'")
+  }
+
   if key.is_ascii() { return key }
 
   // Turkish pairs ı with I and i with İ, and other languages pair i with I, so all four are alike.

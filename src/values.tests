@@ -60,7 +60,7 @@ test "any text matches itself, whichever apostrophes it has" (pieces: List<(Text
 
 // Each of these is a different thing to write, however much it's like another.
 const distinct: List<Text> =
-  "a b e é è i í l n ñ o ö s ş σ ж о 店 0 1 2 ² ２ . , - – ' ’ & /".words().map(it => Text(it))
+  "a b e é è i í l n ñ o ö s ş σ ж о 店 0 1 2 ² ２ . , - – ' ´ & /".words().map(it => Text(it))
 
 test "accents, punctuation, order and repeats all count" {
   pairs = distinct.flat_map(first => distinct.map(second => "{first}{second}"))
