@@ -51,6 +51,22 @@ test "nobody changes a value or fills a blank alone, even an admin who added the
   })
 }
 
+test "hours that touch match the one span that they make, and a minute's gap doesn't" {
+  play(() => {
+    (ann, bo) = (joined("ann"), joined("bo"))
+    id = ann.send(Server.places.add(NewPlace { ..bakery, hours: "Mon–Fri 08:00–16:00" }))
+    (reopens, outcome, expected) = each(
+      ("12:00", Outcome.changed, "Mon–Fri 09:00–17:00, twice_checked"),
+      ("12:01", Outcome.waiting, "Mon–Fri 08:00–16:00, in_doubt"),
+    )
+
+    expect ann.send(Server.reports.add(id, :hours, "Mon–Fri 09:00–12:00, {reopens}–17:00"))
+      == :waiting
+    expect bo.send(Server.reports.add(id, :hours, "Mon–Fri 09:00–17:00")) == outcome
+    expect shown(id, :hours) == expected
+  })
+}
+
 test "a report needs a member, a listed place and a value that fits" {
   play(() => {
     ann = joined("ann")

@@ -126,6 +126,20 @@ test "hours are rewritten in the one way, even if the page didn't" {
     and e.message == "Sat has two sets of hours that overlap."
 }
 
+test "hours that start on one day and touch are saved as one span, of up to 24 hours" {
+  expect tidy(:hours, "Sat 18:00–22:00, 22:00–02:00") == "Sat 18:00–02:00"
+  expect tidy(:hours, "Sat 00:00–12:00, 12:00–00:00") == "Sat 00:00–00:00"
+  expect tidy(:hours, "Sat 09:00–12:00, 12:00–09:00") == "Sat 09:00–09:00"
+  too_long = each("09:00–12:00, 12:00–10:00", "00:00–12:00, 12:00–00:01", "09:00–12:00, 12:00–20:00, 20:00–09:01")
+  expect tidy(:hours, "Sat {too_long}") fails e
+    and e.message == "Sat has hours that run on for more than 24 hours."
+}
+
+test "hours that start on different days aren't joined, nor a night to the morning before it" {
+  typed = each("Fri 18:00–00:00; Sat 00:00–02:00", "Sat 00:00–02:00, 18:00–00:00")
+  expect tidy(:hours, typed) == typed
+}
+
 test "a place may have no phone, but a report can't be blank or endless" {
   expect tidy(:phone, "no phone") == "No phone"
   expect tidy(:title, each("", " \u{a0}\u{200b}")) fails e and e.message == "Enter the name."
