@@ -130,7 +130,11 @@ test "hours that start on one day and touch are saved as one span, of up to 24 h
   expect tidy(:hours, "Sat 18:00–22:00, 22:00–02:00") == "Sat 18:00–02:00"
   expect tidy(:hours, "Sat 00:00–12:00, 12:00–00:00") == "Sat 00:00–00:00"
   expect tidy(:hours, "Sat 09:00–12:00, 12:00–09:00") == "Sat 09:00–09:00"
-  too_long = each("09:00–12:00, 12:00–10:00", "00:00–12:00, 12:00–00:01", "09:00–12:00, 12:00–20:00, 20:00–09:01")
+  too_long = each(
+    "09:00–12:00, 12:00–10:00",
+    "00:00–12:00, 12:00–00:01",
+    "09:00–12:00, 12:00–20:00, 20:00–09:01",
+  )
   expect tidy(:hours, "Sat {too_long}") fails e
     and e.message == "Sat has hours that run on for more than 24 hours."
 }
@@ -256,5 +260,57 @@ test "tidying a name or an address changes nothing that shows" (typed: Text) {
     }
 
     expect match_key(saved) == match_key(visible)
+  }
+}
+
+// ## Hours, however a day is cut into lines
+
+type Minute = Int where 0 <= it < 1440
+
+// The next one starts as it ends, or after a minute's break.
+data Shift { has_break: Bool, length: Minute, is_short: Bool }
+type Shifts = List<Shift> where 1 <= it.size <= 5
+
+fn hours_line(day: Str, from: Int, to: Int) -> Text {
+  times = [from, to].map(minute => "{(minute / 60 % 24).zero_pad(2)}:{(minute % 60).zero_pad(2)}")
+  "{day} {times.join("–")}"
+}
+
+// Returns each unbroken stretch of open minutes, with the minute that ends it.
+fn stretches(is_open: [Bool]) -> List<(Int, Int)> {
+  var found = List<(Int, Int)>(), from = 0
+  for minute, open in is_open {
+    if open { continue }
+    if from < minute { found.push((from, minute)) }
+    from = minute + 1
+  }
+
+  found
+}
+
+test "a day's hours are saved as its unbroken stretches" (
+  friday: (Minute, Shifts),
+  saturday: (Minute, Shifts),
+) {
+  var typed = List<Text>(), expected = List<Text>(), is_too_long = false
+  for (day, (opens, shifts)) in [("Fri", friday), ("Sat", saturday)] {
+    var is_open = List.filled(2 * 1440, false), from: Int = opens
+    for shift in shifts {
+      if from >= 1440 { break }
+      to = from + 1 + (if shift.is_short { shift.length % 180 } else { shift.length })
+      typed.insert(0, hours_line(day, from, to))
+      is_open[from..to].fill(true)
+      from = if shift.has_break { to + 1 } else { to }
+    }
+
+    expected += stretches(is_open).map(it => hours_line(day, it.0, it.1))
+    if stretches(is_open).any(it => it.1 - it.0 > 1440) { is_too_long = true }
+  }
+
+  if is_too_long {
+    expect tidy(:hours, typed.join("; ")) fails e and e.message.contains("more than 24 hours")
+  } else {
+    expect tidy(:hours, typed.join("; "))
+      == hours.read(expected.join("; ")).map(it => hours.write(it))
   }
 }
