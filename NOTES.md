@@ -7,7 +7,6 @@ Each has the answer that the app gives today.
 - **What does "independently" ask for?** That the second neighbor can't copy the first. So a correction is sealed until it's accepted. Keepers have to read reports to strike them, and are trusted not to copy one. Nothing stops two people from talking. A status, an entrance or a kind has so few choices that a member can second one by trying each in turn. A wait before a changed answer counts would slow that, and slow an honest second thought too.
 - **Can one person get round the rule by adding a place?** Yes. A member can list "Rye Bakery." beside "Rye Bakery", with her own number, until a keeper hides it. A keeper can hide the real one and add her own, and listing the first again leaves both. The alternative is that a new place waits for a second neighbor.
 - **What if the mistake is only in spacing or capitals?** It can't be corrected, since SPEC.md ignores those. Two reports of "12 3rd Street" mark "1 23rd Street" as twice checked, and a link's path has the same trouble with capitals. The alternative is that those two cases count.
-- **Are 09–12 with 12–17 the same as 09–17?** No, so two neighbors who agree may not match. They could be saved alike, as a number's dashes are.
 - **Does disabling a member cancel her reports?** No. They count until they're struck, one at a time, so one of hers can still be seconded.
 - **Can junk be erased?** No, and each report on a listed place is read for each list. Two accounts that second each other's long names all day add about 20 ms to the directory and 70 ms to a member's list, until those places are hidden. The alternatives are to cache each detail, or to let keepers erase reports.
 - **Does a strike undo a change?** Yes. The detail is worked out again with that report counting for nothing, so its value may go back, go blank, or go to one that's in two other people's latest reports. It can also stay because someone else had backed it, even one who has since changed her mind. The keeper is shown which before she strikes.
@@ -37,6 +36,7 @@ Who may see and do what:
 10. Only a keeper can hide a place or bring it back, and a place is never erased.
 11. Joining and inviting never give one mailbox a second account, even when two requests come at once.
 12. Only keepers and admins ever see another person's email address.
+13. Joining hours never changes the minutes of the week in which a place is open.
 
 ## Other rules
 - Two addresses are one mailbox if they're equal apart from capitals, and everything from the first + up to the @. At gmail.com, dots before the @ are ignored too. An address is saved, mailed and signed in with in full.
@@ -45,6 +45,7 @@ Who may see and do what:
 - An accepted value is shown as the first of its two reporters wrote it. A report that differs only in spacing, capitals or its kind of apostrophe backs it, and doesn't respell it.
 - The marks ' ‘ ’ and ʼ count as one in matching, in a search, and in refusing a duplicate place. That goes for every report, whenever it was saved, apart from one that was taken back while it was sealed (rule 3).
 - Hours are picked and not typed, so the same days and times match in whatever order they're entered. A closing time that isn't after the opening time is on the next day, and only midnight to midnight is shown as "24 hours". Hours that overlap are refused only if they start on the same day.
+- Hours that start on the same day and touch are saved as one span, or refused if that would be over 24 hours. "Still right" backs the hours as they're shown, even ones that were saved unjoined.
 - A phone number can't have an extension, and a website's host can't have an accent or a port.
 - A value is saved without the invisible marks that reorder text, and "(0)" is dropped from a number that starts with +.
 - "No phone", "No website", "No storefront" and "No set hours" are values like any other.

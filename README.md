@@ -22,6 +22,8 @@ It also starts with no settings, but then has no admin. Anyone can join, with a 
 ## Limits to know if you run it
 - **Someone with two mailboxes can pass for two people,** and so change any value alone. To go to invitations only, set `anyone_may_join` to false in share/joining.stet, and build and deploy again. Keepers then invite each neighbor on the People screen.
 - **Joining and inviting give a mailbox one account,** so ann+1@ is refused once ann@ has joined. But accounts and invitations that already share a mailbox still work, so look for those on the People screen. ADMIN_EMAIL can also add an admin at a mailbox that's taken.
+- **Hours that start on different days aren't joined.** 09:00–12:00 with 12:00–17:00 is saved as 09:00–17:00. But Fri 18:00–00:00 with Sat 00:00–02:00 stays as two spans, and doesn't match Fri 18:00–02:00.
+- **Hours that are already saved stay as they are.** If they touch, no newly entered hours match them. So entering the same ones puts an accepted value in doubt until a second neighbor does so too, though "Still right" backs it. The author of one that's waiting has to send it again.
 
 ## What's proved
 These hold for every input and every call that returns. They take on trust the store, the Unicode library, and the server's word for who is calling. Two values are "the same" if `match_key` says so, and that function is only tested. A "person" is an account.
@@ -44,6 +46,8 @@ These hold for every input and every call that returns. They take on trust the s
 - **A report, a confirmation, a strike or a restore** touches no other detail's reports, and so leaves every other value, mark and date as it was.
 - **No mutation** (src/state.stet) makes a report or a strike in someone else's name, misdates a report, slips one in before others, rewrites or erases one, adds one to a hidden place, gives opening values to a place that was already there, or erases a place. None lets anyone but a keeper or an admin strike or restore a report, hide or restore a place, or set another person's name. Unlike the rest, this covers routes that are added later, and none may skip the proof.
 
+**Of hours** (share/hours.stet): joining those that touch never changes when in the week a place is open.
+
 ## What's checked as it runs
 - Each detail's reports are numbered from 0 with no gaps. That's checked on every save, and at a start on rows that another build may have saved. The proofs about queries, previews and other details rest on it.
 - The rules under "No mutation" are checked on every save too.
@@ -52,6 +56,7 @@ These hold for every input and every call that returns. They take on trust the s
 ## What's only tested
 - That matching ignores spacing and capitals and nothing else that shows, apart from the dot on an i and the kind of apostrophe. It's tried on every assigned character, on look-alikes and on generated text.
 - That tidying keeps two matching reports matching, keeps a number's digits, and saves a value that can be reported again.
+- That hours which touch do get joined, that they're refused just if that makes over 24 hours, and that reading and writing them changes nothing.
 - That a valid report or strike is taken, that a new place and a strike's reason are saved as they were given, and what a reporter is told. That a member's list, its count and her waiting corrections leave nothing out. The server is compared with a plain model for these.
 - That after any order of reports, strikes and restores, a value that's new to everyone is in two people's latest reports.
 - Values that are getting old, places that have closed, duplicates, the keeper's desk, the names and dates in a history, and the daily limits.

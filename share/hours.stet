@@ -49,6 +49,8 @@ fn runs_of(openings: [Opening]) -> List<Run> {
 }
 
 fn spans_on(day: Day, openings: [Opening]) -> List<Span> {
+  claim every when: When { any_covers(result, when) == reaches(openings, day, when) }
+
   var spans = List<Span>()
   for opening in openings {
     if opening.days.has(day) and not spans.has(opening.span) { spans.push(opening.span) }
@@ -65,6 +67,53 @@ pub fn day_with_overlap(openings: [Opening]) -> Day? {
       not (spans[i - 1].opens < spans[i - 1].closes <= spans[i].opens)
     }
   })
+}
+
+pub data TooLong { day: Day }
+
+// Makes one span of those that start on the same day and touch. No span can be over 24 hours.
+pub fn join_touching(openings: [Opening]) -> List<Opening> {
+  // Joining never changes when in the week a place is open.
+  claim if succeeds {
+    every day: Day {
+      every at: TimeOfDay { is_open(result, day, at) == is_open(openings, day, at) }
+    }
+  }
+
+  var joined = List<Opening>()
+  for done, day in Day.all {
+    invariant every it: Day {
+      every when: When {
+        reaches(joined, it, when) == (Int(it) < done and reaches(openings, it, when))
+      }
+    }
+
+    spans = join_spans(spans_on(day, openings)) else fail TooLong { day }
+    joined += spans.map(span => Opening { days: [day], span })
+  }
+
+  joined
+}
+
+// Takes one day's spans in order, and returns none if any would join into more than 24 hours.
+fn join_spans(spans: [Span]) -> List<Span>? {
+  claim if result is some(fewer) {
+    every when: When { any_covers(fewer, when) == any_covers(spans, when) }
+  }
+
+  var joined = List<Span>()
+  for done, span in spans {
+    invariant every when: When { any_covers(joined, when) == any_covers(spans[..done], when) }
+
+    if joined.last() is some(last) and last.opens < last.closes and last.closes == span.opens {
+      if last.opens < span.closes <= span.opens { return none }
+      joined[joined.size - 1].closes = span.closes
+    } else {
+      joined.push(span)
+    }
+  }
+
+  joined
 }
 
 fn write_span(span: Span) -> Text { "{write_time(span.opens)}–{write_time(span.closes)}" }
@@ -100,4 +149,29 @@ fn read_span(text: Str) -> Span? {
 fn read_time(text: Str) -> TimeOfDay? {
   at = try TimeOfDay.parse(text)
   if at.second == 0 and at.ms == 0 { at } else { none }
+}
+
+// ## What the claims mean by open
+
+spec fn is_open(openings: [Opening], day: Day, at: TimeOfDay) -> Bool {
+  day_before = Day.all[(Int(day) + 6) % 7]
+  reaches(openings, day, When { at, is_next_day: false })
+    or reaches(openings, day_before, When { at, is_next_day: true })
+}
+
+// A time on the day that a span starts, or on the one after.
+spec data When { at: TimeOfDay, is_next_day: Bool }
+
+spec fn reaches(openings: [Opening], from: Day, when: When) -> Bool {
+  any opening in openings { opening.days.has(from) and opening.span.covers(when) }
+}
+
+spec fn any_covers(spans: [Span], when: When) -> Bool {
+  any span in spans { span.covers(when) }
+}
+
+spec fn Span.covers(self, when: When) -> Bool {
+  is_overnight = @closes <= @opens
+  if when.is_next_day { return is_overnight and when.at < @closes }
+  @opens <= when.at and (is_overnight or when.at < @closes)
 }

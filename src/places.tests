@@ -134,6 +134,28 @@ test "hours from one morning to the next aren't shown as the whole first day" wi
   })
 }
 
+test "two lines that touch are shown as 24 hours, and refused if they'd make more" with test_tabs {
+  play(() => {
+    tab = joined("ann").open_tab("/add")
+    tab.type("Name", "Rye Bakery")
+    tab.type("Kind", "Shops")
+    tab.click("Add other days or times")
+    for (line, opens, closes) in [(1, "09:00", "12:00"), (2, "12:00", "10:00")] {
+      tab.click("Sat, line {line}")
+      tab.type("Opens, line {line}", opens)
+      tab.type("Closes, line {line}", closes)
+    }
+
+    tab.click("Add to the directory")
+    expect tab.is_visible("Sat has hours that run on for more than 24 hours.")
+
+    tab.type("Opens, line 1", "00:00")
+    tab.type("Closes, line 2", "00:00")
+    tab.click("Add to the directory")
+    expect tab.texts(css("[data-field=hours] .value")) == ["Sat 24 hours"]
+  })
+}
+
 test "a visitor finds a number that she types with dots, or a link that she pastes" with test_tabs {
   play(() => {
     _ = joined("ann").send(Server.places.add(NewPlace { ..bakery, website: "rye.example" }))

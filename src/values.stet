@@ -123,8 +123,12 @@ fn read_hours(text: Str) -> Text {
     fail Unfit { why: "{day.label} has two sets of hours that overlap." }
   }
 
+  joined = hours.join_touching(openings) catch too_long {
+    fail Unfit { why: "{too_long.day.label} has hours that run on for more than 24 hours." }
+  }
+
   // A second neighbor's page will send them in this form, which can be the longer one.
-  written = hours.write(openings)
+  written = hours.write(joined)
   check_length(:hours, written)
   written
 }
