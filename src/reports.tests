@@ -51,6 +51,16 @@ test "nobody changes a value or fills a blank alone, even an admin who added the
   })
 }
 
+test "changing my mind puts a change in doubt, and doesn't undo it" {
+  play(() => {
+    (ann, bo) = (joined("ann"), joined("bo"))
+    id = add_bakery(ann)
+    for member in [copy ann, bo] { _ = report_phone(member, id, "555 0199") }
+    expect report_phone(ann, id, "555 0177") == :waiting
+    expect shown(id) == "555 0199, in_doubt"
+  })
+}
+
 test "hours that touch match the one span that they make, and a minute's gap doesn't" {
   play(() => {
     (ann, bo) = (joined("ann"), joined("bo"))

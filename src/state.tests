@@ -108,6 +108,42 @@ test "a member can make 500 reports in 24 hours" {
   db.check_daily_limit(saved_state.fake_tx(author_id, tx.now + later), adding: 500)
 }
 
+// Returns whether the rules would let a new route save this as a place's phone number.
+fn may_append(before: State, id: Str, report: Report) -> Bool {
+  var after = copy before, tx = saved_state.fake_tx(report.author_id, report.at)
+  after.append(id, :phone, report)
+  saved_state.run_rules(before, after, edit tx)
+  tx.broken_rule is none
+}
+
+// The bakery is added with 555 0100, and then each author reports her number.
+fn state_after(reports: [(Str, Str)]) -> State {
+  var db = State {}
+  db.places.insert("bakery", Place {})
+  db.reports.insert(first_key, Report { ..report_by("ed"), is_opening: true })
+  for (author_id, number) in reports {
+    db.add_report(saved_state.fake_tx(author_id, Moment.epoch()), "bakery", :phone, number)
+  }
+
+  db
+}
+
+test "no route can keep a sealed correction that its author has taken back" {
+  db = state_after([
+    ("ann", "555 0177"), ("bo", "555 0199"), ("cy", "555 0199"), ("di", "555 0177"),
+  ])
+  report = Report { ..report_by("di"), value: "555 0199" }
+  expect may_append(db, "bakery", Report { ..report, withdraws_last: true })
+  expect not may_append(db, "bakery", Report { ..report, withdraws_last: false })
+}
+
+test "no route can let one person undo a change by changing her mind" {
+  db = state_after([("ann", "555 0199"), ("bo", "555 0199")])
+  report = Report { ..report_by("ann"), value: "555 0177" }
+  expect may_append(db, "bakery", Report { ..report, withdraws_last: false })
+  expect not may_append(db, "bakery", Report { ..report, withdraws_last: true })
+}
+
 // ## Reports and strikes in any order
 
 type Neighbor = ann | bo | cy | di
