@@ -108,10 +108,10 @@ test "a member can make 500 reports in 24 hours" {
   db.check_daily_limit(saved_state.fake_tx(author_id, tx.now + later), adding: 500)
 }
 
-// Returns whether the rules would let a new route save this as a place's phone number.
-fn may_append(before: State, id: Str, report: Report) -> Bool {
+// Returns whether the rules would let a new route save this report.
+fn may_append(before: State, id: Str, report: Report, field: Field = :phone) -> Bool {
   var after = copy before, tx = saved_state.fake_tx(report.author_id, report.at)
-  after.append(id, :phone, report)
+  after.append(id, field, report)
   saved_state.run_rules(before, after, edit tx)
   tx.broken_rule is none
 }
@@ -144,6 +144,23 @@ test "no route can let one person undo a change by changing her mind" {
   expect not may_append(db, "bakery", Report { ..report, withdraws_last: true })
 }
 
+test "of two reports in one change, the second withdraws the first just if that's sealed" {
+  before = state_after([("ann", "555 0199")])
+  (first, withdraws_last) = (each("555 0199", "555 0177"), each(false, true))
+  var after = copy before, tx = saved_state.fake_tx("bo", Moment.epoch())
+  after.add_report(tx, "bakery", :phone, first)
+  after.append("bakery", :phone, Report { ..report_by("bo"), withdraws_last })
+  saved_state.run_rules(before, after, edit tx)
+  expect (tx.broken_rule is none) == (withdraws_last == (first == "555 0177"))
+}
+
+test "an opening value withdraws nothing" {
+  expect not is_allowed("ann", db => {
+    db.places.put("cafe", Place {})
+    db.append("cafe", :phone, Report { ..report_by("ann"), is_opening: true, withdraws_last: true })
+  })
+}
+
 // ## Reports and strikes in any order
 
 type Neighbor = ann | bo | cy | di
@@ -152,7 +169,8 @@ type Step = report(Neighbor, Answer) | toggle(u8)
 type Steps = List<Step> where it.size <= 40
 
 // Ann adds a place, and each step comes a day later. `watch` gets the detail before and after it.
-fn follow(steps: [Step], watch: fn(Detail, Detail)) {
+// Returns what's saved at the end, and the place's id.
+fn follow(steps: [Step], watch: fn(Detail, Detail)) -> (State, Text) {
   var db = State {}, tx = saved_state.fake_tx("ann", Moment.epoch() + 24h)
   id = db.add_place(edit tx, Map.of([Field.title], field => (field, Text("a"))))
   for step in steps {
@@ -169,6 +187,8 @@ fn follow(steps: [Step], watch: fn(Detail, Detail)) {
 
     watch(before, db.detail(id, :title))
   }
+
+  (db, id)
 }
 
 fn latest_reports(detail: Detail) -> List<Report> {
@@ -178,7 +198,7 @@ fn latest_reports(detail: Detail) -> List<Report> {
 // The claims look at one list of reports at a time. This remembers what neighbors have been shown.
 test "a value that's new to everyone is in two people's latest reports" (steps: Steps) {
   var published = Set<Text>()
-  follow(steps, (before, after) => {
+  _ = follow(steps, (before, after) => {
     for position, report in before.reports {
       if before.effect(position) is not :unmatched { _ = published.add(report.value) }
     }
@@ -192,10 +212,23 @@ test "a value that's new to everyone is in two people's latest reports" (steps: 
 
 test "a correction that's taken back while it's waiting stays sealed" (steps: Steps) {
   var taken_back = List<Size>()
-  follow(steps, (before, after) => {
+  _ = follow(steps, (before, after) => {
     taken_back += before.positions_of(:waiting).filter(it => after.fate(it) is :replaced)
     for position in taken_back { expect after.effect(position) is :unmatched }
   })
+}
+
+test "the store takes a report just if it withdraws a sealed one and no other" (steps: Steps) {
+  (db, id) = follow(steps, (_, _) => {})
+  detail = db.detail(id, :title)
+  for neighbor in Neighbor.all {
+    last = detail.reports.find_last_where(it => it.author_id == neighbor.name)
+    is_sealed = last.map(position => detail.effect(position)) == :unmatched
+    for withdraws_last in [false, true] {
+      report = Report { ..report_by(neighbor.name), withdraws_last }
+      expect may_append(db, id, report, :title) == (withdraws_last == is_sealed)
+    }
+  }
 }
 
 // Returns the bytes that a read allocates, which follow its work and are the same on every machine.
