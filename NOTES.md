@@ -26,7 +26,7 @@ Who may see and do what:
 
 1. A value is replaced only when two different people report the same new value after the current one was accepted. When they do, it's replaced at once.
 2. Spacing and capitals make no difference to whether two reports are the same.
-3. Only my latest report on a detail counts. Changing my mind doesn't undo a change that has already been made. But a correction that I take back while it's sealed is gone for good, whatever is struck or restored later.
+3. Only my latest report on a detail counts. Changing my mind doesn't undo a change that has already been made. But a correction that I take back while it's sealed is gone for good, whatever is struck or restored later. Both hold whichever route saves my report.
 4. A report on one detail never changes another.
 5. No one account can put a value of its own in a place that's already listed, not even a keeper's or an admin's.
 6. Nobody else can report from my account, backdate a report, or rewrite or erase one.

@@ -44,12 +44,12 @@ These hold for every input and every call that returns. They take on trust the s
 - **A report or a confirmation** (src/reports.stet) that succeeds saves just one report, with the tidied value or the one that she was shown.
 - **A strike or a restore** (src/keeping.stet) that succeeds leaves the value that its preview gave.
 - **A report, a confirmation, a strike or a restore** touches no other detail's reports, and so leaves every other value, mark and date as it was.
-- **No mutation** (src/state.stet) makes a report or a strike in someone else's name, misdates a report, slips one in before others, rewrites or erases one, adds one to a hidden place, gives opening values to a place that was already there, or erases a place. None lets anyone but a keeper or an admin strike or restore a report, hide or restore a place, or set another person's name. Unlike the rest, this covers routes that are added later, and none may skip the proof.
+- **No mutation** (src/state.stet) makes a report or a strike in someone else's name, misdates a report, slips one in before others, rewrites or erases one, adds one to a hidden place, gives opening values to a place that was already there, or erases a place. None saves a report that withdraws its author's last when that's open, or fails to when it's sealed, except that an opening value withdraws nothing. None lets anyone but a keeper or an admin strike or restore a report, hide or restore a place, or set another person's name. Unlike the rest, this covers routes that are added later, and none may skip the proof.
 
 **Of hours** (share/hours.stet): joining those that touch never changes when in the week a place is open.
 
 ## What's checked as it runs
-- Each detail's reports are numbered from 0 with no gaps. That's checked on every save, and at a start on rows that another build may have saved. The proofs about queries, previews and other details rest on it.
+- Each detail's reports are numbered from 0 with no gaps. That's checked on every save, and at a start on rows that another build may have saved. The proofs about queries, previews, withdrawing and other details rest on it.
 - The rules under "No mutation" are checked on every save too.
 - A new account or invitation has a mailbox to itself, unless ADMIN_EMAIL added it. That's checked in the change that gives it a name, whichever route makes that.
 

@@ -194,8 +194,14 @@ fn Detail.latest_by(self, member_id: Str) -> Size? {
 pub fn Detail.next_report(self, author_id: Str, value: Str, at: Moment) -> Report {
   claim result == Report { author_id, value, at, withdraws_last: @is_last_sealed(author_id) }
 
-  withdraws_last = @latest_by(author_id) is some(last) and @effect(last) is :unmatched
-  Report { author_id, value, at, withdraws_last }
+  Report { author_id, value, at, withdraws_last: @would_withdraw(author_id) }
+}
+
+// Whether this member's next report would take back one that's sealed.
+pub fn Detail.would_withdraw(self, author_id: Str) -> Bool {
+  claim result == @is_last_sealed(author_id)
+
+  @latest_by(author_id) is some(last) and @effect(last) is :unmatched
 }
 
 pub fn Detail.waiting_value_of(self, member_id: Str) -> Text? {

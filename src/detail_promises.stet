@@ -82,3 +82,10 @@ pub proof fn is_shown_one_way(one: Detail, other: Detail, shown: Accepted?, also
 
   claim shown == also_shown
 }
+
+// Nor do they leave a choice of what's sealed.
+pub proof fn is_sealed_one_way(one: Detail, other: Detail, member_id: Str) {
+  require one.reports == other.reports
+
+  claim one.is_last_sealed(member_id) == other.is_last_sealed(member_id)
+}

@@ -11,7 +11,9 @@ import server/saved_state
 import server/store
 import ../share/field { Field }
 import ../share/listing { Accepted, Listing }
-import ./detail { Detail, Effect, Fate, Reason, Report, Strike, is_shown_one_way }
+import ./detail {
+  Detail, Effect, Fate, Reason, Report, Strike, is_sealed_one_way, is_shown_one_way,
+}
 import ./mailbox { shares_mailbox }
 import ./roles { Role }
 
@@ -148,6 +150,17 @@ pub State is saved_state.Stored {
 
     kept_listed = tx.keeps_rule("only a listed place takes reports", is_listed)
     proved require kept_listed
+
+    // Wrongly false, a strike could publish a correction that was taken back. Wrongly true, one
+    // person could undo a change. It's no invariant, since a later strike can change what's sealed.
+    withdraws_rightly = reports.all_changes(before.reports, (key, old_report, _) => {
+      old_report is not none or after.withdraws_rightly(key)
+    })
+
+    tx.guard_rule("a report withdraws its author's last just if that's sealed", withdraws_rightly)
+    if not tx.skips_proof {
+      proved require if before.is_numbered() { withdraws_rightly }
+    }
   }
 
   // A start tests this too, so it also covers rows from a backup or another release.
@@ -170,6 +183,24 @@ fn State.leaves_no_gaps(self, before: State) -> Bool {
     new_report is not none
       and (position == 0 or (position > 0 and @reports.has((id, field, position - 1))))
   })
+}
+
+// Judges a report by the ones before it, including any that the same change added.
+fn State.withdraws_rightly(self, key: ReportKey) -> Bool {
+  claim if @has_right_withdrawal(key) { result }
+
+  report = @reports.get(key) else return true
+  if report.is_opening { return not report.withdraws_last }
+
+  (id, field, position) = key
+  var earlier = List<Report>()
+  for i in 0..position {
+    invariant @has_before((id, field, i), earlier)
+
+    earlier.push(@reports.get((id, field, i)) else return true)  // Another rule refuses a gap.
+  }
+
+  report.withdraws_last == Detail(earlier).would_withdraw(report.author_id)
 }
 
 fn State.detail(self, place_id: Str, field: Field) -> Detail {
@@ -209,6 +240,7 @@ pub fn State.add_place(edit self, edit tx: saved_state.Tx, opening: Map<Field, T
   @places.insert(id, Place {})
   for field, value in opening {
     invariant @has_only_appended(old self)
+    invariant @has_right_withdrawals(old self)
 
     report = Report { author_id: tx.user_id, value, at: tx.now, is_opening: true }
     @append(id, field, report)
@@ -219,6 +251,7 @@ pub fn State.add_place(edit self, edit tx: saved_state.Tx, opening: Map<Field, T
 
 pub fn State.add_report(edit self, tx: saved_state.Tx, place_id: Str, field: Field, value: Str) {
   claim if succeeds { @has_added(old self, tx, place_id, field, value) }
+  claim if succeeds and (old self).is_numbered() { @has_right_withdrawals(old self) }
 
   @check_daily_limit(tx, adding: 1)
   earlier = @detail(place_id, field)
@@ -228,6 +261,9 @@ pub fn State.add_report(edit self, tx: saved_state.Tx, place_id: Str, field: Fie
   }
 
   @append(place_id, field, earlier.next_report(tx.user_id, value, tx.now))
+  prove if (old self).is_numbered() { @has_right_withdrawals(old self) } by {
+    follows_its_detail(old self, self, Text(place_id), field, earlier)
+  }
 }
 
 fn State.append(edit self, place_id: Str, field: Field, take report: Report) {

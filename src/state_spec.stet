@@ -97,6 +97,52 @@ pub spec fn State.has_added(
   }
 }
 
+// A report says whether its author's last was sealed, going by the reports before it.
+spec fn State.has_right_withdrawal(self, key: ReportKey) -> Bool {
+  report = @reports.row(key) else return true
+  if report.is_opening { return not report.withdraws_last }
+  key.2 >= 0 and every earlier: Detail {
+    if @has_before(key, earlier.reports) {
+      report.withdraws_last == earlier.is_last_sealed(report.author_id)
+    }
+  }
+}
+
+spec fn State.has_before(self, key: ReportKey, earlier: [Report]) -> Bool {
+  earlier.size == key.2 and every i, report in earlier { @reports.row((key.0, key.1, i)) == report }
+}
+
+spec fn State.has_right_withdrawals(self, before: State) -> Bool {
+  every key: ReportKey {
+    before.reports.row(key) is not none or @has_right_withdrawal(key)
+  }
+}
+
+// The reports before a new one are just those that its detail had.
+proof fn follows_its_detail(before: State, after: State, id: Text, field: Field, saved: Detail) {
+  spec key = (id, Text(field.name), before.report_count(id, field.name))
+
+  require before.is_numbered() and before.holds(id, field, saved.reports)
+  require key.2 <= Int.max_value()
+  require after.reports.differs_only_at(before.reports, key) and before.reports.row(key) is none
+  require after.reports.row(key) is some(report)
+    and not report.is_opening
+    and report.withdraws_last == saved.is_last_sealed(report.author_id)
+
+  claim after.has_right_withdrawals(before)
+
+  holds_each(before, id, field, saved)
+  author_id = after.reports.row(key)?.author_id else ""
+  prove every earlier: Detail {
+    if after.has_before(key, earlier.reports) {
+      earlier.is_last_sealed(author_id) == saved.is_last_sealed(author_id)
+    }
+  } by {
+    prove saved.reports.get(key.2) is none and earlier.reports.get(saved.reports.size) is none
+    is_sealed_one_way(earlier, saved, author_id)
+  }
+}
+
 // No place was added or hidden, and no other detail's reports were touched.
 pub spec fn State.differs_only_in(self, before: State, place_id: Str, field: Field) -> Bool {
   identical(@places, before.places) and every key: ReportKey {
