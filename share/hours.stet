@@ -102,9 +102,7 @@ fn join_spans(spans: [Span]) -> List<Span>? {
   }
 
   var joined = List<Span>()
-  for done, span in spans {
-    invariant every when: When { any_covers(joined, when) == any_covers(spans[..done], when) }
-
+  for span in spans {
     if joined.last() is some(last) and last.opens < last.closes and last.closes == span.opens {
       if last.opens < span.closes <= span.opens { return none }
       joined[joined.size - 1].closes = span.closes

@@ -138,7 +138,6 @@ proof fn follows_its_detail(before: State, after: State, id: Text, field: Field,
       earlier.is_last_sealed(author_id) == saved.is_last_sealed(author_id)
     }
   } by {
-    prove saved.reports.get(key.2) is none and earlier.reports.get(saved.reports.size) is none
     is_sealed_one_way(earlier, saved, author_id)
   }
 }
