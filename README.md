@@ -67,7 +67,7 @@ These hold for every input and every call that returns. They take on trust the s
 - That a valid report or strike is taken, that a new place and a strike's reason are saved as they were given, and what a reporter is told. That a member's list, its count and her waiting corrections leave nothing out. The server is compared with a plain model for these.
 - That after any order of reports, strikes and restores, a value that's new to everyone is in two people's latest reports.
 - Values that are getting old, places that have closed, duplicates, the keeper's desk, the names and dates in a history, and the daily limits.
-- That the history's query passes its caller, the saved rows and the accounts to `entries`, which has the claims about a history.
+- That the history's query passes the saved rows and accounts to `entries`, which has the claims about a history, and adds no refusal of its own.
 - That no other route, and no refusal, gives a member or a visitor a sealed value, the reason for a strike, a hidden place or another person's email address, or tells a visitor who reported. `reports/add` is only tried with a wrong guess, since a right one is meant to tell.
 - Which addresses are one mailbox. Joining and inviting are compared with a plain model, and raced against each other.
 - Accounts, that only keepers can call their queries, and everything on the page, including stale screens, lost replies, races and crashes.

@@ -11,8 +11,19 @@ pub data Entry { key position: Int, at: Moment, fate: Fate, effect: Effect, said
 pub data Said { author: Text, email: Text?, value: Text, strike: StrikeNote? }
 pub data StrikeNote { keeper: Text, reason: Text }
 
-// Gives the newest first.
+// Gives the newest first. It doesn't take `db`, since it couldn't then read the accounts.
 export query list(user: User, request: Request, place_id: Text, field: Field) -> List<Entry> {
+  // It sends just what `entries` gave for this caller and this detail.
+  claim if succeeds {
+    any entries(reader, _, _, id, wanted) returned found {
+      reader.id == user.id
+        and reader.role == user.role
+        and id == place_id
+        and wanted == field
+        and found == result
+    }
+  }
+
   accounts = database.members()
   database.read(request, db => entries(user, db, accounts, place_id, field))
 }
