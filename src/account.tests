@@ -180,6 +180,14 @@ type Steps = List<Step> where it.size <= 10
 // A mailbox's one account or invitation.
 data Holder { id: Text, address: Text, is_invited: Bool, is_disabled: Bool = false }
 
+// All but an invitation that's sent again are refused.
+table status_for_same_address(is_invited: Bool, was_invited: Bool, is_disabled: Bool) -> Int {
+  true  | true | false => 200
+  true  | _    | _     => 409
+  false | true | true  => 403
+  false | _    | _     => 400
+}
+
 fn compare_with_model(steps: [Step]) {
   admin = signed_in("admin")
   var holders = Map<Int, Holder>()
@@ -195,8 +203,8 @@ fn compare_with_model(steps: [Step]) {
         }
 
         if holder is some(it) and it.address == address {
-          may_resend = it.is_invited and not it.is_disabled
-          expect reply.status() == if not is_invited { 400 } else if may_resend { 200 } else { 409 }
+          expect reply.status()
+            == status_for_same_address(is_invited, it.is_invited, it.is_disabled)
         } else if holder is not none {
           expect reply.status() == 409 and reply.contains(mailbox_is_taken)
         } else {
@@ -226,6 +234,12 @@ test "an address is let in just if its mailbox is free" (steps: Steps) with scen
   action = each(Action.join, :invite)
   sweep = List.filled_by(9, i => Step { action, mailbox: i % 3, spelling: i / 3 })
   play(() => compare_with_model(steps + sweep))
+}
+
+test "a disabled account or invitation still holds its mailbox" with scenarios {
+  first = Step { action: each(:join, :invite), mailbox: 0, spelling: 0 }
+  second = Step { action: each(:join, :invite), mailbox: 0, spelling: each(0, 1) }
+  play(() => compare_with_model([first, Step { ..first, action: :disable }, second]))
 }
 
 test "an invitation can be sent again, and holds its mailbox until it's withdrawn" with scenarios {
