@@ -61,6 +61,11 @@ pub fn join_by_form(tab: BrowserTab, name: Str) {
   tab.click("Join")
 }
 
+// A test of joining has only this to check where keepers invite everyone.
+pub fn expect_joining_is_refused() {
+  expect post_join("ann", none).contains("You need an invitation")
+}
+
 pub fn sign_in_by_form(tab: BrowserTab, name: Str, password: Str) {
   tab.type("Email", address_of(name))
   tab.type("Password", password)
@@ -105,8 +110,8 @@ fn addresses(keeper: TestClient) -> List<Text> {
 }
 
 test "a mailbox can't get a second account, even once its first is disabled" with scenarios {
-  if not anyone_may_join { return }
   play(() => {
+    if not anyone_may_join { return expect_joining_is_refused() }
     (_, (kim, _)) = (joined("ann"), invited("kim", :keeper))
     if each(false, true) {
       kim.send(Server.people.set_disabled(id_of(kim, "ann"), true))
@@ -131,8 +136,8 @@ test "nobody learns that a mailbox is taken without a code that was mailed to it
 
 test "at gmail.com dots don't count, but an address is kept as it was given"
     with scenarios, test_tabs {
-  if not anyone_may_join { return }
   play(() => {
+    if not anyone_may_join { return expect_joining_is_refused() }
     _ = joined("b.o+shops@gmail.com")
     expect signed_in("b.o+shops@gmail.com").send(Server.account.me()) is not none
 
@@ -144,8 +149,8 @@ test "at gmail.com dots don't count, but an address is kept as it was given"
 }
 
 test "of two requests for one mailbox that come at once, just one makes an account" with scenarios {
-  if not anyone_may_join { return }
   play(() => {
+    if not anyone_may_join { return expect_joining_is_refused() }
     (admin, invitations) = (signed_in("admin"), each(0..=2))
     wanted = ["cy+1@example.com", "cy+2@example.com"]
     codes = wanted.map(address => ask_for_code(address))

@@ -1,7 +1,8 @@
 import tasks
 import test_tabs { BrowserTab, css, open_tab }
 import server/scenarios { TestClient, anonymous, kill, start, wait }
-import ./account { joined, signed_in }
+import ../share/joining { anyone_may_join }
+import ./account { expect_joining_is_refused, joined, signed_in }
 import ./main { play }
 import ./places { NewPlace, add_bakery, bakery, phone_row, shown }
 
@@ -258,6 +259,7 @@ test "a tap beside the dialog doesn't throw away a correction" with test_tabs {
 
 test "a tap beside the dialog doesn't throw away the form to join" with test_tabs {
   play(() => {
+    if not anyone_may_join { return expect_joining_is_refused() }
     tab = open_tab("/")
     tab.click("Join or sign in")
     tab.click("Create an account")
