@@ -3,11 +3,13 @@
 ## Open questions about the spec
 Each has the answer that the app gives today.
 
-- **Are a mailbox's other aliases the same neighbor?** No. Only capitals, + tags and gmail.com's dots are ignored. So bo@googlemail.com can join beside bo@gmail.com, though Google delivers both to one inbox, and so can b.o@googlemail.com. The alternative is to count that domain as gmail.com.
+- **Is a question about a place that has closed for good put on To check?** Yes, and it's counted, since the place is still listed and she needn't go there to answer. The alternative is to show it only on the place's page.
+- **Does "Not the same" count if she's no longer being asked when it arrives?** No. It's refused with a reason, as "Use this wording" is, so she's asked again if a restore or a new pairing brings that question back.
+- **Is a keeper told that someone said no to her own correction?** Yes, on the desk, which shows every keeper every answer. She can't pair her own correction, or undo another keeper's pairing of it.
 
 ## Questions that the owner has decided
 - **Where does a first value come from?** Whoever adds a place gives its opening values, which show at once, marked as checked once. A detail that she leaves blank takes two neighbors to fill in, like any other change.
-- **What does "independently" ask for?** That the second neighbor can't copy the first. So a correction is sealed until it's accepted. Keepers have to read reports to strike them, and are trusted not to copy one. Nothing stops two people from talking. A status, an entrance or a kind has so few choices that a member can second one by trying each in turn.
+- **What does "independently" ask for?** That the second neighbor can't copy the first. So a correction is sealed until it's accepted, except from a neighbor whose own is close to it or paired with it. Keepers have to read reports to strike them, and are trusted not to copy one. Nothing stops two people from talking. A status, an entrance or a kind has so few choices that a member can second one by trying each in turn.
 - **Can one person get round the rule by adding a place?** Yes. A member can list "Rye Bakery." beside "Rye Bakery", with her own number, until a keeper hides it. A keeper can hide the real one and add her own, and listing the first again leaves both.
 - **What if the mistake is only in spacing or capitals?** It can't be corrected, since SPEC.md ignores those. Two reports of "12 3rd Street" mark "1 23rd Street" as twice checked, and a link's path has the same trouble with capitals.
 - **Does disabling a member cancel her reports?** No. They count until they're struck, one at a time, so one of hers can still be seconded.
@@ -15,6 +17,7 @@ Each has the answer that the app gives today.
 - **Does a strike undo a change?** Yes. The detail is worked out again with that report counting for nothing, so its value may go back, go blank, or go to one that's in two other people's latest reports. It can also stay because someone else had backed it, even one who has since changed her mind. The keeper is shown which before she strikes.
 - **If someone's latest report is struck, does her earlier one count again?** No. She had taken it back, so nothing of hers counts until she reports again.
 - **Are 555-0142 and 555 0142 the same?** Yes. A phone number's dashes, dots and brackets are saved as spaces, and a website is saved without `https://` or a final slash. In a name or an address, punctuation and accents count, though not which apostrophe is used. The dot on an i doesn't, since I is the capital of both i and the Turkish ı.
+- **Is googlemail.com the same as gmail.com?** Yes. Accounts that already share a mailbox that way stay.
 - **Can neighbors outvote a doubt?** No. It stays until the value changes, its author reports again, or a keeper strikes it.
 
 ## Rules that must always hold
@@ -23,8 +26,8 @@ Who may see and do what:
 | | Sees | Does |
 |-|-|-|
 | A visitor | Each accepted value, the date it was last backed up, and a mark if it's in doubt | Joins |
-| A member | Also the details that need a second check, her own reports, and who gave or backed each accepted value | Adds a place, and reports what she found for one detail |
-| A keeper | Also every report, the hidden places, and members' email addresses | Strikes and restores reports, hides and restores places, and invites and disables members |
+| A member | Also the details that need a second check, her own reports, the wordings that she's asked about, and who gave or backed each accepted value | Adds a place, reports what she found for one detail, and answers her questions |
+| A keeper | Also every report, pairing and answer, the hidden places, and members' email addresses | Strikes and restores reports, pairs and unpairs corrections, hides and restores places, and invites and disables members |
 | An admin | What a keeper sees | Also gives out roles |
 
 1. A value is replaced only when two different people report the same new value after the current one was accepted. When they do, it's replaced at once.
@@ -34,15 +37,19 @@ Who may see and do what:
 5. No one account can put a value of its own in a place that's already listed, not even a keeper's or an admin's.
 6. Nobody else can report from my account, backdate a report, or rewrite or erase one.
 7. Only a keeper can strike or restore a report, and a strike is in her own name. A struck report backs nothing and casts no doubt.
-8. Only I and the keepers can read a correction of mine that hasn't been accepted.
+8. Only I and the keepers can read a correction of mine that hasn't been accepted, with one exception. While it's waiting at a listed place, a neighbor whose own waiting correction is close to it or paired with it is shown its wording, and isn't told that it's mine.
 9. A visitor never learns who reported anything.
 10. Only a keeper can hide a place or bring it back, and a place is never erased.
 11. Joining and inviting never give one mailbox a second account, even when two requests come at once.
 12. Only keepers and admins ever see another person's email address.
 13. Joining hours never changes the minutes of the week in which a place is open.
+14. "Use this wording" either changes the value to the wording that she was shown, or saves nothing.
+15. Closeness, pairing and "Not the same" never change a value, a mark or a date. Only two people's matching reports get a correction accepted.
+16. Only a keeper can pair two corrections or undo that, and only if neither is her own.
+17. Only I can say "Not the same" for my correction. I'm then never asked about those two reports again, and no other member is told.
 
 ## Other rules
-- Two addresses are one mailbox if they're equal apart from capitals, and everything from the first + up to the @. At gmail.com, dots before the @ are ignored too. An address is saved, mailed and signed in with in full.
+- Two addresses are one mailbox if they're equal apart from capitals, and everything from the first + up to the @. googlemail.com counts as gmail.com, where dots before the @ are ignored too. An address is saved, mailed and signed in with in full.
 - A mailbox is taken by an account, even a disabled one, and by an invitation until that's withdrawn, even an expired one. An invitation can be sent again, to the same address. Joining tells nobody that a mailbox is taken until she has entered the code that was mailed to it.
 - A place's name, kind and whether it's still in business are details too, and change by the same rule.
 - An accepted value is shown as the first of its two reporters wrote it. A report that differs only in spacing, capitals or its kind of apostrophe backs it, and doesn't respell it.
@@ -57,7 +64,14 @@ Who may see and do what:
 - "Last backed up" is the date of the newest report that backs the value and still counts. If there's none, it's the date that the value was accepted.
 - A member is asked to check a detail that's in doubt, a blank that someone has offered a value for, and a value with fewer than two backers. She isn't asked while a correction of her own is waiting, or if she backs the value and no doubt is newer than her report.
 - A value that nobody has backed up for 180 days is listed as getting old.
-- Of a place that has closed for good, only the status is put on anyone's list.
+- Of a place that has closed for good, only the status and her questions are put on anyone's list.
+- Two people's waiting corrections to one detail are close if they're equal apart from what matching ignores, and what README.md lists under its limits. They aren't if both are also that near the listed value.
+- The author of each close or paired correction is asked about the other's wording: on sending her report, on the place's page and on To check. Several questions come oldest first.
+- "Use this wording" is a new report of hers, under the usual limits, with the wording just as it was saved. Whoever can read it in the history sees that she took it up. "Not the same" isn't a report, and uses up no limit.
+- Either answer is refused if she's no longer being asked about those two reports, as when she or the other has reported again.
+- A pairing or an answer belongs to its two reports. It outlasts a strike and a restore, and doesn't pass to a later report, even one with the same wording.
+- Any keeper can undo a pairing. Two that are close are still asked about after that.
+- On To check, places with a question come first, and then those with a doubt, and so do the details in each card. A detail with questions counts once, and is under both Second checks and Yours.
 - "Still right" is refused if the value has changed since it was shown, and a strike is refused if its effect has.
 - A place can't be added if a listed one has the same name and address.
 - In any 24 hours, a member can make 10 reports on one detail, and 500 in all, counting opening values.
@@ -67,4 +81,5 @@ Who may see and do what:
 - A sealed report is listed without its author's name, though a member may work that out from which earlier report it superseded.
 - Two members can have one name, even "Admin". In a history and on the desk, a keeper sees each author's email address with the name, and the desk's search finds it.
 - The keeper's desk has the newest 1,000 reports on listed places, and any older one that's waiting. A detail's history has them all.
+- The desk also groups the waiting corrections of each detail that has two or more, on listed places, in order of each detail's oldest.
 - The reason for a strike is shown only to the report's author and the keepers.
