@@ -20,7 +20,7 @@ It's written in Stet, and needs Node 22.15 or later to run this way. One test sc
 It also starts with no settings, but then has no admin. Anyone can join, with a code that's mailed to them, and `stet run` prints the mail.
 
 ## Limits to know if you run it
-- **Someone with two mailboxes can pass for two people,** and so change any value alone. An alias is enough, if it differs by more than capitals, a + tag or gmail.com's dots. To go to invitations only, set `anyone_may_join` to false in share/joining.stet, and build and deploy again. Keepers then invite each neighbor on the People screen.
+- **Someone with two mailboxes can pass for two people,** and so change any value alone. An alias is enough, if it differs by more than capitals, a + tag, gmail.com's dots or googlemail.com for gmail.com. To go to invitations only, set `anyone_may_join` to false in share/joining.stet, and build and deploy again. Keepers then invite each neighbor on the People screen.
 - **Joining and inviting give a mailbox one account,** so ann+1@ is refused once ann@ has joined. But accounts and invitations that already share a mailbox still work, so look for those on the People screen. ADMIN_EMAIL can also add an admin at a mailbox that's taken.
 - **Hours that start on different days aren't joined.** 09:00–12:00 with 12:00–17:00 is saved as 09:00–17:00. But Fri 18:00–00:00 with Sat 00:00–02:00 stays as two spans, and doesn't match Fri 18:00–02:00.
 - **Hours that are already saved stay as they are.** If they touch, no newly entered hours match them. So entering the same ones puts an accepted value in doubt until a second neighbor does so too, though "Still right" backs it. The author of one that's waiting has to send it again.

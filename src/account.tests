@@ -124,6 +124,16 @@ test "a mailbox can't get a second account, even once its first is disabled" wit
   })
 }
 
+test "a mailbox at gmail.com can't join or be invited again at googlemail.com" with scenarios {
+  play(() => {
+    if not anyone_may_join { return expect_joining_is_refused() }
+    (_, admin, alias) = (joined("bo@gmail.com"), signed_in("admin"), "b.o+x@googlemail.com")
+    expect post_join(alias, ask_for_code(alias)).contains(mailbox_is_taken)
+    expect post_invitation(admin, alias).contains(mailbox_is_taken)
+    expect addresses(admin) == ["admin@example.com", "bo@gmail.com"]
+  })
+}
+
 test "nobody learns that a mailbox is taken without a code that was mailed to it" with scenarios {
   play(() => {
     _ = joined("ann")

@@ -7,7 +7,8 @@ fn mailbox_key(address: Str) -> Text {
   folded = unicode.fold_simple(address)
   (tagged, some(domain)) = folded.cut('@') else panic("every account's name is an email address")
   (user, _) = tagged.cut('+')
-  if domain == "gmail.com" { "{user.replace(".", "")}@{domain}" } else { "{user}@{domain}" }
+  is_gmail = domain is "gmail.com" | "googlemail.com"
+  if is_gmail { "{user.replace(".", "")}@gmail.com" } else { "{user}@{domain}" }
 }
 
 // The others include those who are disabled, or have only been invited.
