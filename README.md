@@ -43,8 +43,8 @@ These hold for every input and every call that returns. They take on trust the s
 - **What a struck or withdrawn report says, or a correction that no other report matches,** makes no difference to the value, the mark, the date, who is asked, or how any report is labeled.
 
 **Of what the queries return,** going by all of a detail's saved reports and no others:
-- **The directory** (src/places.stet) has every listed place and no hidden one, each detail with that value, mark and date. A place's own page and its histories are refused exactly if it doesn't exist, or is hidden and the caller isn't a keeper.
-- **A history** (src/history.stet) has every report. It opens another person's to a member exactly if it isn't struck or withdrawn, and either got a value accepted or backed the one that stood when it was made. So she never reads another's waiting correction there, or the reason for striking another's report. A report has its own author's email address if a keeper or an admin reads it, and none for anyone else.
+- **The directory** (src/places.stet) has every listed place and no hidden one, each detail with that value, mark and date. A place's own page and its histories are refused exactly if it doesn't exist, or is hidden and the caller isn't a keeper. Like any call, they can also fail if the server is too busy.
+- **A history** (src/history.stet), as it's sent, has every saved report. It opens another person's to a member exactly if it isn't struck or withdrawn, and either got a value accepted or backed the one that stood when it was made. So she never reads another's waiting correction there, or the reason for striking another's report. A report has its own author's email address if a keeper or an admin reads it, and none for anyone else.
 - **A member's list and her waiting corrections** (src/checks.stet and src/reports.stet) hold no correction but her own. Her list has no hidden place, and calls an item a second check exactly if she should be asked for one.
 
 **Of the mutations:**
@@ -67,7 +67,6 @@ These hold for every input and every call that returns. They take on trust the s
 - That a valid report or strike is taken, that a new place and a strike's reason are saved as they were given, and what a reporter is told. That a member's list, its count and her waiting corrections leave nothing out. The server is compared with a plain model for these.
 - That after any order of reports, strikes and restores, a value that's new to everyone is in two people's latest reports.
 - Values that are getting old, places that have closed, duplicates, the keeper's desk, the names and dates in a history, and the daily limits.
-- That the history's query passes the saved rows and accounts to `entries`, which has the claims about a history, and adds no refusal of its own.
 - That no other route, and no refusal, gives a member or a visitor a sealed value, the reason for a strike, a hidden place or another person's email address, or tells a visitor who reported. `reports/add` is only tried with a wrong guess, since a right one is meant to tell.
 - Which addresses are one mailbox. Joining and inviting are compared with a plain model, and raced against each other.
 - Accounts, that only keepers can call their queries, and everything on the page, including stale screens, lost replies, races and crashes.
