@@ -22,7 +22,7 @@ test "a member works through her list, which has the doubts first" {
 
     tab = joined("bo").open_tab("/checks")
     expect rows(tab)
-      == "Rye Bakery, Name, Kind, Address, Phone, Website, Status, Arcade, Name, Kind, Status"
+      == "Rye Bakery, Phone, Name, Kind, Address, Website, Status, Arcade, Name, Kind, Status"
     expect totals(tab) == "To check 9, Second checks 9, Getting old 0, Yours 0"
 
     tab.click("Still right: address of Rye Bakery")

@@ -1,7 +1,8 @@
 // The details that a member could check, by place, so that one visit or call settles several.
 import locale
 import widgets/tabs
-import ../../src/checks { PlaceChecks, Topic }
+import ../../share/listing { Listing }
+import ../../src/checks { Check, PlaceChecks, Topic }
 import ./detail_row { DetailRow }
 import ./layout { Layout }
 import ./place_parts { KindIcon, kind_of }
@@ -24,7 +25,7 @@ table explanation(topic: Topic, is_empty: Bool) -> Str {
 
 view ChecksScreen(edit topic: Topic = :second_check) at "/checks" in Layout {
   live everything = await Server.checks.list()
-  live shown = doubts_first(about(@topic, @everything))
+  live shown = urgent_first(about(@topic, @everything))
   var correcting: Subject? = none
 
   <title>"To check"</title>
@@ -68,11 +69,15 @@ fn about(topic: Topic, groups: [PlaceChecks]) -> List<PlaceChecks> {
     .filter(group => not group.checks.is_empty())
 }
 
-fn doubts_first(take groups: List<PlaceChecks>) -> List<PlaceChecks> {
+// Sorts the details in each card, and then the cards by their first.
+fn urgent_first(take groups: List<PlaceChecks>) -> List<PlaceChecks> {
+  for edit group in groups { group.checks.sort_by(check => rank(group.place, check)) }
   locale.sort_by(edit groups, group => group.place.title())
-  groups.sorted_by(
-    group => group.checks.all(it => group.place.details.get(it.field)?.mark != :in_doubt)
-  )
+  groups.sorted_by(group => rank(group.place, group.checks[0]))
+}
+
+fn rank(place: Listing, check: Check) -> Int {
+  if place.details.get(check.field)?.mark == :in_doubt { 0 } else { 1 }
 }
 
 view PlaceGroup(group: PlaceChecks, on.correct: Subject) {
