@@ -83,6 +83,53 @@ pub fn State.needs_check_from(self, user: User, place: VisiblePlace, field: Fiel
   @detail(place.id, field).needs_check_from(user.id)
 }
 
+// Whether she's asked for a second check of this detail, or has a question about it.
+pub fn State.awaits(self, user: User, place: VisiblePlace, field: Field) -> Bool {
+  detail = @detail(place.id, field)
+  detail.needs_check_from(user.id) or not @questions_in(user, place.id, field, detail).is_empty()
+}
+
+// A report's place in its detail's history, and what it says. It has no author.
+pub data Correction { position: Size, value: Text }
+
+// Does she mean the same by her own correction as another neighbor does by his?
+pub data Question { place_id: Text, field: Field, own: Correction, other: Correction }
+
+// This is the only way for a member to read another's waiting correction.
+pub fn State.questions_for(self, user: User, place: VisiblePlace, field: Field) -> List<Question> {
+  claim @has_questions(user.id, place.id, field, result)
+
+  @questions_in(user, place.id, field, @detail(place.id, field))
+}
+
+fn State.questions_in(
+  self,
+  user: User,
+  place_id: Str,
+  field: Field,
+  detail: Detail,
+) -> List<Question> {
+  claim @are_questions_in(detail, user.id, place_id, field, result)
+
+  if @places.get(place_id)?.is_hidden != false { return [] }
+  own = correction_at(detail, detail.waiting_position_of(user.id) else return [])
+  (wording, listed) = (Wording(field, own.value), detail.value().map(it => Wording(field, it)))
+  var questions = List<Question>()
+  for position in detail.positions_of(:waiting) {
+    if position == own.position { continue }
+    other = correction_at(detail, position)
+    if are_close(wording, Wording(field, other.value), listed) {
+      questions.push(Question { place_id, field, own, other })
+    }
+  }
+
+  questions
+}
+
+fn correction_at(detail: Detail, position: Size) -> Correction {
+  Correction { position, value: detail.reports[position].value }
+}
+
 // `contents` is none if the report is sealed from its reader.
 pub data ReadReport { position: Int, at: Moment, fate: Fate, effect: Effect, contents: Report? }
 

@@ -22,6 +22,7 @@ test "each route keeps users apart" with scenarios {
     :shared("/_calls/checks/*"),
     :shared("/_calls/history/list"),
     :shared("/_calls/places/*"),
+    :shared("/_calls/questions/*"),
     :shared("/_calls/reports/*"),
   ])
 }

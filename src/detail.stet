@@ -213,8 +213,16 @@ pub fn Detail.waiting_value_of(self, member_id: Str) -> Text? {
     not @is_doubted_by(member_id)
   }
 
+  @reports[try @waiting_position_of(member_id)].value
+}
+
+pub fn Detail.waiting_position_of(self, member_id: Str) -> Size? {
+  claim every own in 0..@reports.size {
+    (result == own) == (@is_by(member_id, own) and @doubts(own))
+  }
+
   position = try @latest_by(member_id)
-  if @fate(position) is :waiting { @reports[position].value } else { none }
+  if @fate(position) is :waiting { position } else { none }
 }
 
 // Whether a report from this member would be a second check that the detail is waiting for.

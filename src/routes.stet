@@ -9,6 +9,7 @@ import ./history
 import ./keeping
 import ./people
 import ./places
+import ./questions
 import ./reports
 import ./reset
 import ./state { database }
@@ -29,6 +30,7 @@ pub fn add(edit router: backend.Router) {
   keeping.add_routes(edit router)
   people.add_routes(edit router)
   places.add_routes(edit router)
+  questions.add_routes(edit router)
   reports.add_routes(edit router)
   reset.add_routes(edit router)
   backend.add_sign_out(edit router, database)

@@ -11,6 +11,7 @@ import server/saved_state
 import server/store
 import ../share/field { Field }
 import ../share/listing { Accepted, Listing }
+import ./closeness { Wording, are_close }
 import ./detail {
   Detail, Effect, Fate, Reason, Report, Strike, is_sealed_one_way, is_shown_one_way,
 }

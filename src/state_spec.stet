@@ -64,6 +64,63 @@ pub spec fn State.has_said(self, member_id: Str, place_id: Str, field: Field, va
   }
 }
 
+// ## Questions
+
+// Her own correction and another person's are both waiting at a listed place, and are close.
+spec fn State.calls_for(self, saved: Detail, member_id: Str, question: Question) -> Bool {
+  Question { place_id, field, own, other } = question
+  own_report = saved.reports.get(own.position) else return false
+  other_report = saved.reports.get(other.position) else return false
+  @is_listed(place_id)
+    and own_report.author_id == member_id
+    and other_report.author_id != member_id
+    and own_report.value == own.value
+    and other_report.value == other.value
+    and saved.doubts(own.position)
+    and saved.doubts(other.position)
+    and count_as_close(field, own.value, other.value, saved.value_by_rule())
+}
+
+pub spec fn count_as_close(field: Field, one: Str, other: Str, listed: Text?) -> Bool {
+  is_near(field, one, other)
+    and not (listed is some(value) and is_near(field, one, value) and is_near(field, other, value))
+}
+
+spec fn is_near(field: Field, one: Str, other: Str) -> Bool {
+  Wording(field, one).is_near(Wording(field, other))
+}
+
+// These are all of her questions about that detail and no others, oldest first.
+spec fn State.are_questions_in(
+  self,
+  saved: Detail,
+  member_id: Str,
+  place_id: Str,
+  field: Field,
+  asked: [Question],
+) -> Bool {
+  (every it: Question {
+    asked.has(it)
+      == (it.place_id == place_id and it.field == field and @calls_for(saved, member_id, it))
+  })
+    and every j in 0..asked.size {
+      every i in 0..j { asked[i].other.position < asked[j].other.position }
+    }
+}
+
+pub spec fn State.has_questions(
+  self,
+  member_id: Str,
+  place_id: Str,
+  field: Field,
+  asked: [Question],
+) -> Bool {
+  any saved: Detail {
+    @holds(place_id, field, saved.reports)
+      and @are_questions_in(saved, member_id, place_id, field, asked)
+  }
+}
+
 // ## Changing
 
 spec fn State.report_count(self, place_id: Str, field_name: Str) -> Int {
