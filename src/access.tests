@@ -9,8 +9,10 @@ import ./people { invited }
 import ./places { NewPlace, add_bakery, bakery }
 import ./reports { report_phone }
 import ./reset
+import ./state { Correction, Question }
 import ./desk
 import ./history
+import ./questions
 
 // This fails if a user can see or change what's another's, or use what's only for keepers. It
 // finds each export by itself, and the list has those that are meant to be shared.
@@ -26,6 +28,10 @@ test "each route keeps users apart" with scenarios {
     :shared("/_calls/reports/*"),
   ])
 }
+
+// two_worlds can't make up a question to answer, so `try_prying` makes these calls instead.
+const answers: List<Text> = ["POST /_calls/questions/take_up"]
+const reports_and_answers = answers + ["POST /_calls/reports/add"]
 
 // The test above lets a `:shared` route send anything. This one plays a scene twice, changing only
 // a secret, and fails if any route then sends an outsider something different.
@@ -57,54 +63,46 @@ test "that holds for the author of a report that members may read" with scenario
     )
 
     expect bo.send(Server.history.list(report.place_id, :phone))[0].said?.author == "sam"
-    try_previewing([bo, anonymous()], report)
+    try_prying([bo, anonymous()], report)
     reset_passwords([bo, anonymous()])
-  })
+  }, except: answers)
 }
 
 // Reporting the very same value is meant to tell, since that gets it accepted.
 test "no other member, and no visitor, can tell what a correction says" with scenarios {
   set_time_limit(5m)
-  two_worlds.run(
-    play,
-    worlds => {
-      (ann, bo) = (joined("ann"), joined("bo"))
-      id = add_bakery(bo)
-      _ = worlds.secretly_either(
-        owner: ann,
-        outsiders: [bo, anonymous()],
-        () => ann.post_call(Server.reports.add(id, :phone, "555 0177")),
-        () => ann.post_call(Server.reports.add(id, :phone, "555 0199")),
-      )
+  two_worlds.run(play, worlds => {
+    (ann, bo) = (joined("ann"), joined("bo"))
+    id = add_bakery(bo)
+    _ = worlds.secretly_either(
+      owner: ann,
+      outsiders: [bo, anonymous()],
+      () => ann.post_call(Server.reports.add(id, :phone, "555 0177")),
+      () => ann.post_call(Server.reports.add(id, :phone, "555 0199")),
+    )
 
-      expect bo.send(Server.reports.add(id, :phone, "555 0178")) == :waiting
-      try_previewing([bo, anonymous()], ReportId { place_id: id, field: :phone, position: 1 })
-      reset_passwords([bo, anonymous()])
-    },
-    except: ["POST /_calls/reports/add"],
-  )
+    expect bo.send(Server.reports.add(id, :phone, "555 0178")) == :waiting
+    try_prying([bo, anonymous()], ReportId { place_id: id, field: :phone, position: 1 })
+    reset_passwords([bo, anonymous()])
+  }, except: reports_and_answers)
 }
 
 // Above, Bo reports last, which would hide a leak of just the newest correction.
 test "that holds for the newest correction to any field" with scenarios {
   set_time_limit(5m)
-  two_worlds.run(
-    play,
-    worlds => {
-      (ann, bo) = (joined("ann"), joined("bo"))
-      id = add_bakery(bo)
-      _ = worlds.secretly_either(
-        owner: ann,
-        outsiders: [bo, anonymous()],
-        () => correct_everything(ann, id, 1),
-        () => correct_everything(ann, id, 2),
-      )
+  two_worlds.run(play, worlds => {
+    (ann, bo) = (joined("ann"), joined("bo"))
+    id = add_bakery(bo)
+    _ = worlds.secretly_either(
+      owner: ann,
+      outsiders: [bo, anonymous()],
+      () => correct_everything(ann, id, 1),
+      () => correct_everything(ann, id, 2),
+    )
 
-      try_previewing([bo, anonymous()], ReportId { place_id: id, field: :phone, position: 1 })
-      reset_passwords([bo, anonymous()])
-    },
-    except: ["POST /_calls/reports/add"],
-  )
+    try_prying([bo, anonymous()], ReportId { place_id: id, field: :phone, position: 1 })
+    reset_passwords([bo, anonymous()])
+  }, except: reports_and_answers)
 }
 
 fn correct_everything(member: TestClient, id: Str, choice: Int) -> Reply {
@@ -141,25 +139,21 @@ test "a visitor can't tell who backed a value" with scenarios {
 
 test "no other member can tell if a correction goes back to an earlier value" with scenarios {
   set_time_limit(5m)
-  two_worlds.run(
-    play,
-    worlds => {
-      (ann, bo) = (joined("ann"), joined("bo"))
-      id = add_bakery(bo)
-      for member in [copy ann, copy bo] { _ = report_phone(member, id, "555 0177") }
-      _ = worlds.secretly_either(
-        owner: ann,
-        outsiders: [bo, anonymous()],
-        () => ann.post_call(Server.reports.add(id, :phone, "555 0100")),
-        () => ann.post_call(Server.reports.add(id, :phone, "555 0199")),
-      )
+  two_worlds.run(play, worlds => {
+    (ann, bo) = (joined("ann"), joined("bo"))
+    id = add_bakery(bo)
+    for member in [copy ann, copy bo] { _ = report_phone(member, id, "555 0177") }
+    _ = worlds.secretly_either(
+      owner: ann,
+      outsiders: [bo, anonymous()],
+      () => ann.post_call(Server.reports.add(id, :phone, "555 0100")),
+      () => ann.post_call(Server.reports.add(id, :phone, "555 0199")),
+    )
 
-      expect report_phone(bo, id, "555 0178") == :waiting
-      try_previewing([bo, anonymous()], ReportId { place_id: id, field: :phone, position: 3 })
-      reset_passwords([bo, anonymous()])
-    },
-    except: ["POST /_calls/reports/add"],
-  )
+    expect report_phone(bo, id, "555 0178") == :waiting
+    try_prying([bo, anonymous()], ReportId { place_id: id, field: :phone, position: 3 })
+    reset_passwords([bo, anonymous()])
+  }, except: reports_and_answers)
 }
 
 test "no other member can tell why a report was struck, even one that agreed" with scenarios {
@@ -182,9 +176,9 @@ test "no other member can tell why a report was struck, even one that agreed" wi
         and e.kind is :forbidden | :signed_out
     }
 
-    try_previewing([bo, anonymous()], report)
+    try_prying([bo, anonymous()], report)
     reset_passwords([bo, anonymous()])
-  })
+  }, except: answers)
 }
 
 test "only keepers can tell what a hidden place is called" with scenarios {
@@ -199,18 +193,29 @@ test "only keepers can tell what a hidden place is called" with scenarios {
     )
 
     _ = add_bakery(bo)  // It would tell if this were refused as a duplicate.
+    hidden = admin.send(Server.desk.hidden_places())[0].id
+    try_prying([bo, anonymous()], ReportId { place_id: hidden, field: :title, position: 0 })
     reset_passwords([bo, anonymous()])
-  })
+  }, except: answers)
 }
 
 fn add_and_hide(keeper: TestClient, place: NewPlace) -> Reply {
   keeper.post_call(Server.keeping.set_hidden(keeper.send(Server.places.add(place)), true))
 }
 
-fn try_previewing(outsiders: [TestClient], report: ReportId) {
+// Where the secret is a phone number, this question guesses it in one of the two worlds.
+fn try_prying(outsiders: [TestClient], report: ReportId) {
+  question = Question {
+    place_id: report.place_id,
+    field: report.field,
+    own: Correction { position: report.position + 1, value: "555 0178" },
+    other: Correction { position: report.position, value: "555 0177" },
+  }
+
   for outsider in outsiders {
     expect outsider.send(Server.keeping.preview(report)) fails e
       and e.kind is :forbidden | :signed_out
+    expect outsider.send(Server.questions.take_up(question)) fails _
   }
 }
 

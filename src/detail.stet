@@ -18,6 +18,8 @@ pub data Report {
   // Whether its author's last report was still sealed when she made this one. That can't be worked
   // out later, since a strike or a restore may change which reports match.
   withdraws_last: Bool = false,
+
+  is_taken_up: Bool = false,  // Its author was shown another's wording, and chose to use it.
 }
 
 pub type Reason = Text
@@ -191,10 +193,17 @@ fn Detail.latest_by(self, member_id: Str) -> Size? {
 }
 
 // The report to save when a member says what she has found.
-pub fn Detail.next_report(self, author_id: Str, value: Str, at: Moment) -> Report {
-  claim result == Report { author_id, value, at, withdraws_last: @is_last_sealed(author_id) }
+pub fn Detail.next_report(
+  self,
+  author_id: Str,
+  value: Str,
+  at: Moment,
+  is_taken_up: Bool,
+) -> Report {
+  claim result
+    == Report { author_id, value, at, withdraws_last: @is_last_sealed(author_id), is_taken_up }
 
-  Report { author_id, value, at, withdraws_last: @would_withdraw(author_id) }
+  Report { author_id, value, at, withdraws_last: @would_withdraw(author_id), is_taken_up }
 }
 
 // Whether this member's next report would take back one that's sealed.

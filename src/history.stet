@@ -12,7 +12,7 @@ import ./state { database, State, VisiblePlace }
 
 // `said` is none for a report that's sealed from the caller. `email` is only for keepers.
 pub data Entry { key position: Int, at: Moment, fate: Fate, effect: Effect, said: Said? }
-pub data Said { author: Text, email: Text?, value: Text, strike: StrikeNote? }
+pub data Said { author: Text, email: Text?, value: Text, is_taken_up: Bool, strike: StrikeNote? }
 pub data StrikeNote { keeper: Text, reason: Text }
 
 // Gives the newest first. It doesn't take `db`, since it couldn't then read the accounts.
@@ -64,6 +64,7 @@ fn said_in(user: User, db: State, accounts: Members, report: Report) -> Said {
     author: name_of(db, report.author_id),
     email: state.email_to_read(user, accounts, report.author_id),
     value: report.value,
+    is_taken_up: report.is_taken_up,
     strike: report.strike.map(it => StrikeNote {
       keeper: name_of(db, it.keeper_id),
       reason: it.reason,
@@ -95,5 +96,6 @@ spec fn is_fit_for(user: User, accounts: Members, saved: Detail, entry: Entry) -
   state.may_read(user, saved, entry.position)
     and state.is_email_fit_for(user, accounts, report.author_id, said.email)
     and said.value == report.value
+    and said.is_taken_up == report.is_taken_up
     and said.strike?.reason == report.strike?.reason
 }

@@ -1,6 +1,8 @@
 // A member is asked whether another neighbor's correction means the same as her own.
-import server/backend { User }
+import calls
+import server/backend { Tx, User }
 import ../share/field { Field }
+import ./detail { Detail }
 import ./state { Question, State }
 
 // The caller's questions about each detail of one place, oldest first. A visitor has none.
@@ -22,4 +24,47 @@ export query at_place(
   place = db.place_to_read(member, place_id)
   for field in Field.all { asked[field] = db.questions_for(member, place, field) }
   asked
+}
+
+// "Use this wording". It isn't tidied again, since hours that were saved unjoined would then no
+// longer match.
+export mutation take_up(user: User, edit db: State, edit tx: Tx, question: Question) {
+  claim db.differs_only_in(old db, question.place_id, question.field)
+  claim if succeeds {
+    (old db).is_put_to(user.id, question)
+      and db.has_added(
+        old db,
+        tx,
+        question.place_id,
+        question.field,
+        question.other.value,
+        is_taken_up: true,
+      )
+  } else {
+    identical(db, old db)
+  }
+
+  // Visitors are then sent just the wording that she was shown.
+  claim if succeeds and (old db).is_numbered() and tx.user_id == user.id {
+    db.is_numbered() and every saved: Detail {
+      if db.holds(question.place_id, question.field, saved.reports) {
+        saved.value_by_rule() == question.other.value
+      }
+    }
+  }
+
+  check_still_asked(user, db, question)
+  db.add_report(tx, question.place_id, question.field, question.other.value, is_taken_up: true)
+}
+
+// The refusal is the same whatever is wrong, so a made-up question can't be used to test a guess.
+fn check_still_asked(user: User, db: State, question: Question) {
+  claim if succeeds { db.is_put_to(user.id, question) }
+
+  place = db.place_to_report_on(user, question.place_id)
+  if not db.questions_for(user, place, question.field).has(question) {
+    fail calls.invalid(
+      "Something has changed, so you're no longer being asked about that wording. Nothing was saved."
+    )
+  }
 }

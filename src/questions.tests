@@ -1,12 +1,15 @@
+import calls { Seen }
+import tasks
+import test_tabs
 import server/scenarios { TestClient, anonymous }
 import ./account { joined, signed_in }
 import ./main { play }
 import ./places { NewPlace, bakery, shown }
 import ./reports
 import ./checks
-import ./history
+import ./history { story }
 import ./desk
-import ./keeping
+import ./keeping { ReportId }
 
 with scenarios
 
@@ -106,5 +109,141 @@ test "a question is still put about a place that has closed for good" {
     }
 
     expect asked(cy, id) == ["14 Mill Street"] and cy.send(Server.checks.count()) == 1
+  })
+}
+
+// ## Use this wording
+
+const no_longer_asked = "no longer being asked"
+
+// Her one question about that detail.
+pub fn question_of(member: TestClient, id: Str, field: Field = :address) -> Question {
+  [only] = questions_of(member, id, field) else panic("she should have just one question")
+  copy only
+}
+
+// Strikes a report on the address, or restores it.
+pub fn toggle_strike(keeper: TestClient, place_id: Str, position: Int) {
+  preview = keeper.send(Server.keeping.preview(ReportId { place_id, field: :address, position }))
+  if preview.is_struck {
+    keeper.send(Server.keeping.restore(Seen.of(preview)))
+  } else {
+    keeper.send(Server.keeping.strike(Seen.of(preview), "A mistake"))
+  }
+}
+
+fn own_address(member: TestClient, id: Str) -> Text? {
+  copy member.send(Server.reports.my_waiting(id)).get(:address)
+}
+
+fn report_count(member: TestClient, id: Str) -> Int {
+  member.send(Server.history.list(id, :address)).size
+}
+
+test "using the other's wording changes the value, and the history says so" with test_tabs {
+  play(() => {
+    (ann, id) = rye_bakery()
+    (bo, cy) = (reporter("bo", id, "14 Mill Street"), reporter("cy", id, "14 Mill St"))
+    di = reporter("di", id, "15 Mill St")
+    cy.send(Server.questions.take_up(question_of(cy, id)))
+    expect shown(id, :address) == "14 Mill Street, twice_checked"
+    for member in [bo, cy, di] { expect asked(member, id) == [] }
+    expect story(ann.open_tab("/places/{id}/address"))
+      == [
+        "cy took up another's wording, so this was accepted / 14 Mill Street",
+        "A neighbor's report, which is sealed",
+        "A neighbor's report, which is sealed",
+        "bo was the first to find / 14 Mill Street",
+        "ann added the place with / 1 Elm St",
+      ].join(" / ")
+  })
+}
+
+test "if each uses the other's wording at once, just one report is saved" {
+  play(() => {
+    (ann, id) = rye_bakery()
+    members = [reporter("bo", id, "14 Mill Street"), reporter("cy", id, "14 Mill St")]
+    questions = members.map(member => question_of(member, id))
+    simulate(only: [], () => {
+      replies =
+        tasks.map_index(2, i => members[i].post_call(Server.questions.take_up(questions[i])))
+      winner = replies.find_where(it => it.status() == 200) else panic("both were refused")
+      expect replies[1 - winner].contains(no_longer_asked)
+      expect shown(id, :address) == "{questions[winner].other.value}, twice_checked"
+      expect report_count(ann, id) == 4
+    })
+  })
+}
+
+test "a strike ends a question, and can undo the change that it led to" with test_tabs {
+  play(() => {
+    ((ann, id), kay) = (rye_bakery(), signed_in("admin"))
+    (_, cy) = (reporter("bo", id, "14 Mill Street"), reporter("cy", id, "14 Mill St"))
+    question = question_of(cy, id)
+    toggle_strike(kay, id, 1)
+    expect cy.post_call(Server.questions.take_up(question)).contains(no_longer_asked)
+    expect own_address(cy, id) == "14 Mill St" and report_count(cy, id) == 3
+
+    toggle_strike(kay, id, 1)
+    cy.send(Server.questions.take_up(question_of(cy, id)))
+    toggle_strike(kay, id, 1)
+    expect shown(id, :address) == "1 Elm St, in_doubt" and own_address(cy, id) == "14 Mill Street"
+    expect story(cy.open_tab("/places/{id}/address"))
+      .starts_with("cy took up another's wording / 14 Mill Street")
+    expect not story(ann.open_tab("/places/{id}/address")).contains("took up")
+
+    di = reporter("di", id, "14 Mill St")
+    expect shown(id, :address) == "1 Elm St, in_doubt"
+    expect asked(di, id) == ["14 Mill Street"] and asked(cy, id) == ["14 Mill St"]
+  })
+}
+
+test "using a wording is refused at the daily limit, at a hidden place, and once it's taken back" {
+  play(() => {
+    (id, kay) = (rye_bakery().1, signed_in("admin"))
+    (bo, cy) = (reporter("bo", id, "14 Mill Street"), joined("cy"))
+    for number in 6..=14 {
+      _ = cy.send(Server.reports.add(id, :address, "{number} Mill Rd"))
+    }
+
+    _ = cy.send(Server.reports.add(id, :address, "14 Mill St"))
+    using = Server.questions.take_up(question_of(cy, id))
+    expect cy.post_call(using).contains("Try tomorrow")
+
+    kay.send(Server.keeping.set_hidden(id, true))
+    expect cy.send(using) fails e and e.kind is :not_found
+    kay.send(Server.keeping.set_hidden(id, false))
+    expect asked(cy, id) == ["14 Mill Street"] and asked(bo, id) == ["14 Mill St"]
+    expect report_count(cy, id) == 12
+
+    _ = bo.send(Server.reports.add(id, :address, "9 Oak Rd"))
+    expect asked(cy, id) == [] and asked(bo, id) == []
+    expect not is_sent(cy, id, "14 Mill Street") and not is_sent(cy, id, "9 Oak")
+    expect cy.post_call(using).contains(no_longer_asked)
+    expect shown(id, :address) == "1 Elm St, in_doubt"
+  })
+}
+
+test "a question that's made up, or is someone else's, gets the same refusal as any other" {
+  play(() => {
+    id = rye_bakery().1
+    (_, cy) = (reporter("bo", id, "14 Mill Street"), reporter("cy", id, "14 Mill St"))
+    (di, real) = (reporter("di", id, "15 Mill St"), question_of(cy, id))
+    dis = state.Correction { position: 3, value: "15 Mill St" }
+    for (member, question) in [
+      (copy di, copy real),
+      (copy di, Question { ..real, own: dis }),
+      (copy cy, Question { ..real, other: dis }),
+      (copy cy, Question { ..real, other: real.own }),
+      (
+        copy cy,
+        Question { ..real, other: state.Correction { position: 1, value: "14 mill street" } },
+      ),
+      (copy cy, Question { ..real, other: state.Correction { ..real.other, position: 99 } }),
+    ] {
+      expect member.post_call(Server.questions.take_up(question)).contains(no_longer_asked)
+    }
+
+    expect report_count(cy, id) == 4
   })
 }

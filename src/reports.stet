@@ -19,7 +19,7 @@ export mutation add(
 ) -> Outcome {
   claim db.differs_only_in(old db, place_id, field)
   claim if succeeds {
-    db.has_added(old db, tx, place_id, field, tidy(field, value))
+    db.has_added(old db, tx, place_id, field, tidy(field, value), is_taken_up: false)
   }
 
   place = db.place_to_report_on(user, place_id)
@@ -36,7 +36,14 @@ pub data ShownValue { place_id: Text, field: Field, value: Text }
 export mutation confirm(user: User, edit db: State, edit tx: Tx, seen: Seen<ShownValue>) {
   claim db.differs_only_in(old db, seen.value.place_id, seen.value.field)
   claim if succeeds {
-    db.has_added(old db, tx, seen.value.place_id, seen.value.field, seen.value.value)
+    db.has_added(
+      old db,
+      tx,
+      seen.value.place_id,
+      seen.value.field,
+      seen.value.value,
+      is_taken_up: false,
+    )
   }
 
   (place, field) = (db.place_to_report_on(user, seen.value.place_id), seen.value.field)

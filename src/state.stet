@@ -250,8 +250,18 @@ pub fn State.add_place(edit self, edit tx: saved_state.Tx, opening: Map<Field, T
   id
 }
 
-pub fn State.add_report(edit self, tx: saved_state.Tx, place_id: Str, field: Field, value: Str) {
-  claim if succeeds { @has_added(old self, tx, place_id, field, value) }
+pub fn State.add_report(
+  edit self,
+  tx: saved_state.Tx,
+  place_id: Str,
+  field: Field,
+  value: Str,
+  is_taken_up: Bool = false,
+) {
+  claim if succeeds {
+    @has_added(old self, tx, place_id, field, value, is_taken_up)
+  }
+
   claim if succeeds and (old self).is_numbered() { @has_right_withdrawals(old self) }
 
   @check_daily_limit(tx, adding: 1)
@@ -261,7 +271,7 @@ pub fn State.add_report(edit self, tx: saved_state.Tx, place_id: Str, field: Fie
     fail calls.invalid("You've reported on this {recent} times in a day. Try tomorrow.")
   }
 
-  @append(place_id, field, earlier.next_report(tx.user_id, value, tx.now))
+  @append(place_id, field, earlier.next_report(tx.user_id, value, tx.now, is_taken_up))
   prove if (old self).is_numbered() { @has_right_withdrawals(old self) } by {
     follows_its_detail(old self, self, Text(place_id), field, earlier)
   }

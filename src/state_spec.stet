@@ -121,6 +121,13 @@ pub spec fn State.has_questions(
   }
 }
 
+pub spec fn State.is_put_to(self, member_id: Str, question: Question) -> Bool {
+  any saved: Detail {
+    @holds(question.place_id, question.field, saved.reports)
+      and @calls_for(saved, member_id, question)
+  }
+}
+
 // ## Changing
 
 spec fn State.report_count(self, place_id: Str, field_name: Str) -> Int {
@@ -143,6 +150,7 @@ pub spec fn State.has_added(
   place_id: Str,
   field: Field,
   value: Str,
+  is_taken_up: Bool,
 ) -> Bool {
   position = before.report_count(place_id, field.name)
   if position > Int.max_value() { return false }
@@ -150,7 +158,8 @@ pub spec fn State.has_added(
   @reports.differs_only_at(before.reports, key) and any earlier: Detail {
     withdraws_last = earlier.is_last_sealed(tx.user_id)
     before.holds(place_id, field, earlier.reports)
-      and @reports.row(key) == Report { author_id: tx.user_id, value, at: tx.now, withdraws_last }
+      and @reports.row(key)
+        == Report { author_id: tx.user_id, value, at: tx.now, withdraws_last, is_taken_up }
   }
 }
 

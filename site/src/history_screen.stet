@@ -3,6 +3,7 @@ import icons { Icon }
 import locale
 import ../../share/field { Field }
 import ../../src/account
+import ../../src/detail { Effect }
 import ../../src/history { Entry }
 import ../../src/keeping { ReportId }
 import ../../src/places
@@ -46,7 +47,7 @@ view HistoryScreen(id: Text, field: Field) at "/places/{id}/{field}" in Layout {
 }
 
 view EntryRow(field: Field, entry: Entry, children: view()) {
-  (icon, verb) = match entry.effect {
+  (icon, usual_verb) = match entry.effect {
     :opened => (icons.plus, "added the place with")
     :changed => (icons.check_check, "found the same, so this was accepted")
     :backed => (icons.check, "backed up")
@@ -62,7 +63,7 @@ view EntryRow(field: Field, entry: Entry, children: view()) {
           // Without bdi, a mark in a name could make the address after it read backward.
           <b><bdi>{said.author}</bdi></b>
           if said.email is some(email) { " " <span class="email muted">"({email})"</span> }
-          " {verb} "
+          " {if said.is_taken_up { taken_up_verb(entry.effect) } else { usual_verb }} "
         </p>
         <p class="said" class.struck={said.strike is not none}>
           <Value field={field} value={said.value}/>
@@ -77,4 +78,9 @@ view EntryRow(field: Field, entry: Entry, children: view()) {
     </div>
     children()
   </li>
+}
+
+table taken_up_verb(effect: Effect) -> Literal {
+  :changed => "took up another's wording, so this was accepted"
+  else     => "took up another's wording"
 }
