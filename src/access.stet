@@ -95,6 +95,8 @@ pub data Correction { position: Size, value: Text }
 // Does she mean the same by her own correction as another neighbor does by his?
 pub data Question { place_id: Text, field: Field, own: Correction, other: Correction }
 
+fn Question.denial_key(self) -> PairKey { (@place_id, @field.name, @own.position, @other.position) }
+
 // This is the only way for a member to read another's waiting correction.
 pub fn State.questions_for(self, user: User, place: VisiblePlace, field: Field) -> List<Question> {
   claim @has_questions(user.id, place.id, field, result)
@@ -117,10 +119,9 @@ fn State.questions_in(
   var questions = List<Question>()
   for position in detail.positions_of(:waiting) {
     if position == own.position { continue }
-    other = correction_at(detail, position)
-    if are_close(wording, Wording(field, other.value), listed) {
-      questions.push(Question { place_id, field, own, other })
-    }
+    question = Question { place_id, field, own, other: correction_at(detail, position) }
+    if @denials.has(question.denial_key()) { continue }
+    if are_close(wording, Wording(field, question.other.value), listed) { questions.push(question) }
   }
 
   questions

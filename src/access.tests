@@ -30,7 +30,7 @@ test "each route keeps users apart" with scenarios {
 }
 
 // two_worlds can't make up a question to answer, so `try_prying` makes these calls instead.
-const answers: List<Text> = ["POST /_calls/questions/take_up"]
+const answers: List<Text> = ["POST /_calls/questions/take_up", "POST /_calls/questions/deny"]
 const reports_and_answers = answers + ["POST /_calls/reports/add"]
 
 // The test above lets a `:shared` route send anything. This one plays a scene twice, changing only
@@ -216,6 +216,7 @@ fn try_prying(outsiders: [TestClient], report: ReportId) {
     expect outsider.send(Server.keeping.preview(report)) fails e
       and e.kind is :forbidden | :signed_out
     expect outsider.send(Server.questions.take_up(question)) fails _
+    expect outsider.send(Server.questions.deny(question)) fails _
   }
 }
 

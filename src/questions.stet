@@ -57,6 +57,23 @@ export mutation take_up(user: User, edit db: State, edit tx: Tx, question: Quest
   db.add_report(tx, question.place_id, question.field, question.other.value, is_taken_up: true)
 }
 
+// "Not the same". The other author is still asked, and isn't told.
+export mutation deny(user: User, edit db: State, question: Question) {
+  claim db.has_same_directory(old db)
+  claim if succeeds {
+    (old db).is_put_to(user.id, question) and db.has_denied(question)
+  }
+
+  claim every other: Question {
+    if other.own.position != question.own.position {
+      db.has_denied(other) == (old db).has_denied(other)
+    }
+  }
+
+  check_still_asked(user, db, question)
+  db.add_denial(question)
+}
+
 // The refusal is the same whatever is wrong, so a made-up question can't be used to test a guess.
 fn check_still_asked(user: User, db: State, question: Question) {
   claim if succeeds { db.is_put_to(user.id, question) }

@@ -1,7 +1,7 @@
 import calls { Seen }
 import tasks
 import test_tabs
-import server/scenarios { TestClient, anonymous }
+import server/scenarios { TestClient, anonymous, kill, start }
 import ./account { joined, signed_in }
 import ./main { play }
 import ./places { NewPlace, bakery, shown }
@@ -242,8 +242,48 @@ test "a question that's made up, or is someone else's, gets the same refusal as 
       (copy cy, Question { ..real, other: state.Correction { ..real.other, position: 99 } }),
     ] {
       expect member.post_call(Server.questions.take_up(question)).contains(no_longer_asked)
+      expect member.post_call(Server.questions.deny(question)).contains(no_longer_asked)
     }
 
     expect report_count(cy, id) == 4
+  })
+}
+
+// ## Not the same
+
+test "saying no ends her question for good, and changes nothing else" {
+  play(() => {
+    ((ann, id), kay) = (rye_bakery(), signed_in("admin"))
+    (bo, cy) = (reporter("bo", id, "14 Mill Street"), reporter("cy", id, "14 Mill St"))
+    (listing, question) = (ann.send(Server.places.one(id)), question_of(bo, id))
+    bo.send(Server.questions.deny(question))
+    expect ann.send(Server.places.one(id)) == listing and report_count(ann, id) == 3
+    expect bo.post_call(Server.questions.take_up(question)).contains(no_longer_asked)
+
+    for _ in 0..2 { toggle_strike(kay, id, 2) }
+    kill()
+    start([])
+    expect asked(bo, id) == [] and not is_sent(bo, id, "14 Mill St\"")
+    expect own_address(bo, id) == "14 Mill Street" and bo.send(Server.checks.count()) == 5
+    expect asked(cy, id) == ["14 Mill Street"]
+  })
+}
+
+test "a no doesn't carry over to a later report by either of them, or to a third neighbor's" {
+  play(() => {
+    id = rye_bakery().1
+    (bo, cy) = (reporter("bo", id, "14 Mill Street"), reporter("cy", id, "14 Mill St"))
+    _ = reporter("di", id, "14, Mill St")
+    bo.send(Server.questions.deny(questions_of(bo, id)[0]))
+    expect asked(bo, id) == ["14, Mill St"]
+
+    (again, value) = if each(false, true) {
+      (copy bo, "14 Mill Street")
+    } else {
+      (cy, "14 Mill St")
+    }
+
+    _ = again.send(Server.reports.add(id, :address, value))
+    expect asked(bo, id).sorted() == ["14 Mill St", "14, Mill St"]
   })
 }

@@ -28,6 +28,9 @@ pub data Place { is_hidden: Bool = false }
 // The place's id, the field's name, and how many reports that detail had before this one.
 pub type ReportKey = (Text, Text, Int)
 
+// The place's id, the field's name, and the positions of two of that detail's reports.
+pub type PairKey = (Text, Text, Int, Int)
+
 pub data ReportIndexes { author: store.Index<(Text, Moment)> }
 
 pub ReportIndexes is store.Indexes<ReportKey, Report> {
@@ -42,6 +45,7 @@ pub type State {
   pub names: store.Table<Text, UserName> = store.Table(),
   places: store.Table<Text, Place> = store.Table(),  // by id
   reports: store.Table<ReportKey, Report, store.InMemory, ReportIndexes> = store.Table(),
+  denials: store.Table<PairKey, ()> = store.Table(),  // The first one's author said "Not the same".
 }
 
 pub State is store.Tables
@@ -67,7 +71,7 @@ pub State is saved_state.Stored {
   // This runs after every change, whichever mutation, job or sign-up made it. If a rule is broken,
   // nothing is saved. Each `proved require` has the prover show that no mutation breaks its rule.
   fn rules(before: State, after: State, edit tx: saved_state.Tx) {
-    State { names, places, reports } = after
+    State { names, places, reports, denials } = after
     by_keeper = tx.role >= Role.keeper.rank()
 
     only_own_name = names.all_changes(before.names, (member_id, _, _) => member_id == tx.user_id)
@@ -161,6 +165,15 @@ pub State is saved_state.Stored {
     tx.guard_rule("a report withdraws its author's last just if that's sealed", withdraws_rightly)
     if not tx.skips_proof {
       proved require if before.is_numbered() { withdraws_rightly }
+    }
+
+    denies_own = denials.all_changes(before.denials, ((id, field, own, _), _, denial) => {
+      denial is not none and reports.get((id, field, own))?.author_id == tx.user_id
+    })
+
+    tx.guard_rule("only a report's author says no for it, and that's for good", denies_own)
+    if not tx.skips_proof {
+      proved require if before.is_numbered() { denies_own }
     }
   }
 
@@ -276,6 +289,8 @@ pub fn State.add_report(
     follows_its_detail(old self, self, Text(place_id), field, earlier)
   }
 }
+
+pub fn State.add_denial(edit self, question: Question) { @denials.put(question.denial_key(), ()) }
 
 fn State.append(edit self, place_id: Str, field: Field, take report: Report) {
   spec key = (Text(place_id), Text(field.name), (old self).report_count(place_id, field.name))

@@ -98,6 +98,19 @@ test "a report can't follow a gap, even at the position that the count gives" {
   expect tx.broken_rule is some(rule) and "{rule}".contains("with no gaps")
 }
 
+test "only a report's author says no for it, and nobody takes that back" {
+  key: PairKey = ("bakery", "phone", 0, 1)
+  expect is_allowed("ann", db => db.denials.put(key, ()))
+  expect not is_allowed("kim", as_keeper, db => db.denials.put(key, ()))
+
+  var before = sample_state(), tx = saved_state.fake_tx("ann", Moment.epoch(), as_keeper)
+  before.denials.put(key, ())
+  var after = copy before
+  after.denials.remove(key)
+  saved_state.run_rules(before, after, edit tx)
+  expect tx.broken_rule is not none
+}
+
 test "a member can make 500 reports in 24 hours" {
   var db = State {}, tx = saved_state.fake_tx("ann", Moment.epoch() + 48h)
   opening = Map.of([Field.title, Field.address], field => (field, Text("Elm")))

@@ -66,7 +66,8 @@ pub spec fn State.has_said(self, member_id: Str, place_id: Str, field: Field, va
 
 // ## Questions
 
-// Her own correction and another person's are both waiting at a listed place, and are close.
+// Her own correction and another person's are both waiting at a listed place, and are close, and
+// she hasn't said that they differ.
 spec fn State.calls_for(self, saved: Detail, member_id: Str, question: Question) -> Bool {
   Question { place_id, field, own, other } = question
   own_report = saved.reports.get(own.position) else return false
@@ -79,6 +80,12 @@ spec fn State.calls_for(self, saved: Detail, member_id: Str, question: Question)
     and saved.doubts(own.position)
     and saved.doubts(other.position)
     and count_as_close(field, own.value, other.value, saved.value_by_rule())
+    and not @has_denied(question)
+}
+
+pub spec fn State.has_denied(self, question: Question) -> Bool {
+  Question { place_id, field, own, other } = question
+  @denials.row((place_id, field.name, own.position, other.position)) is not none
 }
 
 pub spec fn count_as_close(field: Field, one: Str, other: Str, listed: Text?) -> Bool {
@@ -213,6 +220,11 @@ pub spec fn State.differs_only_in(self, before: State, place_id: Str, field: Fie
   identical(@places, before.places) and every key: ReportKey {
     (key.0 == place_id and key.1 == field.name) or @reports.row(key) == before.reports.row(key)
   }
+}
+
+// Every value, mark and date follows from these two tables, so none of those has changed.
+pub spec fn State.has_same_directory(self, before: State) -> Bool {
+  identical(@places, before.places) and identical(@reports, before.reports)
 }
 
 // So every other detail shows just the value, the date and the mark that it did before.
