@@ -121,7 +121,10 @@ fn State.questions_in(
     if position == own.position { continue }
     question = Question { place_id, field, own, other: correction_at(detail, position) }
     if @denials.has(question.denial_key()) { continue }
-    if are_close(wording, Wording(field, question.other.value), listed) { questions.push(question) }
+    if @pairings.has(pairing_key(place_id, field, own.position, position))
+        or are_close(wording, Wording(field, question.other.value), listed) {
+      questions.push(question)
+    }
   }
 
   questions
@@ -195,6 +198,31 @@ pub fn State.strike(edit self, _keeper: Staff, tx: saved_state.Tx, key: ReportKe
 
 pub fn State.restore(edit self, _keeper: Staff, key: ReportKey) {
   _ = @reports.update(key, report => { report.strike = none })
+}
+
+fn pairing_key(place_id: Str, field: Field, one: Int, other: Int) -> PairKey {
+  (place_id, field.name, min(one, other), max(one, other))
+}
+
+pub fn State.set_paired(
+  edit self,
+  _keeper: Staff,
+  tx: saved_state.Tx,
+  place_id: Str,
+  field: Field,
+  positions: (Int, Int),
+  is_paired: Bool,
+) {
+  for position in [positions.0, positions.1] {
+    report = @reports.get((place_id, field.name, position))
+      else fail calls.not_found("There's no such report.")
+    if report.author_id == tx.user_id {
+      fail calls.forbidden("One of those is your own, so that's for another keeper to decide.")
+    }
+  }
+
+  key = pairing_key(place_id, field, positions.0, positions.1)
+  if is_paired { @pairings.put(key, ()) } else { @pairings.remove(key) }
 }
 
 pub fn State.hidden_places(self, _keeper: Staff) -> List<VisiblePlace> {

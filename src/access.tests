@@ -215,6 +215,14 @@ fn try_prying(outsiders: [TestClient], report: ReportId) {
   for outsider in outsiders {
     expect outsider.send(Server.keeping.preview(report)) fails e
       and e.kind is :forbidden | :signed_out
+    pairing = Server.keeping.set_paired(
+      report.place_id,
+      report.field,
+      report.position,
+      report.position + 1,
+      true,
+    )
+    expect outsider.send(pairing) fails e and e.kind is :forbidden | :signed_out
     expect outsider.send(Server.questions.take_up(question)) fails _
     expect outsider.send(Server.questions.deny(question)) fails _
   }

@@ -72,6 +72,29 @@ spec fn Preview.has_come_true(self, db: State) -> Bool {
 
 fn ReportId.stored_key(self) -> state.ReportKey { (@place_id, @field.name, @position) }
 
+// Has the authors of two corrections asked about each other's, or undoes that. An undo is taken
+// even if one isn't waiting now, since a restore could bring their question back.
+export mutation set_paired(
+  staff: Staff,
+  edit db: State,
+  edit tx: Tx,
+  place_id: Text,
+  field: Field,
+  one: Int,
+  other: Int,
+  is_paired: Bool,
+) {
+  claim db.has_same_directory(old db)
+  claim if succeeds { db.are_paired(place_id, field, one, other) == is_paired }
+
+  waiting = db.whole_detail(staff, place_id, field).positions_of(:waiting)
+  if is_paired and waiting.count(it => it == one or it == other) != 2 {
+    fail calls.invalid("Only two corrections that are both still waiting can be paired.")
+  }
+
+  db.set_paired(staff, tx, place_id, field, (one, other), is_paired)
+}
+
 // This is for a duplicate or a made-up place. One that has closed is reported as any change is.
 export mutation set_hidden(staff: Staff, edit db: State, place_id: Text, is_hidden: Bool) {
   db.set_hidden(staff, place_id, is_hidden)

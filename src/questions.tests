@@ -287,3 +287,59 @@ test "a no doesn't carry over to a later report by either of them, or to a third
     expect asked(bo, id).sorted() == ["14 Mill St", "14, Mill St"]
   })
 }
+
+// ## Pairing
+
+test "two that are near the listed number are only asked while a keeper has them paired" {
+  play(() => {
+    ((ann, id), kay) = (rye_bakery(), signed_in("admin"))
+    (bo, cy) = (reporter("bo", id, "646 555 0100", :phone), reporter("cy", id, "555 0100", :phone))
+    listing = ann.send(Server.places.one(id))
+    expect ann.send(Server.keeping.set_paired(id, :phone, 1, 2, true)) fails e
+      and e.kind is :forbidden
+    expect asked(bo, id, :phone) == [] and asked(cy, id, :phone) == []
+
+    kay.send(Server.keeping.set_paired(id, :phone, 2, 1, true))
+    kill()
+    start([])
+    expect asked(bo, id, :phone) == ["555 0100"] and asked(cy, id, :phone) == ["646 555 0100"]
+    expect ann.send(Server.places.one(id)) == listing
+
+    kay.send(Server.keeping.set_paired(id, :phone, 1, 2, false))
+    expect asked(bo, id, :phone) == [] and asked(cy, id, :phone) == []
+
+    _ = kay.send(Server.reports.add(id, :phone, "555 0177"))
+    expect kay.post_call(Server.keeping.set_paired(id, :phone, 1, 3, true)).contains("your own")
+    expect asked(bo, id, :phone) == [] and shown(id) == "212 555 0100, in_doubt"
+  })
+}
+
+test "a pairing needs two waiting corrections, outlasts a strike, and passes to no later report" {
+  play(() => {
+    (id, kay) = (rye_bakery().1, signed_in("admin"))
+    (bo, cy) = (reporter("bo", id, "14 Broadway"), reporter("cy", id, "14 Brdway"))
+    for (one, other) in [(0, 1), (1, 1), (1, 3), (-1, 2)] {
+      expect kay.post_call(Server.keeping.set_paired(id, :address, one, other, true))
+        .contains("both still waiting")
+    }
+
+    kay.send(Server.keeping.set_paired(id, :address, 1, 2, true))
+    toggle_strike(kay, id, 1)
+    expect asked(bo, id) == [] and asked(cy, id) == []
+    toggle_strike(kay, id, 1)
+    expect asked(cy, id) == ["14 Broadway"]
+
+    _ = bo.send(Server.reports.add(id, :address, "14 Broadway"))
+    expect asked(bo, id) == [] and asked(cy, id) == []
+  })
+}
+
+test "a pairing doesn't pass along, so each is asked only about what's paired with her own" {
+  play(() => {
+    (id, kay) = (rye_bakery().1, signed_in("admin"))
+    (bo, cy) = (reporter("bo", id, "14 Broadway"), reporter("cy", id, "14 Brdway"))
+    _ = reporter("di", id, "14 Brdway.")
+    kay.send(Server.keeping.set_paired(id, :address, 1, 2, true))
+    expect asked(bo, id) == ["14 Brdway"] and asked(cy, id) == ["14 Broadway", "14 Brdway."]
+  })
+}

@@ -46,6 +46,7 @@ pub type State {
   places: store.Table<Text, Place> = store.Table(),  // by id
   reports: store.Table<ReportKey, Report, store.InMemory, ReportIndexes> = store.Table(),
   denials: store.Table<PairKey, ()> = store.Table(),  // The first one's author said "Not the same".
+  pairings: store.Table<PairKey, ()> = store.Table(),  // The earlier report is first.
 }
 
 pub State is store.Tables
@@ -71,7 +72,7 @@ pub State is saved_state.Stored {
   // This runs after every change, whichever mutation, job or sign-up made it. If a rule is broken,
   // nothing is saved. Each `proved require` has the prover show that no mutation breaks its rule.
   fn rules(before: State, after: State, edit tx: saved_state.Tx) {
-    State { names, places, reports, denials } = after
+    State { names, places, reports, denials, pairings } = after
     by_keeper = tx.role >= Role.keeper.rank()
 
     only_own_name = names.all_changes(before.names, (member_id, _, _) => member_id == tx.user_id)
@@ -175,6 +176,18 @@ pub State is saved_state.Stored {
     if not tx.skips_proof {
       proved require if before.is_numbered() { denies_own }
     }
+
+    // A keeper who could pair her own correction could put it in front of any neighbor.
+    pairs_others = pairings.all_changes(before.pairings, ((id, field, first, second), _, _) => {
+      by_keeper
+        and reports.get((id, field, first)) is some(one)
+        and reports.get((id, field, second)) is some(other)
+        and one.author_id != tx.user_id
+        and other.author_id != tx.user_id
+    })
+
+    kept_pairs = tx.keeps_rule("only a keeper pairs or unpairs, and never her own", pairs_others)
+    proved require kept_pairs
   }
 
   // A start tests this too, so it also covers rows from a backup or another release.

@@ -111,6 +111,23 @@ test "only a report's author says no for it, and nobody takes that back" {
   expect tx.broken_rule is not none
 }
 
+test "only a keeper pairs two reports or undoes that, and never one of her own" {
+  (user_id, role, may) = each(
+    ("kim", as_keeper, true),
+    ("kim", 0, false),
+    ("ann", as_keeper, false),
+    ("bo", as_keeper, false),
+  )
+  unpaired = state_after([("ann", "555 0177"), ("bo", "555 0199")])
+  var paired = copy unpaired
+  paired.pairings.put(("bakery", "phone", 1, 2), ())
+  for (before, after) in [(copy unpaired, copy paired), (paired, unpaired)] {
+    var tx = saved_state.fake_tx(user_id, Moment.epoch(), role)
+    saved_state.run_rules(before, after, edit tx)
+    expect (tx.broken_rule is none) == may
+  }
+}
+
 test "a member can make 500 reports in 24 hours" {
   var db = State {}, tx = saved_state.fake_tx("ann", Moment.epoch() + 48h)
   opening = Map.of([Field.title, Field.address], field => (field, Text("Elm")))

@@ -66,8 +66,8 @@ pub spec fn State.has_said(self, member_id: Str, place_id: Str, field: Field, va
 
 // ## Questions
 
-// Her own correction and another person's are both waiting at a listed place, and are close, and
-// she hasn't said that they differ.
+// Her own correction and another person's are both waiting at a listed place, and are close or
+// paired, and she hasn't said that they differ.
 spec fn State.calls_for(self, saved: Detail, member_id: Str, question: Question) -> Bool {
   Question { place_id, field, own, other } = question
   own_report = saved.reports.get(own.position) else return false
@@ -79,8 +79,14 @@ spec fn State.calls_for(self, saved: Detail, member_id: Str, question: Question)
     and other_report.value == other.value
     and saved.doubts(own.position)
     and saved.doubts(other.position)
-    and count_as_close(field, own.value, other.value, saved.value_by_rule())
+    and (count_as_close(field, own.value, other.value, saved.value_by_rule())
+      or @are_paired(place_id, field, own.position, other.position))
     and not @has_denied(question)
+}
+
+pub spec fn State.are_paired(self, place_id: Str, field: Field, one: Int, other: Int) -> Bool {
+  (first, second) = if one < other { (one, other) } else { (other, one) }
+  @pairings.row((place_id, field.name, first, second)) is not none
 }
 
 pub spec fn State.has_denied(self, question: Question) -> Bool {
