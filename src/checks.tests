@@ -3,6 +3,7 @@ import server/scenarios { anonymous, kill, start, wait }
 import ./account { joined, signed_in }
 import ./main { play }
 import ./places { NewPlace, add_bakery }
+import ./questions { reporter, rye_bakery }
 import ./reports { confirm_phone, correct_phone, report_phone }
 
 with scenarios, test_tabs
@@ -31,6 +32,28 @@ test "a member works through her list, which has the doubts first" {
     expect totals(tab) == "To check 7, Second checks 7, Getting old 0, Yours 1"
     tab.click("Yours 1")
     expect rows(tab) == "Rye Bakery, Phone" and tab.texts(css(".mine b")) == ["555 0177"]
+  })
+}
+
+test "a question comes before a doubt, among the cards and in its own, and is counted" {
+  play(() => {
+    (ann, id) = rye_bakery()
+    arcade = ann.send(Server.places.add(NewPlace { title: "Arcade", kind: "Shops" }))
+    _ = ann.send(Server.reports.add(arcade, :status, "Closed for now"))
+    _ = report_phone(ann, id, "555 0199")
+    tab = reporter("bo", id, "www.ryebread.com", :website).open_tab("/checks")
+    expect rows(tab) == "Arcade, Status, Name, Kind, Rye Bakery, Phone, Name, Kind, Address, Status"
+    expect totals(tab) == "To check 8, Second checks 8, Getting old 0, Yours 1"
+
+    _ = reporter("cy", id, "ryebread.com", :website)
+    wait(5s)
+    expect rows(tab)
+      == "Rye Bakery, Website, Phone, Name, Kind, Address, Status, Arcade, Status, Name, Kind"
+    expect totals(tab) == "To check 9, Second checks 9, Getting old 0, Yours 1"
+
+    tab.click("Not the same: ryebread.com")
+    wait(1s)
+    expect totals(tab) == "To check 8, Second checks 8, Getting old 0, Yours 1"
   })
 }
 

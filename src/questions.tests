@@ -1,7 +1,7 @@
 import calls { Seen }
 import tasks
-import test_tabs
-import server/scenarios { TestClient, anonymous, kill, start }
+import test_tabs { BrowserTab, css }
+import server/scenarios { TestClient, anonymous, kill, start, wait }
 import ./account { joined, signed_in }
 import ./main { play }
 import ./places { NewPlace, bakery, shown }
@@ -341,5 +341,89 @@ test "a pairing doesn't pass along, so each is asked only about what's paired wi
     _ = reporter("di", id, "14 Brdway.")
     kay.send(Server.keeping.set_paired(id, :address, 1, 2, true))
     expect asked(bo, id) == ["14 Brdway"] and asked(cy, id) == ["14 Broadway", "14 Brdway."]
+  })
+}
+
+// ## Through the page
+
+fn send_address(tab: BrowserTab, address: Str) {
+  tab.click("Correct it: address of Rye Bakery")
+  tab.type("Address", address)
+  tab.click("Send report")
+  wait(2s)
+}
+
+fn wordings(tab: BrowserTab, within: Str = "li") -> List<Text> {
+  tab.texts(css("{within} .question .quoted p"))
+}
+
+test "she's asked on sending her report, and he on the page that he has open" with test_tabs {
+  play(() => {
+    id = rye_bakery().1
+    (bo, cy) = (joined("bo").open_tab("/places/{id}"), joined("cy").open_tab("/places/{id}"))
+    send_address(bo, "14 Mill Street")
+    expect bo.count(css("dialog")) == 0 and wordings(bo) == []
+
+    send_address(cy, "14 Mill St")
+    expect wordings(cy, within: "dialog") == ["14 Mill St", "14 Mill Street"]
+    expect cy.is_focused(css("dialog h2"))
+    expect wordings(bo) == ["14 Mill Street", "14 Mill St"]
+
+    cy.click("Use this wording: 14 Mill Street")
+    wait(2s)
+    expect shown(id, :address) == "14 Mill Street, twice_checked"
+    expect cy.count(css("dialog")) == 0 and wordings(cy) == [] and wordings(bo) == []
+  })
+}
+
+test "the dialog stays until each question is answered, or she puts them off" with test_tabs {
+  play(() => {
+    id = rye_bakery().1
+    _ = (reporter("bo", id, "14 Mill Street"), reporter("di", id, "14, Mill St"))
+    tab = joined("cy").open_tab("/checks")
+    send_address(tab, "14 Mill St")
+    tab.click("Not the same: 14 Mill Street")
+    expect wordings(tab, within: "dialog") == ["14 Mill St", "14, Mill St"]
+
+    (button, left) = each(("Decide later", 1), ("Not the same: 14, Mill St", 0))
+    tab.click(button)
+    expect tab.count(css("dialog")) == 0 and tab.count(css(".question")) == left
+  })
+}
+
+test "she's told why if a strike overtakes her answer, in the dialog or out of it" with test_tabs {
+  play(() => {
+    (id, kay) = (rye_bakery().1, signed_in("admin"))
+    (_, cy) = (reporter("bo", id, "14 Mill Street"), joined("cy"))
+    tab = cy.open_tab("/places/{id}")
+    send_address(tab, "14 Mill St")
+    if each(false, true) { tab.click("Decide later") }
+    tab.set_network(:late_request(2s))
+    tab.click("Use this wording: 14 Mill Street")
+    toggle_strike(kay, id, 1)
+    wait(5s)
+    expect tab.has_text(css("body"), no_longer_asked) and tab.count(css(".question")) == 0
+    expect own_address(cy, id) == "14 Mill St"
+  })
+}
+
+test "a wording is taken up once, whatever the network does" with test_tabs {
+  play(() => {
+    id = rye_bakery().1
+    (_, cy) = (reporter("bo", id, "14 Mill Street"), reporter("cy", id, "14 Mill St"))
+    tab = cy.open_tab("/checks")
+    tab.set_network(each(:lost_request(1), :lost_reply(1), :repeat(5s)))
+    tab.click("Use this wording: 14 Mill Street")
+    wait(45s)
+    expect report_count(cy, id) == 4 and not tab.has_text(css("body"), no_longer_asked)
+  })
+}
+
+test "the form says who else may see a correction" with test_tabs {
+  play(() => {
+    (ann, id) = rye_bakery()
+    tab = ann.open_tab("/places/{id}")
+    tab.click("Correct it: address of Rye Bakery")
+    expect tab.has_text(css("dialog"), "close to it, or is paired with it by a keeper")
   })
 }

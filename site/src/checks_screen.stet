@@ -15,7 +15,7 @@ table label_of(topic: Topic) -> Str {
 }
 
 table explanation(topic: Topic, is_empty: Bool) -> Str {
-  :second_check | false => "You aren't shown what others found, so that your check is really your own."
+  :second_check | false => "So that your check is really your own, you're only shown what someone else found once you've reported something close to it, or a keeper has paired the two."
   :second_check | true  => "Nothing needs a second check from you."
   :getting_old  | false => "Nobody has backed these up for six months."
   :getting_old  | true  => "Nothing else has gone six months without a check."
@@ -60,11 +60,14 @@ view ChecksScreen(edit topic: Topic = :second_check) at "/checks" in Layout {
   }
 }
 
+// A correction of hers that has a question is under Second checks as well as Yours.
 fn about(topic: Topic, groups: [PlaceChecks]) -> List<PlaceChecks> {
   groups
     .map(group => PlaceChecks {
       place: group.place,
-      checks: group.checks.filter(it => it.topic == topic),
+      checks: group.checks.filter(it => {
+        it.topic == topic or (topic is :second_check and not it.questions.is_empty())
+      }),
     })
     .filter(group => not group.checks.is_empty())
 }
@@ -77,7 +80,8 @@ fn urgent_first(take groups: List<PlaceChecks>) -> List<PlaceChecks> {
 }
 
 fn rank(place: Listing, check: Check) -> Int {
-  if place.details.get(check.field)?.mark == :in_doubt { 0 } else { 1 }
+  if not check.questions.is_empty() { return 0 }
+  if place.details.get(check.field)?.mark == :in_doubt { 1 } else { 2 }
 }
 
 view PlaceGroup(group: PlaceChecks, on.correct: Subject) {
@@ -97,6 +101,7 @@ view PlaceGroup(group: PlaceChecks, on.correct: Subject) {
           field={item.field}
           accepted={@place.details.get(item.field)}
           my_waiting={item.my_waiting}
+          questions={item.questions}
           if_blank="Reported, but not matched yet"
         >
           <ReportButtons subject={Subject(@place, item.field)} on.correct={on.correct(value)}/>

@@ -23,8 +23,10 @@
 }
 .mine { margin-top: 0.5rem }
 .buttons { display: flex; flex-wrap: wrap; align-self: center; gap: 0.375rem }
+.asked { grid-column: 2 / -1; margin-top: 0.25rem }
 .buttons:empty { display: none }
 
 @media (width < 48rem) {
   .detail { grid-template-columns: minmax(0, 1fr); padding-inline: 1rem }
+  .asked { grid-column: 1 }
 }

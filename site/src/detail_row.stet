@@ -3,6 +3,8 @@ import icons { Icon }
 import locale
 import ../../share/field { Field }
 import ../../share/listing { Accepted }
+import ../../src/state { Question }
+import ./asking { QuestionList }
 import ./place_parts { FieldIcon, LinkedValue, MarkBadge, Value }
 
 // The children are its buttons.
@@ -10,6 +12,7 @@ pub view DetailRow(
   field: Field,
   accepted: Accepted?,
   my_waiting: Text? = none,
+  questions: [Question] = [],
   if_blank: Str = "Not known yet",
   children: view(),
 ) {
@@ -35,5 +38,6 @@ pub view DetailRow(
       }
     </div>
     <div class="buttons">children()</div>
+    if not questions.is_empty() { <div class="asked"><QuestionList asked={questions}/></div> }
   </li>
 }

@@ -6,6 +6,7 @@ import ../../share/listing { Listing }
 import ../../src/account
 import ../../src/keeping
 import ../../src/places
+import ../../src/questions
 import ../../src/reports
 import ./detail_row { DetailRow }
 import ./layout { Layout }
@@ -20,6 +21,7 @@ view PlaceScreen(id: Text) at "/places/{id}" in Layout {
   live place = await Server.places.one(id)
   live me = await Server.account.me()
   live my_waiting = await Server.reports.my_waiting(id)
+  live asked = await Server.questions.at_place(id)
   var correcting: Subject? = none
 
   <title>{@place.title()}</title>
@@ -38,6 +40,7 @@ view PlaceScreen(id: Text) at "/places/{id}" in Layout {
         field={field}
         accepted={@place.details.get(field)}
         my_waiting={@my_waiting.get(field)}
+        questions={@asked.get(field) else []}
       >
         if @me is not none and not @place.is_hidden {
           <ReportButtons subject={Subject(@place, field)} on.correct={@correcting = value}/>

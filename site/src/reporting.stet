@@ -5,7 +5,9 @@ import widgets/dialog
 import widgets/toasts
 import ../../share/field { Field }
 import ../../share/listing { Listing }
+import ../../src/questions
 import ../../src/reports { Outcome, ShownValue }
+import ./asking { QuestionDialog }
 import ./place_parts { Value }
 import ./value_input { ValueInput }
 
@@ -46,15 +48,41 @@ view ConfirmButton(subject: Subject, current: Text) {
   </button>
 }
 
+// Takes her report, and then puts any question that it raises.
 pub view ReportDialog(subject: Subject, on.close) {
+  live at_place = Server.questions.at_place(subject.place_id)
+  live asked = @at_place?.get(subject.field) else []
+  var is_asking = false
+
+  fn follow_up(outcome: Outcome) {
+    if outcome is not :waiting or @asked.is_empty() {
+      thank(outcome)
+      on.close()
+    } else {
+      @is_asking = true
+    }
+  }
+
+  if @is_asking {
+    <QuestionDialog
+      title={subject.title}
+      asked={@asked}
+      on.answer={if @asked.is_empty() { on.close() }}
+      on.close={on.close()}
+    />
+  } else {
+    <ReportForm subject={subject} on.send={follow_up(value)} on.close={on.close()}/>
+  }
+}
+
+view ReportForm(subject: Subject, on.send: Outcome, on.close) {
   <dialog.AlertDialog aria-label="What did you find?" on.close={on.close()}>
     // allow(unchecked-edit): A report is added beside the others, and overwrites nothing.
     <form
       key={"{subject.place_id} {subject.field.name}"}
       on.submit={
         outcome = await Server.reports.add(subject.place_id, subject.field, form)
-        thank(outcome)
-        await on.close()
+        await on.send(outcome)
       }
     >
       <hgroup><h2>"What did you find?"</h2><p>{subject.title}</p></hgroup>
@@ -67,7 +95,7 @@ pub view ReportDialog(subject: Subject, on.close) {
       <ValueInput field={subject.field} name="value" current={subject.current}/>
       <p class="aside">
         <Icon name={icons.lock}/>
-        "Only you and the keepers will see this, until another neighbor finds the same thing."
+        "Until another neighbor finds the same thing, only you and the keepers will see this, with one exception. A neighbor whose own correction is close to it, or is paired with it by a keeper, is shown your wording without your name."
       </p>
       <footer>
         <button class="primary">"Send report"</button>
