@@ -204,6 +204,16 @@ fn pairing_key(place_id: Str, field: Field, one: Int, other: Int) -> PairKey {
   (place_id, field.name, min(one, other), max(one, other))
 }
 
+// The positions of each two reports that are paired, with the earlier first.
+pub fn State.pairings_of(self, _keeper: Staff, place_id: Str, field: Field) -> Set<(Int, Int)> {
+  Set.of(@pairings.all().under((place_id, field.name)).keys().map(it => (it.2, it.3)))
+}
+
+// The same for each "Not the same", with the report whose author said it first.
+pub fn State.denials_of(self, _keeper: Staff, place_id: Str, field: Field) -> Set<(Int, Int)> {
+  Set.of(@denials.all().under((place_id, field.name)).keys().map(it => (it.2, it.3)))
+}
+
 pub fn State.set_paired(
   edit self,
   _keeper: Staff,

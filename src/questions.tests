@@ -52,6 +52,7 @@ fn is_sent(person: TestClient, id: Str, text: Str) -> Bool {
     person.post_call(Server.reports.my_waiting(id)),
     person.post_call(Server.questions.at_place(id)),
     person.post_call(Server.desk.reports()),
+    person.post_call(Server.desk.waiting_groups()),
   ].any(reply => reply.contains(text))
 }
 
@@ -426,4 +427,25 @@ test "the form says who else may see a correction" with test_tabs {
     tab.click("Correct it: address of Rye Bakery")
     expect tab.has_text(css("dialog"), "close to it, or is paired with it by a keeper")
   })
+}
+
+test "the longest wordings fit on a phone, in the question and on the desk" with test_tabs {
+  play(() => {
+    (id, long) = (rye_bakery().1, "w".repeat(119))
+    _ = reporter("bo@{"a".repeat(60)}.example", id, "{long}.")
+    (tab, desk) = (joined("cy").open_tab("/checks"), signed_in("admin").open_tab("/desk"))
+    for phone in [copy tab, copy desk] { phone.resize(360, 740) }
+    send_address(tab, long)
+    expect fits_phone(tab, "dialog .question *")
+    tab.click("Decide later")
+    expect fits_phone(tab, ".question *")
+    expect tab.bounding_boxes(css(".question button")).all(box => box.height >= 44.0)
+    desk.reload()
+    expect fits_phone(desk, ".group *")
+  })
+}
+
+fn fits_phone(tab: BrowserTab, selector: Str) -> Bool {
+  boxes = tab.bounding_boxes(css(selector))
+  not boxes.is_empty() and boxes.all(box => box.x >= 0.0 and box.x + box.width <= 360.0)
 }

@@ -8,6 +8,7 @@ import ../../src/keeping { ReportId }
 import ./layout { Layout }
 import ./place_parts { FateBadge, Value, fate_label }
 import ./striking { StrikeButton, StrikeDialog, Target }
+import ./waiting_groups { WaitingGroups }
 
 fn columns() -> List<data_table.Column> {
   fields = Field.all.map(field => FilterOption { value: field.name, label: field.label })
@@ -25,6 +26,7 @@ fn columns() -> List<data_table.Column> {
 
 view DeskScreen() at "/desk" in Layout {
   live reports = await Server.desk.reports()
+  live groups = await Server.desk.waiting_groups()
   live hidden = await Server.desk.hidden_places()
   live table =
     data_table.table(@reports, row => "{row.place_id} {row.field.name} {row.position}", columns())
@@ -37,6 +39,10 @@ view DeskScreen() at "/desk" in Layout {
       "Recent reports, and all that are waiting. You can read sealed ones here, so only second what you've checked yourself."
     </p>
   </hgroup>
+  if not @groups.is_empty() {
+    <WaitingGroups groups={@groups}/>
+    <h2>"Reports"</h2>
+  }
   <DataTable table={@table} label="Reports" empty="Nobody has reported anything yet.">
     view cell(row, name) {
       <Cell row={row} name={name} on.strike={@striking = value}/>
