@@ -12,7 +12,7 @@ import ./reset
 import ./state { Correction, Question }
 import ./desk
 import ./history
-import ./questions
+import ./questions { question_of }
 
 // This fails if a user can see or change what's another's, or use what's only for keepers. It
 // finds each export by itself, and the list has those that are meant to be shared.
@@ -119,6 +119,39 @@ fn correct_everything(member: TestClient, id: Str, choice: Int) -> Reply {
 
   expect replies.all(reply => reply.status() == 200)
   copy replies[0]
+}
+
+// Using the wording is meant to tell, since its report is then accepted, and open to members.
+test "a neighbor who is asked about a wording can't tell who wrote it" with scenarios {
+  set_time_limit(5m)
+  two_worlds.run(play, worlds => {
+    (ann, bo, cy) = (joined("ann"), joined("bo"), joined("cy"))
+    id = add_bakery(bo)
+    _ = report_phone(bo, id, "555 0199")
+    _ = worlds.secretly_either(
+      owner: ann,
+      outsiders: [bo, anonymous()],
+      () => ann.post_call(Server.reports.add(id, :phone, "212 555 0199")),
+      () => cy.post_call(Server.reports.add(id, :phone, "212 555 0199")),
+    )
+
+    expect question_of(bo, id, :phone).other.value == "212 555 0199"
+    try_prying([bo, anonymous()], ReportId { place_id: id, field: :phone, position: 1 })
+    reset_passwords([bo, anonymous()])
+  }, except: reports_and_answers)
+}
+
+test "the other author can't tell that she has said no" with scenarios {
+  set_time_limit(5m)
+  two_worlds.run(play, worlds => {
+    (ann, bo) = (joined("ann"), joined("bo"))
+    id = add_bakery(bo)
+    _ = (report_phone(bo, id, "555 0199"), report_phone(ann, id, "212 555 0199"))
+    denying = Server.questions.deny(question_of(ann, id, :phone))
+    _ = worlds.secretly(owner: ann, outsiders: [bo, anonymous()], () => ann.post_call(denying))
+    try_prying([bo, anonymous()], ReportId { place_id: id, field: :phone, position: 1 })
+    reset_passwords([bo, anonymous()])
+  }, except: answers)
 }
 
 test "a visitor can't tell who backed a value" with scenarios {

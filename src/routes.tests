@@ -8,7 +8,9 @@ import ./account { joined, signed_in }
 import ./keeping { ReportId }
 import ./main { play }
 import ./places { add_bakery, shown }
+import ./questions { question_of }
 import ./reports { Outcome, report_phone }
+import ./state { Correction, Question }
 
 with scenarios
 
@@ -18,10 +20,22 @@ type Neighbor = ann | bo | cy
 table Topic | field: Field {
   status    | :status
   entrance  | :entrance
+  address   | :address
 }
 
+// Each is near the other two, and none is near the address that the bakery is added with.
+const addresses: List<Text> = ["14 Mill Street", "14 Mill St", "14 Mill St."]
+
 type Choice = Int where 0 <= it <= 2
-type Step = report(Topic, Neighbor, Choice) | toggle(Topic, u8) | crash
+
+type Step =
+  | report(Topic, Neighbor, Choice)
+  | toggle(Topic, u8)
+  | crash
+  | take_up(Topic, Neighbor, Neighbor)  // The first answers about the second's latest word.
+  | deny(Topic, Neighbor, Neighbor)
+  | pair(Topic, Neighbor, Neighbor, Bool)
+
 type Steps = List<Step> where it.size <= 9  // Nobody reaches her daily limit in so few.
 
 data Word {
@@ -30,6 +44,43 @@ data Word {
   is_opening: Bool = false,
   is_struck: Bool = false,
   is_withdrawn: Bool = false,
+  paired_with: Set<Int> = Set(),
+  said_no_to: Set<Int> = Set(),
+}
+
+fn latest(words: [Word], neighbor: Neighbor) -> Size? {
+  words.find_last_where(it => it.neighbor == neighbor)
+}
+
+fn say(edit words: List<Word>, neighbor: Neighbor, value: Str) {
+  before = board_after(words)
+  if latest(words, neighbor) is some(position) {
+    edit last = words[position]
+    last.is_withdrawn = not last.is_opening and not before.matched.has(neighbor)
+  }
+
+  words.push(Word { neighbor, value })
+}
+
+// The positions of the words that she's asked about.
+fn put_to(words: [Word], neighbor: Neighbor) -> List<Size> {
+  board = board_after(words)
+  if not board.waiting.has(neighbor) { return [] }
+  own = words[latest(words, neighbor) else panic("she has one waiting")]
+  are_close = addresses.has(own.value) and not addresses.has(board.value else "")
+  others = board.waiting.keys().filter(it => it != neighbor).filter_map(it => latest(words, it))
+  others
+    .filter(it => (are_close or own.paired_with.has(it)) and not own.said_no_to.has(it))
+    .sorted()
+}
+
+fn question_between(id: Str, topic: Topic, words: [Word], own: Size, other: Size) -> Question {
+  Question {
+    place_id: id,
+    field: topic.field,
+    own: Correction { position: own, value: words[own].value },
+    other: Correction { position: other, value: words[other].value },
+  }
 }
 
 // Each person's latest word backs the value, or is waiting, or is forgotten.
@@ -75,18 +126,15 @@ fn compare_with_model(steps: [Step]) {
   var words: List<List<Word>> = [
     [Word { neighbor: :ann, value: "In business", is_opening: true }],
     [],
+    [Word { neighbor: :ann, value: "12 Elm Street", is_opening: true }],
   ]
   for step in steps {
     match step {
       :report(topic, neighbor, choice) => {
-        value = copy topic.field.choices()[choice]
+        value =
+          copy (if topic is :address { copy addresses } else { topic.field.choices() })[choice]
         before = board_after(words[Int(topic)])
-        if words[Int(topic)].find_last_where(it => it.neighbor == neighbor) is some(position) {
-          edit last = words[Int(topic)][position]
-          last.is_withdrawn = not last.is_opening and not before.matched.has(neighbor)
-        }
-
-        words[Int(topic)].push(Word { neighbor, value })
+        say(edit words[Int(topic)], neighbor, value)
         after = board_after(words[Int(topic)]).value
         outcome: Outcome = if after != before.value {
           :changed
@@ -116,6 +164,34 @@ fn compare_with_model(steps: [Step]) {
         kill()
         start([])
       }
+      :take_up(topic, neighbor, author) | :deny(topic, neighbor, author) => {
+        edit said = words[Int(topic)]
+        (some(own), some(other)) = (latest(said, neighbor), latest(said, author)) else continue
+        question = question_between(id, topic, said, own, other)
+        (member, is_asked) = (members[Int(neighbor)], put_to(said, neighbor).has(other))
+        if step is :deny(_, _, _) {
+          expect (member.post_call(Server.questions.deny(question)).status() == 200) == is_asked
+          if is_asked { _ = said[own].said_no_to.add(other) }
+        } else {
+          expect (member.post_call(Server.questions.take_up(question)).status() == 200) == is_asked
+          if is_asked {
+            say(edit said, neighbor, question.other.value)
+            expect shown(id, topic.field) == "{question.other.value}, twice_checked"
+          }
+        }
+      }
+      :pair(topic, first, second, is_paired) => {
+        edit said = words[Int(topic)]
+        (some(one), some(other)) = (latest(said, first), latest(said, second)) else continue
+        waiting = board_after(said).waiting
+        is_taken = not is_paired or (first != second and waiting.has(first) and waiting.has(second))
+        pairing = Server.keeping.set_paired(id, topic.field, one, other, is_paired)
+        expect (keeper.post_call(pairing).status() == 200) == is_taken
+        for (from, to) in [(one, other), (other, one)] {
+          if not is_paired { _ = said[from].paired_with.swap_remove(to) }
+          if is_paired and is_taken { _ = said[from].paired_with.add(to) }
+        }
+      }
     }
 
     boards = words.map(it => board_after(it))
@@ -125,12 +201,22 @@ fn compare_with_model(steps: [Step]) {
       listed = member.send(Server.checks.list()).flat_map(it => it.checks)
       asked = listed.filter(it => it.topic is :second_check).map(it => it.field)
       own = member.send(Server.reports.my_waiting(id))
-      expect member.send(Server.checks.count()) == asked.size
+      at_place = member.send(Server.questions.at_place(id))
+      expect member.send(Server.checks.count())
+        == asked.size + words.count(it => not put_to(it, neighbor).is_empty())
       for topic in Topic.all {
         board = boards[Int(topic)]
         expect own.get(topic.field) == board.waiting.get(neighbor)
-        if topic is :entrance and boards[0].value == "Closed for good" {
-          expect listed.all(it => it.field is :status)
+        said = words[Int(topic)]
+        questions = put_to(said, neighbor).filter_map(other => {
+          question_between(id, topic, said, try latest(said, neighbor), other)
+        })
+
+        expect (at_place.get(topic.field) else []) == questions
+        expect listed.filter(it => it.field == topic.field).flat_map(it => it.questions)
+          == questions
+        if topic is not :status and boards[0].value == "Closed for good" {
+          expect listed.all(it => it.field is :status or not it.questions.is_empty())
           continue
         }
 
@@ -146,6 +232,38 @@ fn compare_with_model(steps: [Step]) {
 
 test "the server agrees with a plain model" (steps: Steps) {
   set_time_limit(5m)
+  play(() => compare_with_model(steps))
+}
+
+// Drawn steps seldom raise a question, so these start from some.
+test "it agrees once there are close and paired corrections" (steps: Steps) {
+  set_time_limit(5m)
+  first_steps: List<Step> = [
+    :report(:address, :bo, 0),
+    :report(:address, :cy, 1),
+    :report(:entrance, :ann, 0),
+    :report(:entrance, :bo, 1),
+    :report(:entrance, :cy, 2),
+    :pair(:entrance, :ann, :bo, true),
+    :pair(:entrance, :cy, :ann, true),
+  ]
+
+  play(() => compare_with_model(first_steps + steps))
+}
+
+test "it agrees when a strike makes two corrections close again" {
+  steps: List<Step> = [
+    :report(:address, :bo, 0),
+    :report(:address, :cy, 1),
+    :take_up(:address, :cy, :bo),
+    :report(:address, :ann, 1),
+    :report(:address, :bo, 2),
+    :take_up(:address, :ann, :bo),
+    :toggle(:address, 3),
+    :deny(:address, :bo, :ann),
+    :take_up(:address, :ann, :bo),
+  ]
+
   play(() => compare_with_model(steps))
 }
 
@@ -197,6 +315,29 @@ test "a strike that races with a second report does what its preview said, or no
 
       expect (statuses == [200, 200] and shown(id) == "555 0100, in_doubt")
         or (statuses == [400, 200] and shown(id) == "555 0199, twice_checked")
+    })
+  })
+}
+
+test "an answer that races with an unpairing changes the value to what she saw, or saves nothing" {
+  play(() => {
+    (ann, bo, keeper) = (joined("ann"), joined("bo"), signed_in("admin"))
+    id = add_bakery(ann)
+    _ = (report_phone(ann, id, "555 0177"), report_phone(bo, id, "555 0199"))
+    keeper.send(Server.keeping.set_paired(id, :phone, 1, 2, true))
+    question = question_of(ann, id, :phone)
+    simulate(only: [], () => {
+      statuses = tasks.map_index(2, i => {
+        if i == 0 {
+          keeper.post_call(Server.keeping.set_paired(id, :phone, 1, 2, false)).status()
+        } else {
+          ann.post_call(Server.questions.take_up(question)).status()
+        }
+      })
+
+      own = ann.send(Server.reports.my_waiting(id)).get(:phone) else "none"
+      expect (statuses == [200, 200] and shown(id) == "555 0199, twice_checked" and own == "none")
+        or (statuses == [200, 400] and shown(id) == "555 0100, in_doubt" and own == "555 0177")
     })
   })
 }
