@@ -1,6 +1,6 @@
 #!/usr/bin/env python3
 """Starts the built server with no data, fills it with 300 places and 10,000 reports, checks what it
-then shows, and prints how long each of its large queries takes."""
+then shows, and prints how long each of its large queries takes. Then a crowd corrects one address."""
 import json
 import os
 import re
@@ -12,6 +12,7 @@ from pathlib import Path
 LOG = Path("server.log")
 TEAMS = 6
 PLACES_PER_TEAM = 50  # This keeps each member under her daily limit.
+CROWD = 60
 
 
 def wait_for(find):
@@ -68,9 +69,9 @@ def fill(team):
             member.call("reports/add", place_id=place_id, field="phone", value="555 0199")
 
 
-def timed(client, name):
+def timed(client, name, /, **arguments):
     started = time.monotonic()
-    result = client.call(name)
+    result = client.call(name, **arguments)
     print(f"{name}: {(time.monotonic() - started) * 1000:.0f} ms")
     return result
 
@@ -89,6 +90,28 @@ def check():
     assert timed(admin, "checks/count") == 0
     assert timed(admin, "checks/list") == []
     assert len(timed(admin, "desk/reports")) == 1000
+    assert timed(admin, "desk/waiting_groups") == []
+    check_crowd(admin)
+
+
+def check_crowd(admin):
+    """Each gives the longest address with other words abbreviated, so every two are close."""
+    place_id = admin.call("places/list")[0]["id"]
+    addresses = [" ".join("Ln" if number >> i & 1 else "Lane" for i in range(24)) for number in range(CROWD)]
+    for number, address in enumerate(addresses):
+        member = joined(f"crowd-{number}")
+        member.call("reports/add", place_id=place_id, field="address", value=address)
+
+    [group] = timed(admin, "desk/waiting_groups")
+    assert [len(it["close_to"]) for it in group["corrections"]] == [CROWD - 1] * CROWD
+    assert timed(member, "checks/count") == 1
+    questions = dict(timed(member, "questions/at_place", place_id=place_id))["address"]
+    assert [it["other"]["value"] for it in questions] == addresses[:-1]
+
+    timed(admin, "keeping/set_paired", place_id=place_id, field="address", one=4, other=5, is_paired=True)
+    timed(member, "questions/deny", question=questions[1])
+    timed(member, "questions/take_up", question=questions[0])
+    assert dict(admin.call("places/one", id=place_id)["details"])["address"]["value"] == addresses[0]
 
 
 settings = {"SMTP": "log", "ADMIN_EMAIL": "admin@example.com", "ADMIN_PASSWORD": "a-long-password"}
