@@ -117,7 +117,20 @@ fn State.questions_in(
   own = correction_at(detail, detail.waiting_position_of(user.id) else return [])
   (wording, listed) = (Wording(field, own.value), detail.value().map(it => Wording(field, it)))
   var questions = List<Question>()
-  for position in detail.positions_of(:waiting) {
+  waiting = detail.positions_of(:waiting)
+  for done, position in waiting {
+    invariant every it: Question {
+      questions.has(it)
+        == (it.place_id == place_id
+          and it.field == field
+          and @calls_for(detail, user.id, it)
+          and waiting[..done].has(it.other.position))
+    }
+
+    invariant every j in 0..questions.size {
+      every i in 0..j { questions[i].other.position < questions[j].other.position }
+    }
+
     if position == own.position { continue }
     question = Question { place_id, field, own, other: correction_at(detail, position) }
     if @denials.has(question.denial_key()) { continue }

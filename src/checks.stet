@@ -71,6 +71,9 @@ fn fields_to_check(user: User, db: State, place: VisiblePlace) -> List<Field> {
 spec fn is_hers(user: User, db: State, place_id: Str, check: Check) -> Bool {
   db.asks(user.id, place_id, check.field, check.topic is :second_check)
     and (if check.my_waiting is some(value) { db.has_said(user.id, place_id, check.field, value) })
-    and (check.questions.is_empty()
-      or db.has_questions(user.id, place_id, check.field, check.questions))
+    and (if check.topic is :waiting {
+      db.has_questions(user.id, place_id, check.field, check.questions)
+    } else {
+      check.questions.is_empty()
+    })
 }

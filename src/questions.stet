@@ -2,7 +2,6 @@
 import calls
 import server/backend { Tx, User }
 import ../share/field { Field }
-import ./detail { Detail }
 import ./state { Question, State }
 
 // The caller's questions about each detail of one place, oldest first. A visitor has none.
@@ -22,7 +21,16 @@ export query at_place(
   var asked = Map<Field, List<Question>>()
   member = user else return asked
   place = db.place_to_read(member, place_id)
-  for field in Field.all { asked[field] = db.questions_for(member, place, field) }
+  for done, field in Field.all {
+    invariant every it: Field {
+      if Int(it) < done {
+        db.has_questions(member.id, place_id, it, asked.get(it) else [])
+      }
+    }
+
+    asked[field] = db.questions_for(member, place, field)
+  }
+
   asked
 }
 
@@ -45,16 +53,17 @@ export mutation take_up(user: User, edit db: State, edit tx: Tx, question: Quest
   }
 
   // Visitors are then sent just the wording that she was shown.
-  claim if succeeds and (old db).is_numbered() and tx.user_id == user.id {
-    db.is_numbered() and every saved: Detail {
-      if db.holds(question.place_id, question.field, saved.reports) {
-        saved.value_by_rule() == question.other.value
-      }
-    }
+  claim if succeeds and (old db).is_numbered() and db.is_numbered() and tx.user_id == user.id {
+    db.has_value(question.place_id, question.field, question.other.value)
   }
 
   check_still_asked(user, db, question)
   db.add_report(tx, question.place_id, question.field, question.other.value, is_taken_up: true)
+  prove if (old db).is_numbered() and db.is_numbered() and tx.user_id == user.id {
+    db.has_value(question.place_id, question.field, question.other.value)
+  } by {
+    state.taking_up_changes_it(old db, db, tx, question)
+  }
 }
 
 // "Not the same". The other author is still asked, and isn't told.

@@ -14,6 +14,7 @@ import ../share/listing { Accepted, Listing }
 import ./closeness { Wording, are_close }
 import ./detail {
   Detail, Effect, Fate, Reason, Report, Strike, is_sealed_one_way, is_shown_one_way,
+  only_a_match_changes_it,
 }
 import ./mailbox { shares_mailbox }
 import ./roles { Role }

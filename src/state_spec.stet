@@ -47,6 +47,12 @@ pub spec fn State.shows(self, place_id: Str, field: Field, shown: Accepted?) -> 
   }
 }
 
+pub spec fn State.has_value(self, place_id: Str, field: Field, value: Str) -> Bool {
+  every saved: Detail {
+    if @holds(place_id, field, saved.reports) { saved.value_by_rule() == value }
+  }
+}
+
 pub spec fn State.is_faithful(self, listing: Listing) -> Bool {
   every field: Field { @shows(listing.id, field, listing.details.get(field)) }
 }
@@ -168,12 +174,14 @@ pub spec fn State.has_added(
   position = before.report_count(place_id, field.name)
   if position > Int.max_value() { return false }
   key = (Text(place_id), Text(field.name), position)
-  @reports.differs_only_at(before.reports, key) and any earlier: Detail {
-    withdraws_last = earlier.is_last_sealed(tx.user_id)
-    before.holds(place_id, field, earlier.reports)
-      and @reports.row(key)
-        == Report { author_id: tx.user_id, value, at: tx.now, withdraws_last, is_taken_up }
-  }
+  @reports.differs_only_at(before.reports, key)
+    and before.reports.row(key) is none
+    and any earlier: Detail {
+      withdraws_last = earlier.is_last_sealed(tx.user_id)
+      before.holds(place_id, field, earlier.reports)
+        and @reports.row(key)
+          == Report { author_id: tx.user_id, value, at: tx.now, withdraws_last, is_taken_up }
+    }
 }
 
 // A report says whether its author's last was sealed, going by the reports before it.
@@ -218,6 +226,52 @@ proof fn follows_its_detail(before: State, after: State, id: Text, field: Field,
     }
   } by {
     is_sealed_one_way(earlier, saved, author_id)
+  }
+}
+
+// A report of the wording that she's asked about matches another person's waiting correction.
+pub proof fn taking_up_changes_it(
+  before: State,
+  after: State,
+  tx: saved_state.Tx,
+  asked: Question,
+) {
+  require before.is_numbered() and after.is_numbered() and before.is_put_to(tx.user_id, asked)
+  require after.has_added(before, tx, asked.place_id, asked.field, asked.other.value, true)
+
+  claim after.has_value(asked.place_id, asked.field, asked.other.value)
+
+  (id, field, value) = (asked.place_id, asked.field, asked.other.value)
+  prove every one: Detail {
+    if before.holds(id, field, one.reports) and before.calls_for(one, tx.user_id, asked) {
+      after.has_value(id, field, value)
+    }
+  } by {
+    holds_each(before, id, field, one)
+    prove before.report_count(id, field.name) == one.reports.size
+    withdraws_last = one.is_last_sealed(tx.user_id)
+    report = Report { author_id: tx.user_id, value, at: tx.now, withdraws_last, is_taken_up: true }
+    prove every earlier: Detail {
+      if before.holds(id, field, earlier.reports) {
+        earlier.is_last_sealed(tx.user_id) == withdraws_last
+      }
+    } by {
+      holds_each(before, id, field, earlier)
+      is_sealed_one_way(earlier, one, tx.user_id)
+    }
+
+    prove after.reports.row((id, field.name, one.reports.size)) == report
+    prove every two: Detail {
+      if after.holds(id, field, two.reports) { two.value_by_rule() == value }
+    } by {
+      holds_each(after, id, field, two)
+      prove after.reports.row((id, field.name, one.reports.size + 1)) is none
+      prove two.reports.size == one.reports.size + 1
+      prove every i, earlier in one.reports { two.reports[i] == earlier }
+      prove two.reports[one.reports.size] == report
+      prove two.reports == one.reports + [report]
+      only_a_match_changes_it(one, two, report)
+    }
   }
 }
 
