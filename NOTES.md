@@ -78,8 +78,8 @@ Who may see and do what:
 - A hidden place takes no reports, and only keepers can see it.
 - A report is open to every member if it got a value accepted, or backed the one that stood when it was made. Any other is sealed, and so is a struck one.
 - Only an unstruck report can be struck, and only a struck one restored. A restore doesn't redo a change if either reporter has taken her correction back since the strike.
-- A sealed report is listed without its author's name, though a member may work that out from which earlier report it superseded.
+- A sealed report is listed without its author's name, and a question gives none. But a member may work that out from which earlier report it superseded.
 - Two members can have one name, even "Admin". In a history and on the desk, a keeper sees each author's email address with the name, and the desk's search finds it.
 - The keeper's desk has the newest 1,000 reports on listed places, and any older one that's waiting. A detail's history has them all.
-- The desk also groups the waiting corrections of each detail that has two or more, on listed places, in order of each detail's oldest.
+- The desk also groups the waiting corrections of each detail that has two or more, on listed places, in order of each detail's oldest, five details to a page.
 - The reason for a strike is shown only to the report's author and the keepers.

@@ -3,14 +3,14 @@
 A directory of local shops and services, in which each phone number, address and detail changes separately, once two neighbors independently give the same correction.
 
 - **Visitors** search it, and see each value with the date it was last backed up, and a mark: twice checked, checked once or in doubt.
-- **Members** add places, report what they find, and get a list of details that need a second check. A correction is sealed until someone matches it, so the second neighbor can't just copy the first.
-- **Keepers** strike mistaken reports, after seeing what that will change, and hide duplicates. They can invite members and disable them.
+- **Members** add places, report what they find, and get a list of details that need a second check. A correction is sealed until someone matches it, so the second neighbor can't just copy the first. But if two are close, as 14 Mill Street and 14 Mill St are, each author is shown the other's wording, and can use it or say that it's not the same.
+- **Keepers** strike mistaken reports, after seeing what that will change, and hide duplicates. They can pair two corrections that aren't close, so that their authors are asked too. They also invite members and disable them.
 - **Admins** also make keepers, on the People screen, and can demote or disable each other.
 
 NOTES.md has the rules, and what was decided where SPEC.md is silent.
 
 ## Starting it
-It's written in Stet, and needs Node 22.15 or later to run this way. One test script needs Python 3, and four tests need Chromium.
+It's written in Stet, and needs Node 22.15 or later to run this way. One test script needs Python 3, and five tests need Chromium.
 
     ADMIN_EMAIL=you@example.com ADMIN_PASSWORD=… stet run --watch   # http://127.0.0.1:8081
     stet prove --thorough
@@ -22,18 +22,25 @@ It also starts with no settings, but then has no admin. Anyone can join, with a 
 ## Limits to know if you run it
 - **Someone with two mailboxes can pass for two people,** and so change any value alone. An alias is enough, if it differs by more than capitals, a + tag, gmail.com's dots or googlemail.com for gmail.com. To go to invitations only, set `anyone_may_join` to false in share/joining.stet, and build and deploy again. Keepers then invite each neighbor on the People screen.
 - **Joining and inviting give a mailbox one account,** so ann+1@ is refused once ann@ has joined. But accounts and invitations that already share a mailbox still work, so look for those on the People screen. ADMIN_EMAIL can also add an admin at a mailbox that's taken.
+- **Only these differences leave two corrections close,** besides those that matching ignores. Anything else, such as a typo, Place for Pl, or different hours, waits for a keeper to pair the two. So do two that are both this near the listed value.
+  - In a name or an address: accents, punctuation, and & for "and". Symbols such as + count, and so do the vowel marks of scripts such as Hindi and Thai.
+  - In an address: the whole words Street and St, Road and Rd, Avenue and Ave, Lane and Ln, or Drive and Dr.
+  - In a website: a leading http:// and www.
+  - In a phone number of seven digits or more: all but the last seven.
+- **A guess only has to be close.** A member who gets a number's last seven digits right is shown the rest, and can use it unchecked. The history says that she took it up.
 - **Hours that start on different days aren't joined.** 09:00–12:00 with 12:00–17:00 is saved as 09:00–17:00. But Fri 18:00–00:00 with Sat 00:00–02:00 stays as two spans, and doesn't match Fri 18:00–02:00.
 - **Hours that are already saved stay as they are.** If they touch, no newly entered hours match them. So entering the same ones puts an accepted value in doubt until a second neighbor does so too, though "Still right" backs it. The author of one that's waiting has to send it again.
 - **A new place shows at once, on one member's word.** She can list "Rye Bakery." beside "Rye Bakery" with her own number, until a keeper hides it.
-- **Keepers are trusted.** One can read a sealed correction and second it, or hide a place and add her own.
+- **Keepers are trusted.** One can read a sealed correction and second it, show it to another neighbor by pairing it with his, or hide a place and add her own.
 - **A sealed status, entrance or kind can be guessed,** by trying each of its few choices.
 - **A mistake of spacing or capitals alone can't be corrected.** Two reports of "12 3rd Street" mark "1 23rd Street" as twice checked.
 - **Names can repeat, even "Admin".** Go by the email address that keepers see with each report.
 - **A disabled member's reports count until they're struck,** one at a time.
 - **Junk is never erased,** and slows the directory until its places are hidden.
+- **Going back to a build from before questions were added takes a backup,** since that build refuses this one's data.
 
 ## What's proved
-These hold for every input and every call that returns. They take on trust the store, the Unicode library, and the server's word for who is calling. Two values are "the same" if `match_key` says so, and that function is only tested. A "person" is an account.
+These hold for every input and every call that returns. They take on trust the store, the Unicode library, and the server's word for who is calling. Two values are "the same" if `match_key` says so, and "near" if `Wording.is_near` does. Those two are only tested. A "person" is an account.
 
 **Of one detail's reports** (src/agreement.stet, src/detail.stet and src/detail_promises.stet):
 - **The rule.** Apart from the values that a place was added with, a value is accepted exactly when two different people have given it since the current one was accepted, each in her latest report so far, with neither struck or withdrawn. Nobody can get a value accepted alone.
@@ -44,41 +51,45 @@ These hold for every input and every call that returns. They take on trust the s
 
 **Of what the queries return,** going by all of a detail's saved reports and no others:
 - **The directory** (src/places.stet) has every listed place and no hidden one, each detail with that value, mark and date. A place's own page and its histories are refused exactly if it doesn't exist, or is hidden and the caller isn't a keeper. Like any call, they can also fail if the server is too busy.
-- **A history** (src/history.stet), as it's sent, has every saved report. It opens another person's to a member exactly if it isn't struck or withdrawn, and either got a value accepted or backed the one that stood when it was made. So she never reads another's waiting correction there, or the reason for striking another's report. A report has its own author's email address if a keeper or an admin reads it, and none for anyone else.
-- **A member's list and her waiting corrections** (src/checks.stet and src/reports.stet) hold no correction but her own. Her list has no hidden place, and calls an item a second check exactly if she should be asked for one.
+- **A history** (src/history.stet), as it's sent, has every saved report. It opens another person's to a member exactly if it isn't struck or withdrawn, and either got a value accepted or backed the one that stood when it was made. So she never reads another's waiting correction there, or the reason for striking another's report. A report that she can read says whether it was taken up. It has its own author's email address if a keeper or an admin reads it, and none for anyone else.
+- **A member's list and her waiting corrections** (src/checks.stet and src/reports.stet) hold no correction but her own, apart from the list's questions. Her list has no hidden place, and calls an item a second check exactly if she should be asked for one.
+- **Her questions** (src/questions.stet and src/checks.stet) show her another person's correction exactly if it and her own are both waiting at a listed place, the two are close or paired, and she hasn't said no to it. They come oldest first, with just each report's wording and position, and a visitor has none. That's proved of a place's page, and of each of her waiting corrections that's on her list. That the list has them all is only tested.
 
 **Of the mutations:**
 - **A report or a confirmation** (src/reports.stet) that succeeds saves just one report, with the tidied value or the one that she was shown.
+- **"Use this wording"** (src/questions.stet) succeeds only if she's being asked that very question. It then saves one report, marked as taken up, and the value becomes the wording that she was shown. Otherwise it saves nothing.
+- **"Not the same", pairing and unpairing** change no report or place, and so no value, mark or date. A no is only taken for a question that she's being asked, and isn't recorded for the other author. A pairing or an undo that succeeds leaves the two paired or not, as was asked.
 - **A strike or a restore** (src/keeping.stet) that succeeds leaves the value that its preview gave.
-- **A report, a confirmation, a strike or a restore** touches no other detail's reports, and so leaves every other value, mark and date as it was.
-- **No mutation** (src/state.stet) makes a report or a strike in someone else's name, misdates a report, slips one in before others, rewrites or erases one, adds one to a hidden place, gives opening values to a place that was already there, or erases a place. None saves a report that withdraws its author's last when that's open, or fails to when it's sealed, except that an opening value withdraws nothing. None lets anyone but a keeper or an admin strike or restore a report, hide or restore a place, or set another person's name. Unlike the rest, this covers routes that are added later, and none may skip the proof.
+- **A report, a confirmation, using a wording, a strike or a restore** touches no other detail's reports, and so leaves every other value, mark and date as it was.
+- **No mutation** (src/state.stet) makes a report or a strike in someone else's name, misdates a report, slips one in before others, rewrites or erases one, adds one to a hidden place, gives opening values to a place that was already there, or erases a place. None saves a report that withdraws its author's last when that's open, or fails to when it's sealed, except that an opening value withdraws nothing. None lets anyone but a keeper or an admin strike or restore a report, hide or restore a place, pair or unpair two reports, or set another person's name. None lets her pair or unpair one of her own, lets anyone but a report's author say no for it, or takes a no back. Unlike the rest, this covers routes that are added later, and none may skip the proof.
 
 **Of hours** (share/hours.stet): joining those that touch never changes when in the week a place is open.
 
 ## What's checked as it runs
-- Each detail's reports are numbered from 0 with no gaps. That's checked on every save, and at a start on rows that another build may have saved. The proofs about queries, previews, withdrawing and other details rest on it.
+- Each detail's reports are numbered from 0 with no gaps. That's checked on every save, and at a start on rows that another build may have saved. The proofs about queries, previews, withdrawing, answers and other details rest on it.
 - The rules under "No mutation" are checked on every save too.
 - A new account or invitation has a mailbox to itself, unless ADMIN_EMAIL added it. That's checked in the change that gives it a name, whichever route makes that.
 
 ## What's only tested
 - That matching ignores spacing and capitals and nothing else that shows, apart from the dot on an i and the kind of apostrophe. It's tried on every assigned character, on look-alikes and on generated text.
+- Which values are near. Addresses are compared with a slow model, and punctuation is tried on every assigned character.
 - That tidying keeps two matching reports matching, keeps a number's digits, and saves a value that can be reported again.
 - That hours which touch do get joined, that they're refused just if that makes over 24 hours, and that reading and writing them changes nothing.
-- That a valid report or strike is taken, that a new place and a strike's reason are saved as they were given, and what a reporter is told. That a member's list, its count and her waiting corrections leave nothing out. The server is compared with a plain model for these.
+- That a valid report, answer, pairing or strike is taken, that only two waiting corrections can be paired, that a new place and a strike's reason are saved as they were given, and what a reporter is told. That a member's list, its count and her waiting corrections leave nothing out. The server is compared with a plain model for these.
 - That after any order of reports, strikes and restores, a value that's new to everyone is in two people's latest reports.
-- Values that are getting old, places that have closed, duplicates, the keeper's desk, the names and dates in a history, and the daily limits.
-- That no other route, and no refusal, gives a member or a visitor a sealed value, the reason for a strike, a hidden place or another person's email address, or tells a visitor who reported. `reports/add` is only tried with a wrong guess, since a right one is meant to tell.
+- Values that are getting old, places that have closed, duplicates, the keeper's desk and its groups, the order of To check, the names and dates in a history, and the daily limits.
+- That no other route, and no refusal, gives a member or a visitor a sealed value, the reason for a strike, a hidden place or another person's email address, or tells a visitor who reported. Nor does any tell a member who wrote a wording that she's asked about, or that its author has said no. `reports/add` is only tried with a wrong guess, since a right or a close one is meant to tell.
 - Which addresses are one mailbox. Joining and inviting are compared with a plain model, and raced against each other.
 - Accounts, that only keepers can call their queries, and everything on the page, including stale screens, lost replies, races and crashes.
-- Its size. Values are worked out afresh on each read, and with 300 places and 10,000 reports the largest query took under 35 ms. A whole city's directory would need them cached, and so would one that several accounts fill with junk (NOTES.md).
+- Its size. Values are worked out afresh on each read, and with 300 places and 10,000 reports the largest query took under 35 ms. A whole city's directory would need them cached, and so would one that several accounts fill with junk (NOTES.md). The desk compares every two corrections that are waiting on a detail, which took 0.7 seconds for 500 long addresses that were all close.
 
 ## Known gap
 A reload can lose a form that hasn't been sent. The page may quote its text, but not its phone number, its days or its choices.
 
 ## Reading the code
-Start with src/agreement.stet, then src/detail.stet, src/state.stet and src/access.stet. The tables of places and reports are private to those last two. src/detail_spec.stet and src/state_spec.stet define the words that the claims use. The screens are in site/src/, and share/ has what both sides use.
+Start with src/agreement.stet, then src/detail.stet, src/state.stet and src/access.stet. The tables of places, reports, pairings and answers are private to those last two. src/closeness.stet says which corrections are close. src/detail_spec.stet and src/state_spec.stet define the words that the claims use. The screens are in site/src/, and share/ has what both sides use.
 
-The page uses Stet's look, data table, dialogs, toasts, tabs, menus and tooltips. It leaves out the combobox, since the search filters the cards in place and no list of choices is longer than eight. It has no use for shortcuts, as most checks are made on a phone, or for diff_view, as a value is too short to need one. The directory is cards and not a table, because visitors look up one place at a time.
+The page uses Stet's look, data table, dialogs, toasts, tabs, menus and tooltips. It leaves out the combobox, since the search filters the cards in place and no list of choices is longer than eight. It has no use for shortcuts, as most checks are made on a phone, or for diff_view, as a value is too short to need one. The directory is cards and not a table, because visitors look up one place at a time. So are the desk's groups of waiting corrections, which use the data table's pagination: each has its own ticks and buttons, and is sorted in just one way.
 
 ## Putting it online
 Stet's pages are experimental, and `stet doc KNOWN.pages` lists their known bugs.
