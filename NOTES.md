@@ -3,9 +3,9 @@
 ## Open questions about the spec
 Each has the answer that the app gives today.
 
-- **Is a question about a place that has closed for good put on To check?** Yes, and it's counted, since the place is still listed and she needn't go there to answer. The alternative is to show it only on the place's page.
-- **Does "Not the same" count if she's no longer being asked when it arrives?** No. It's refused with a reason, as "Use this wording" is, so she's asked again if a restore or a new pairing brings that question back.
-- **Is a keeper told that someone said no to her own correction?** Yes, on the desk, which shows every keeper every answer. She can't pair her own correction, or undo another keeper's pairing of it.
+- **Does "Add my details to it" show a detail that the place lacks at once?** No. It's saved in her name and waits for a second neighbor, as rule 5 requires, and she's told so.
+- **Does it take back a correction of hers that's waiting?** Yes, on each detail that she filled in, since only her latest report counts. That includes the name and the address, which she has to give as they're listed. The offer says so.
+- **Is it offered for a place that has closed for good?** Yes, since that's still listed. The offer shows that it has closed, and her details don't reopen it.
 
 ## Questions that the owner has decided
 - **Where does a first value come from?** Whoever adds a place gives its opening values, which show at once, marked as checked once. A detail that she leaves blank takes two neighbors to fill in, like any other change.
@@ -19,6 +19,9 @@ Each has the answer that the app gives today.
 - **Are 555-0142 and 555 0142 the same?** Yes. A phone number's dashes, dots and brackets are saved as spaces, and a website is saved without `https://` or a final slash. In a name or an address, punctuation and accents count, though not which apostrophe is used. The dot on an i doesn't, since I is the capital of both i and the Turkish ı.
 - **Is googlemail.com the same as gmail.com?** Yes. Accounts that already share a mailbox that way stay.
 - **Can neighbors outvote a doubt?** No. It stays until the value changes, its author reports again, or a keeper strikes it.
+- **Is a question about a place that has closed for good put on To check?** Yes, and it's counted, since the place is still listed and she needn't go there to answer.
+- **Does "Not the same" count if she's no longer being asked when it arrives?** No. It's refused with a reason, as "Use this wording" is, so she's asked again if a restore or a new pairing brings that question back.
+- **Is a keeper told that someone said no to her own correction?** Yes, on the desk, which shows every keeper every answer. She can't pair her own correction, or undo another keeper's pairing of it.
 
 ## Rules that must always hold
 Who may see and do what:
@@ -26,7 +29,7 @@ Who may see and do what:
 | | Sees | Does |
 |-|-|-|
 | A visitor | Each accepted value, the date it was last backed up, and a mark if it's in doubt | Joins |
-| A member | Also the details that need a second check, her own reports, the wordings that she's asked about, and who gave or backed each accepted value | Adds a place, reports what she found for one detail, and answers her questions |
+| A member | Also the details that need a second check, her own reports, the wordings that she's asked about, and who gave or backed each accepted value | Adds a place, or her details to one that's already listed, reports what she found for one detail, and answers her questions |
 | A keeper | Also every report, pairing and answer, the hidden places, and members' email addresses | Strikes and restores reports, pairs and unpairs corrections, hides and restores places, and invites and disables members |
 | An admin | What a keeper sees | Also gives out roles |
 
@@ -47,6 +50,8 @@ Who may see and do what:
 15. Closeness, pairing and "Not the same" never change a value, a mark or a date. Only two people's matching reports get a correction accepted.
 16. Only a keeper can pair two corrections or undo that, and only if neither is her own.
 17. Only I can say "Not the same" for my correction. I'm then never asked about those two reports again, and no other member is told.
+18. "Add my details to it" saves every detail that she filled in, or none.
+19. "Add my details to it" never lists a new place, and touches no place but the one that she was shown.
 
 ## Other rules
 - Two addresses are one mailbox if they're equal apart from capitals, and everything from the first + up to the @. googlemail.com counts as gmail.com, where dots before the @ are ignored too. An address is saved, mailed and signed in with in full.
@@ -73,7 +78,9 @@ Who may see and do what:
 - Any keeper can undo a pairing. Two that are close are still asked about after that.
 - On To check, places with a question come first, and then those with a doubt, and so do the details in each card. A detail with questions counts once, and is under both Second checks and Yours.
 - "Still right" is refused if the value has changed since it was shown, and a strike is refused if its effect has.
-- A place can't be added if a listed one has the same name and address.
+- A place can't be added if a listed one has the same name and address, or the same name where neither has an address. If just one does, she's shown it and offered "Add my details to it". Nothing is saved until she chooses that, and she can go back to her form.
+- "Add my details to it" makes one ordinary report for each detail that she filled in, under the usual limits. It leaves the rest alone, and the status. She lands on the place's page, which says which details she backed, which have changed and which are waiting.
+- It's refused if the place that she was shown is no longer the one listed match, or if a value is bad or over a limit, and she keeps her form. Each detail that's over a limit is named. For the limit of 500, those are the last on the form.
 - In any 24 hours, a member can make 10 reports on one detail, and 500 in all, counting opening values.
 - A hidden place takes no reports, and only keepers can see it.
 - A report is open to every member if it got a value accepted, or backed the one that stood when it was made. Any other is sealed, and so is a struck one.
