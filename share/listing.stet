@@ -15,3 +15,6 @@ pub fn Listing.value(self, field: Field) -> Text? { @details.get(field)?.value }
 pub const unnamed = "Unnamed place"
 
 pub fn Listing.title(self) -> Text { @value(:title) else unnamed }
+
+// The code with which a new place is refused, if a listed one has its name and address.
+pub const already_listed = "already_listed"

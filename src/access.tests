@@ -258,6 +258,9 @@ fn try_prying(outsiders: [TestClient], report: ReportId) {
     expect outsider.send(pairing) fails e and e.kind is :forbidden | :signed_out
     expect outsider.send(Server.questions.take_up(question)) fails _
     expect outsider.send(Server.questions.deny(question)) fails _
+    for title in ["Rye Bakery", "Oat Bakery"] {
+      _ = outsider.post_call(Server.places.only_match(NewPlace { ..bakery, title }))
+    }
   }
 }
 

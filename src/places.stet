@@ -2,8 +2,8 @@
 import calls
 import server/backend { Tx, User }
 import ../share/field { Field, in_business }
-import ../share/listing { Listing }
-import ./state { State }
+import ../share/listing { Listing, already_listed }
+import ./state { State, VisiblePlace }
 import ./values { match_key, tidy }
 
 export query list(db: State) -> List<Listing> by anyone {
@@ -45,26 +45,40 @@ fn NewPlace.typed(self, field: Field) -> Text? {
     :hours => @hours
     :website => @website
     :entrance => @entrance
-    :status => Text(in_business)
+    :status => none
   }
+}
+
+// Each detail that she filled in, as it will be saved.
+fn NewPlace.filled_in(self) -> Map<Field, Text> {
+  var found = Map<Field, Text>()
+  for field in Field.all {
+    if @typed(field) is some(typed) { found[field] = tidy(field, typed, input: field.name) }
+  }
+
+  found
 }
 
 // Returns the new place's id.
 export mutation add(_user: User, edit db: State, edit tx: Tx, place: NewPlace) -> Text {
-  var opening = Map<Field, Text>()
-  for field in Field.all {
-    if place.typed(field) is some(typed) { opening[field] = tidy(field, typed, input: field.name) }
-  }
-
-  if is_already_listed(db, opening) {
+  var opening = place.filled_in()
+  if not listed_matches(db, opening).is_empty() {
     fail calls.invalid("A place with that name and address is already listed.", field: "title")
+      .with_code(already_listed)
   }
 
+  opening[:status] = in_business
   db.add_place(edit tx, opening)
 }
 
-fn is_already_listed(db: State, opening: Map<Field, Text>) -> Bool {
-  db.listed_places().any(place => [Field.title, Field.address].all(field => {
-    match_key(db.accepted(place, field)?.value else "") == match_key(opening.get(field) else "")
+// The listed place that has the form's name and address, if there's exactly one.
+export query only_match(_user: User, db: State, place: NewPlace) -> Listing? {
+  [only] = listed_matches(db, place.filled_in()) else return none
+  db.listing(only)
+}
+
+fn listed_matches(db: State, found: Map<Field, Text>) -> List<VisiblePlace> {
+  db.listed_places().filter(place => [Field.title, Field.address].all(field => {
+    match_key(db.accepted(place, field)?.value else "") == match_key(found.get(field) else "")
   }))
 }

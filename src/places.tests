@@ -1,6 +1,7 @@
 import test_tabs { BrowserTab, css, open_tab }
 import server/scenarios { TestClient, anonymous, wait }
 import ./account { join_by_form, joined, signed_in }
+import ./keeping
 import ./main { play }
 import ./values { apostrophes, chars_with }
 
@@ -43,6 +44,33 @@ test "a visitor can't add a place, and nobody can add one twice or with a bad va
     _ = ann.send(Server.places.add(NewPlace { ..bakery, address: "3 Mill Lane" }))
     expect anonymous().send(Server.places.list()).size == 2
   })
+}
+
+test "a form's match is the one listed place that has its name and address" {
+  play(() => {
+    (bo, kay) = (joined("bo"), signed_in("admin"))
+    (id, retyped) = (add_bakery(bo), NewPlace { ..bakery, title: "RYE  bakery", kind: "Shops" })
+    expect match_for(bo, retyped) == id
+    expect match_for(anonymous(), retyped) fails e and e.kind is :signed_out
+    expect match_for(bo, NewPlace { ..bakery, title: "Rye Bakery." }) is none
+    expect match_for(bo, NewPlace { ..bakery, address: "12 Elm St" }) is none
+
+    stall = NewPlace { ..bakery, address: none }
+    expect match_for(bo, stall) is none
+    stall_id = bo.send(Server.places.add(stall))
+    expect match_for(bo, stall) == stall_id
+
+    kay.send(Server.keeping.set_hidden(id, true))
+    expect match_for(bo, retyped) is none and match_for(kay, retyped) is none
+    twin = add_bakery(kay)
+    expect match_for(bo, retyped) == twin
+    kay.send(Server.keeping.set_hidden(id, false))
+    expect match_for(bo, retyped) is none
+  })
+}
+
+fn match_for(member: TestClient, place: NewPlace) -> Text? {
+  member.send(Server.places.only_match(place))?.id
 }
 
 // ## Through the page
