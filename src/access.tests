@@ -29,8 +29,14 @@ test "each route keeps users apart" with scenarios {
   ])
 }
 
-// two_worlds can't make up a question to answer, so `try_prying` makes these calls instead.
-const answers: List<Text> = ["POST /_calls/questions/take_up", "POST /_calls/questions/deny"]
+// two_worlds can't make up a question or an offer to answer, so `try_prying` makes these calls
+// instead. They're refused there, so `add_details` also has a test in which it isn't.
+const answers: List<Text> = [
+  "POST /_calls/questions/take_up",
+  "POST /_calls/questions/deny",
+  "POST /_calls/places/add_details",
+]
+
 const reports_and_answers = answers + ["POST /_calls/reports/add"]
 
 // The test above lets a `:shared` route send anything. This one plays a scene twice, changing only
@@ -45,7 +51,11 @@ test "only keepers can tell what a member's email address is" with scenarios {
       () => admin.post_call(Server.people.invite("Ann", "ann@example.com", :member)),
       () => admin.post_call(Server.people.invite("Ann", "amy@example.com", :member)),
     )
-  })
+
+    id = add_bakery(bo)
+    _ = bo.send(Server.places.add_details(id, bakery))
+    try_prying([bo, anonymous()], ReportId { place_id: id, field: :phone, position: 1 })
+  }, except: answers)
 }
 
 test "that holds for the author of a report that members may read" with scenarios {
@@ -100,6 +110,25 @@ test "that holds for the newest correction to any field" with scenarios {
       () => correct_everything(ann, id, 2),
     )
 
+    try_prying([bo, anonymous()], ReportId { place_id: id, field: :phone, position: 1 })
+    reset_passwords([bo, anonymous()])
+  }, except: reports_and_answers)
+}
+
+test "a form of wrong guesses at a listed place doesn't tell either" with scenarios {
+  set_time_limit(5m)
+  two_worlds.run(play, worlds => {
+    (ann, bo) = (joined("ann"), joined("bo"))
+    id = add_bakery(bo)
+    _ = worlds.secretly_either(
+      owner: ann,
+      outsiders: [bo, anonymous()],
+      () => correct_everything(ann, id, 1),
+      () => correct_everything(ann, id, 2),
+    )
+
+    guesses = NewPlace { ..bakery, kind: "Shops", phone: "555 0178", website: "rye3.example" }
+    expect bo.send(Server.places.add_details(id, guesses)).get(:phone) == :waiting
     try_prying([bo, anonymous()], ReportId { place_id: id, field: :phone, position: 1 })
     reset_passwords([bo, anonymous()])
   }, except: reports_and_answers)
@@ -261,6 +290,9 @@ fn try_prying(outsiders: [TestClient], report: ReportId) {
     for title in ["Rye Bakery", "Oat Bakery"] {
       _ = outsider.post_call(Server.places.only_match(NewPlace { ..bakery, title }))
     }
+
+    guess = NewPlace { ..bakery, title: "Oat Bakery", phone: "555 0177" }
+    expect outsider.send(Server.places.add_details(report.place_id, guess)) fails _
   }
 }
 

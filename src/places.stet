@@ -3,6 +3,7 @@ import calls
 import server/backend { Tx, User }
 import ../share/field { Field, in_business }
 import ../share/listing { Listing, already_listed }
+import ./reports { Outcome }
 import ./state { State, VisiblePlace }
 import ./values { match_key, tidy }
 
@@ -75,6 +76,29 @@ export mutation add(_user: User, edit db: State, edit tx: Tx, place: NewPlace) -
 export query only_match(_user: User, db: State, place: NewPlace) -> Listing? {
   [only] = listed_matches(db, place.filled_in()) else return none
   db.listing(only)
+}
+
+// "Add my details to it". Each is an ordinary report, even where the place has no value yet.
+export mutation add_details(
+  user: User,
+  edit db: State,
+  edit tx: Tx,
+  shown_id: Text,
+  place: NewPlace,
+) -> Map<Field, Outcome> {
+  found = place.filled_in()
+  listed = check_still_only_match(db, shown_id, found)
+  before = db.listing(listed)
+  db.add_reports(tx, listed.id, found)
+  Map.of(found.keys(), it => (it, reports.outcome(user, db, listed, it, before.value(it))))
+}
+
+// The refusal is the same whatever is wrong, so it doesn't tell a member that a place is hidden.
+fn check_still_only_match(db: State, shown_id: Str, found: Map<Field, Text>) -> VisiblePlace {
+  if listed_matches(db, found) is [only] and only.id == shown_id { return only }
+  fail calls.invalid(
+    "The place that you were shown is no longer the one listed with that name and address. Nothing was saved."
+  )
 }
 
 fn listed_matches(db: State, found: Map<Field, Text>) -> List<VisiblePlace> {

@@ -1,8 +1,11 @@
 import test_tabs { BrowserTab, css, open_tab }
 import server/scenarios { TestClient, anonymous, wait }
 import ./account { join_by_form, joined, signed_in }
+import ./history
 import ./keeping
 import ./main { play }
+import ./questions { reporter, rye_bakery }
+import ./reports { report_phone }
 import ./values { apostrophes, chars_with }
 
 with scenarios
@@ -71,6 +74,107 @@ test "a form's match is the one listed place that has its name and address" {
 
 fn match_for(member: TestClient, place: NewPlace) -> Text? {
   member.send(Server.places.only_match(place))?.id
+}
+
+// ## Adding details to a listed place
+
+// It has the name and the address of the place that `rye_bakery` adds.
+pub const rye_again = NewPlace { title: "rye bakery", kind: "Food and drink", address: "1 elm st" }
+
+const no_longer_match = "no longer the one listed with that name and address. Nothing was saved."
+
+// How many reports each detail has, in the order of `Field.all`.
+pub fn report_counts(id: Str) -> List<Int> {
+  keeper = signed_in("admin")
+  Field.all.map(field => keeper.send(Server.history.list(id, field)).size)
+}
+
+const as_ann_added_it: List<Int> = [1, 1, 1, 1, 0, 1, 0, 1]
+
+test "each detail that she filled in is a report, and one that the place lacks waits" {
+  play(() => {
+    (ann, id) = rye_bakery()
+    other = add_bakery(ann)
+    _ = reporter("cy", id, "Step-free", :entrance)
+    (bo, hours) = (joined("bo"), "Mon 09:00–17:00")
+    form = NewPlace {
+      ..rye_again,
+      kind: "Shops",
+      hours,
+      website: "No website",
+      entrance: "Step-free",
+    }
+
+    outcomes = bo.send(Server.places.add_details(id, form))
+    expect outcomes.map((field, it) => "{field.name} {it.name}").join(", ")
+      == "title backed, kind waiting, address backed, hours waiting, website waiting, entrance changed"
+    expect Field.all.map(field => shown(id, field)) == [
+      "Rye Bakery, twice_checked", "Food and drink, in_doubt", "1 Elm St, twice_checked",
+      "212 555 0100, unconfirmed", "blank", "rye.com, in_doubt", "Step-free, twice_checked",
+      "In business, unconfirmed",
+    ]
+    expect bo.send(Server.reports.my_waiting(id)).get(:hours) == hours
+    expect report_counts(id) == [2, 2, 2, 1, 1, 2, 2, 1]
+    expect report_counts(other) == [1, 1, 1, 1, 0, 0, 0, 1]
+    expect anonymous().send(Server.places.list()).size == 2
+  })
+}
+
+test "nobody changes a value or fills a blank alone by sending her form twice" {
+  play(() => {
+    (id, admin) = (rye_bakery().1, signed_in("admin"))
+    form = NewPlace { ..rye_again, phone: "212 555 0199", entrance: "Step-free" }
+    for _ in 0..2 { _ = admin.send(Server.places.add_details(id, form)) }
+    expect shown(id) == "212 555 0100, in_doubt" and shown(id, :entrance) == "blank"
+  })
+}
+
+test "her details are refused whole for a bad value, for a visitor, or for any other place" {
+  play(() => {
+    ((ann, id), bo) = (rye_bakery(), joined("bo"))
+    other = add_bakery(ann)
+    expect bo.send(Server.places.add_details(id, NewPlace { ..rye_again, entrance: "Up" })) fails e
+      and e.field == "entrance"
+      and e.message == "Pick one of the choices."
+    expect anonymous().send(Server.places.add_details(id, rye_again)) fails e
+      and e.kind is :signed_out
+    for shown_id in [copy other, "nowhere"] {
+      expect bo.post_call(Server.places.add_details(shown_id, rye_again)).contains(no_longer_match)
+    }
+
+    expect report_counts(id) == as_ann_added_it and report_counts(other).sum() == 5
+  })
+}
+
+test "her details are refused once a twin has taken the place's turn, or is listed beside it" {
+  play(() => {
+    (id, kay) = (rye_bakery().1, signed_in("admin"))
+    kay.send(Server.keeping.set_hidden(id, true))
+    twin = kay.send(Server.places.add(rye_again))
+    if each(false, true) { kay.send(Server.keeping.set_hidden(id, false)) }
+    for member in [joined("bo"), kay] {
+      expect member.post_call(Server.places.add_details(id, rye_again)).contains(no_longer_match)
+    }
+
+    expect report_counts(id) == as_ann_added_it and report_counts(twin).sum() == 4
+  })
+}
+
+// Otherwise a form that's bound to be refused would be a free guess at a sealed number.
+test "a refusal is the same whether or not one of her details would have changed a value" {
+  play(() => {
+    (id, bo) = (rye_bakery().1, joined("bo"))
+    _ = reporter("cy", id, "212 555 0199", :phone)
+    for _ in 0..10 { _ = bo.send(Server.reports.add(id, :website, "rye.com")) }
+    phone = each("212 555 0199", "212 555 0177")
+    form = NewPlace { ..rye_again, phone, website: "rye.com" }
+    expect bo.send(Server.places.add_details(id, form)) fails e
+      and e.field == "website"
+      and e.message
+        == "The website would take you over the daily limit of 10 reports on one detail, so nothing was saved."
+      and (e.others else []).is_empty()
+    expect shown(id) == "212 555 0100, in_doubt"
+  })
 }
 
 // ## Through the page

@@ -2,7 +2,7 @@
 import calls { Seen }
 import server/backend { Tx, User }
 import ../share/field { Field }
-import ./state { State }
+import ./state { State, VisiblePlace }
 import ./values { tidy }
 
 // What a report did to the accepted value.
@@ -25,6 +25,11 @@ export mutation add(
   place = db.place_to_report_on(user, place_id)
   (found, before) = (tidy(field, value), db.accepted(place, field)?.value)
   db.add_report(tx, place.id, field, found)
+  outcome(user, db, place, field, before)
+}
+
+// Judges the report that she has just made. `before` is the value that was accepted until then.
+pub fn outcome(user: User, db: State, place: VisiblePlace, field: Field, before: Text?) -> Outcome {
   if db.accepted(place, field)?.value != before { return :changed }
   if db.own_waiting(user, place, field) is none { :backed } else { :waiting }
 }

@@ -293,7 +293,7 @@ pub fn State.add_report(
 
   @check_daily_limit(tx, adding: 1)
   earlier = @detail(place_id, field)
-  recent = earlier.reports.count(it => it.author_id == tx.user_id and it.at > tx.now - 24h)
+  recent = recent_reports_on(earlier, tx)
   if recent >= daily_limit_per_detail {
     fail calls.invalid("You've reported on this {recent} times in a day. Try tomorrow.")
   }
@@ -302,6 +302,33 @@ pub fn State.add_report(
   prove if (old self).is_numbered() { @has_right_withdrawals(old self) } by {
     follows_its_detail(old self, self, Text(place_id), field, earlier)
   }
+}
+
+// Saves a report on each of these details of one place, or else on none. A refusal names every
+// detail that's over a limit, for the input that has its field's name.
+pub fn State.add_reports(edit self, tx: saved_state.Tx, place_id: Str, found: Map<Field, Text>) {
+  room = daily_limit - @recent_reports(tx)
+  var reports = Map<Field, Report>(), refusals = List<calls.CallError>()
+  for field, value in found {
+    earlier = @detail(place_id, field)
+    if recent_reports_on(earlier, tx) >= daily_limit_per_detail {
+      refusals.push(over_limit(field, "{daily_limit_per_detail} reports on one detail"))
+    } else if reports.size >= room {
+      refusals.push(over_limit(field, "{daily_limit} reports in all"))
+    } else {
+      reports[field] = earlier.next_report(tx.user_id, value, tx.now, false)
+    }
+  }
+
+  if not refusals.is_empty() { fail calls.invalid_fields(refusals) }
+  for field, report in reports { @append(place_id, field, report) }
+}
+
+fn over_limit(field: Field, limit: Str) -> calls.CallError {
+  calls.invalid(
+    "The {field.noun} would take you over the daily limit of {limit}, so nothing was saved.",
+    field: field.name,
+  )
 }
 
 pub fn State.add_denial(edit self, question: Question) { @denials.put(question.denial_key(), ()) }
@@ -320,8 +347,16 @@ fn State.append(edit self, place_id: Str, field: Field, take report: Report) {
 }
 
 fn State.check_daily_limit(self, tx: saved_state.Tx, adding: Int) {
-  own = @reports.all_by(it => it.author).under(tx.user_id)
-  if own.after((tx.user_id, tx.now - 24h)).count() + adding > daily_limit {
+  if @recent_reports(tx) + adding > daily_limit {
     fail calls.invalid("That's as many reports as one person can make in a day. Try tomorrow.")
   }
+}
+
+// How many reports the caller has made in the last 24 hours.
+fn State.recent_reports(self, tx: saved_state.Tx) -> Int {
+  @reports.all_by(it => it.author).under(tx.user_id).after((tx.user_id, tx.now - 24h)).count()
+}
+
+fn recent_reports_on(detail: Detail, tx: saved_state.Tx) -> Int {
+  detail.reports.count(it => it.author_id == tx.user_id and it.at > tx.now - 24h)
 }

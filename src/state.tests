@@ -138,6 +138,42 @@ test "a member can make 500 reports in 24 hours" {
   db.check_daily_limit(saved_state.fake_tx(author_id, tx.now + later), adding: 500)
 }
 
+// The inputs that a refusal names. It's empty if the reports are saved.
+fn refused_of(edit db: State, tx: saved_state.Tx, fields: [Field]) -> List<Text> {
+  (had, found) = (db.reports.size(), Map.of(fields, field => (field, Text("Elm"))))
+  db.add_reports(tx, "bakery", found) catch error {
+    expect db.reports.size() == had
+    return [error.field else ""] + (error.others else []).map(it => it.field else "")
+  }
+
+  expect db.reports.size() == had + fields.size
+  []
+}
+
+test "each of several details counts once toward the 500, and those that don't fit are named" {
+  var db = State {}, tx = saved_state.fake_tx("ann", Moment.epoch() + 48h)
+  for _ in 0..497 {
+    _ = db.add_place(edit tx, Map.of([Field.title], it => (it, Text("Elm"))))
+  }
+
+  expect refused_of(edit db, tx, [:title, :kind, :address, :phone, :hours]) == ["phone", "hours"]
+  expect refused_of(edit db, tx, [:title, :kind, :address]) == []
+  expect refused_of(edit db, tx, [:title, :kind]) == ["title", "kind"]
+
+  (author_id, later) = each(("bo", 0h), ("ann", 24h))
+  expect refused_of(edit db, saved_state.fake_tx(author_id, tx.now + later), Field.all) == []
+}
+
+test "each counts once toward its own detail's ten too" {
+  var db = State {}, tx = saved_state.fake_tx("ann", Moment.epoch() + 48h)
+  for _ in 0..10 { expect refused_of(edit db, tx, [:kind, :phone]) == [] }
+  expect refused_of(edit db, tx, [:title, :kind, :address, :phone]) == ["kind", "phone"]
+  expect db.add_report(tx, "bakery", :phone, "555 0100") fails e and e.message.contains("10 times")
+
+  (author_id, later) = each(("bo", 0h), ("ann", 24h))
+  expect refused_of(edit db, saved_state.fake_tx(author_id, tx.now + later), Field.all) == []
+}
+
 // Returns whether the rules would let a new route save this report.
 fn may_append(before: State, id: Str, report: Report, field: Field = :phone) -> Bool {
   var after = copy before, tx = saved_state.fake_tx(report.author_id, report.at)
