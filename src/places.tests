@@ -386,3 +386,142 @@ test "each field that a place may lack is saved as it's last shown, however ofte
     expect saved == if is_absent { absent } else { entered }
   })
 }
+
+// ## The offer, through the page
+
+// She fills in Add a place with Rye Bakery's name, kind and address, and these other entries.
+fn filled_form(member: TestClient, entries: [(Str, Str)] = []) -> BrowserTab {
+  tab = member.open_tab("/add")
+  tab.type("Name", "rye bakery")
+  tab.type("Kind", "Food and drink")
+  tab.type("Address", "1 elm st")
+  for (label, text) in entries { tab.type(label, text) }
+  tab
+}
+
+fn typed_in(tab: BrowserTab) -> List<Text> {
+  ["Name", "Kind", "Address", "Phone"].map(label => tab.value(label))
+}
+
+fn offer_in(tab: BrowserTab) -> List<Text> { tab.texts(css("dialog .quoted p")) }
+
+fn send_and_accept(tab: BrowserTab) {
+  tab.click("Add to the directory")
+  tab.click("Add my details to it")
+}
+
+fn place_count() -> Int { anonymous().send(Server.places.list()).size }
+
+test "she's shown the listed place, and nothing is saved until she adds her details"
+    with test_tabs {
+  play(() => {
+    id = rye_bakery().1
+    tab = filled_form(joined("bo"), [("Phone", "212-555-0100")])
+    tab.click("Add to the directory")
+    expect offer_in(tab) == ["Rye Bakery", "1 Elm St"] and tab.is_focused(css("dialog h2"))
+    expect tab.has_text(css("dialog"), "close to it, or is paired with it by a keeper")
+    expect report_counts(id) == as_ann_added_it and place_count() == 1
+
+    tab.click("Add my details to it")
+    expect tab.address() == "/places/{id}" and place_count() == 1
+    expect Field.all.map(field => shown(id, field)) == [
+      "Rye Bakery, twice_checked", "Food and drink, twice_checked", "1 Elm St, twice_checked",
+      "212 555 0100, twice_checked", "blank", "rye.com, unconfirmed", "blank",
+      "In business, unconfirmed",
+    ]
+    expect report_counts(id) == [2, 2, 2, 2, 0, 1, 0, 1]
+  })
+}
+
+test "she goes back from the offer to all that she entered, and lists another place"
+    with test_tabs {
+  play(() => {
+    id = rye_bakery().1
+    tab = filled_form(joined("bo"), [
+      ("Phone", "555-0142"), ("Opens, line 1", "07:30"), ("Closes, line 1", "15:00"),
+      ("Entrance", "Step-free"),
+    ])
+    for label in ["Tue, line 1", "No website", "Add to the directory"] { tab.click(label) }
+    if each(false, true) { tab.press("escape") } else { tab.click("Back to my form") }
+    expect offer_in(tab) == []
+    expect typed_in(tab) == ["rye bakery", "Food and drink", "1 elm st", "555-0142"]
+
+    tab.type("Address", "9 Oak Rd")
+    tab.click("Add to the directory")
+    expect tab.texts(css(".value"))[..5]
+      == ["555 0142", "9 Oak Rd", "Tue 7:30 AM–3:00 PM", "No website", "Step-free"]
+    expect place_count() == 2 and report_counts(id) == as_ann_added_it
+  })
+}
+
+test "she's told which detail is at its limit, and the rest go in without it" with test_tabs {
+  play(() => {
+    (id, bo) = (rye_bakery().1, joined("bo"))
+    for _ in 0..10 { _ = report_phone(bo, id, "212 555 0100") }
+    tab = filled_form(bo, [("Phone", "212 555 0100")])
+    send_and_accept(tab)
+    expect tab.texts(css("[name=phone] .field-error")) == [
+      "The phone number would take you over the daily limit of 10 reports on one detail, so nothing was saved.",
+    ]
+    expect offer_in(tab) == [] and tab.is_focused("Phone")
+    expect typed_in(tab) == ["rye bakery", "Food and drink", "1 elm st", "212 555 0100"]
+    expect report_counts(id) == [1, 1, 1, 11, 0, 1, 0, 1]
+
+    tab.type("Phone", "")
+    send_and_accept(tab)
+    expect [Field.title, :kind, :address].all(it => shown(id, it).ends_with("twice_checked"))
+  })
+}
+
+test "her choice is refused if the place is hidden or moves while she's shown it" with test_tabs {
+  play(() => {
+    (id, is_hidden) = (rye_bakery().1, each(false, true))
+    tab = filled_form(joined("bo"), [("Phone", "212 555 0100")])
+    tab.click("Add to the directory")
+    if is_hidden {
+      signed_in("admin").send(Server.keeping.set_hidden(id, true))
+    } else {
+      _ = reporter("cy", id, "14 Mill St")
+      expect joined("di").send(Server.reports.add(id, :address, "14 Mill St")) == :changed
+    }
+
+    wait(5s)
+    counts = report_counts(id)
+    tab.click("Add my details to it")
+    expect tab.has_text(css(".form-error"), no_longer_match) and offer_in(tab) == []
+    expect typed_in(tab) == ["rye bakery", "Food and drink", "1 elm st", "212 555 0100"]
+    expect report_counts(id) == counts and place_count() == if is_hidden { 0 } else { 1 }
+  })
+}
+
+test "there's no offer if several places match" with test_tabs {
+  play(() => {
+    (id, kay) = (rye_bakery().1, signed_in("admin"))
+    kay.send(Server.keeping.set_hidden(id, true))
+    _ = kay.send(Server.places.add(NewPlace { ..bakery, address: "1 Elm St" }))
+    kay.send(Server.keeping.set_hidden(id, false))
+    tab = filled_form(joined("bo"))
+    tab.click("Add to the directory")
+    expect tab.texts(css("[name=title] .field-error"))
+      == ["A place with that name and address is already listed."]
+    expect tab.count(css("dialog")) == 0 and place_count() == 2
+  })
+}
+
+test "the offer says if the place has closed or has no address, and she doesn't reopen it"
+    with test_tabs {
+  play(() => {
+    ann = joined("ann")
+    id = ann.send(Server.places.add(NewPlace { ..bakery, address: none }))
+    for member in [ann, joined("cy")] {
+      _ = member.send(Server.reports.add(id, :status, "Closed for good"))
+    }
+
+    tab = filled_form(joined("bo"), [("Address", "")])
+    tab.click("Add to the directory")
+    expect offer_in(tab) == ["Rye Bakery Closed for good", "Its address isn't known yet."]
+    tab.click("Add my details to it")
+    expect shown(id, :status) == "Closed for good, twice_checked"
+    expect report_counts(id) == [2, 2, 0, 1, 0, 0, 0, 3]
+  })
+}

@@ -1,9 +1,13 @@
 // The form that adds a place.
 import router
+import widgets/dialog
 import widgets/toasts
+import ../../share/listing { Listing, already_listed }
 import ../../src/account
-import ../../src/places
+import ../../src/places { NewPlace }
 import ./layout { Layout }
+import ./place_parts { ClosedBadge }
+import ./reporting { SealedNote }
 import ./sign_in { SignInForm }
 import ./value_input { ValueInput }
 
@@ -17,12 +21,32 @@ view NewPlaceScreen() at "/add" in Layout {
 }
 
 view NewPlaceForm() {
+  var offered: Listing? = none  // The listed place that she's being shown.
+
+  fn add(place: NewPlace) {
+    id = await Server.places.add(place) catch error {
+      if error.code != already_listed { fail error }
+      @offered = (await Server.places.only_match(place)) else fail error
+      return
+    }
+
+    toasts.show("It's listed. Your neighbors will be asked to check it.", kind: :success)
+    router.push("/places/{id}")
+  }
+
+  fn add_details(shown_id: Text, place: NewPlace) {
+    _ = await Server.places.add_details(shown_id, place) catch error {
+      @offered = none  // The reason is shown on her form.
+      fail error
+    }
+
+    router.push("/places/{shown_id}")
+  }
+
   <form
     class="card new-place"
     on.submit={
-      id = await Server.places.add(form)
-      toasts.show("It's listed. Your neighbors will be asked to check it.", kind: :success)
-      router.push("/places/{id}")
+      if @offered is some(shown) { await add_details(shown.id, form) } else { await add(form) }
     }
   >
     <hgroup>
@@ -39,5 +63,28 @@ view NewPlaceForm() {
     <ValueInput field={:website} name="website"/>
     <ValueInput field={:entrance} name="entrance"/>
     <button class="primary">"Add to the directory"</button>
+    if @offered is some(shown) { <Offer place={shown} on.close={@offered = none}/> }
   </form>
+}
+
+// This is drawn inside the form, so its first button sends that again.
+view Offer(place: Listing, on.close) {
+  <dialog.AlertDialog aria-label="It's already listed" on.close={on.close()}>
+    <div class="stack">
+      // The focus starts here, so that the Enter which sent the form can't choose as well.
+      <h2 tabindex="-1" autofocus>"It's already listed"</h2>
+      <div class="quoted">
+        <p><b>{place.title()}</b> " " <ClosedBadge place={place}/></p>
+        <p>{place.value(:address) else "Its address isn't known yet."}</p>
+      </div>
+      <p>
+        "Nothing has been saved yet. You can send each detail that you filled in as your report on this place, in place of any that you made before. A detail that's new or different is a correction."
+      </p>
+      <SealedNote what="a correction"/>
+      <div class="answers">
+        <button class="primary">"Add my details to it"</button>
+        <button type="button" on.click={on.close()}>"Back to my form"</button>
+      </div>
+    </div>
+  </dialog.AlertDialog>
 }

@@ -93,16 +93,21 @@ view ReportForm(subject: Subject, on.send: Outcome, on.close) {
         </div>
       }
       <ValueInput field={subject.field} name="value" current={subject.current}/>
-      <p class="aside">
-        <Icon name={icons.lock}/>
-        "Until another neighbor finds the same thing, only you and the keepers will see this, with one exception. A neighbor whose own correction is close to it, or is paired with it by a keeper, is shown your wording without your name."
-      </p>
+      <SealedNote what="this"/>
       <footer>
         <button class="primary">"Send report"</button>
         <button type="button" on.click={on.close()}>"Cancel"</button>
       </footer>
     </form>
   </dialog.AlertDialog>
+}
+
+// Says who may read a correction, wherever she can send one.
+pub view SealedNote(what: Str) {
+  <p class="aside">
+    <Icon name={icons.lock}/>
+    "Until another neighbor finds the same thing, only you and the keepers will see {what}, with one exception. A neighbor whose own correction is close to it, or is paired with it by a keeper, is shown your wording without your name."
+  </p>
 }
 
 fn thank(outcome: Outcome) { toasts.show(thanks(outcome), kind: :success) }
