@@ -525,3 +525,81 @@ test "the offer says if the place has closed or has no address, and she doesn't 
     expect report_counts(id) == [2, 2, 0, 1, 0, 0, 0, 3]
   })
 }
+
+// What she's told on landing, after "Your details are in."
+fn receipt_in(tab: BrowserTab) -> List<Text> { tab.texts(css(".receipt p:not(:first-child)")) }
+
+const backed_all_three = "You backed up the name, kind and address."
+
+test "one neighbor is told that his number is waiting, and the next that it has changed"
+    with test_tabs {
+  play(() => {
+    id = rye_bakery().1
+    bo = filled_form(joined("bo"), [("Phone", "212 555 0199")])
+    send_and_accept(bo)
+    wait(1m)
+    expect receipt_in(bo)
+      == [backed_all_three, "The phone number that you gave is waiting for a second neighbor."]
+    expect shown(id) == "212 555 0100, in_doubt"
+
+    cy = filled_form(joined("cy"), [("Phone", "212 555 0199")])
+    send_and_accept(cy)
+    expect receipt_in(cy)
+      == [backed_all_three, "The phone number has changed, since another neighbor found the same."]
+    expect shown(id) == "212 555 0199, twice_checked"
+
+    wait(5s)
+    expect receipt_in(bo)
+      == [backed_all_three, "The phone number that you gave is no longer waiting."]
+    for link in ["All places", "Rye Bakery"] { bo.click(link) }
+    expect bo.address() == "/places/{id}" and bo.count(css(".receipt")) == 0
+  })
+}
+
+test "she's asked about a close correction on the page where she lands" with test_tabs {
+  play(() => {
+    id = rye_bakery().1
+    _ = reporter("cy", id, "ryebread.com", :website)
+    tab = filled_form(joined("bo"), [("Website", "www.ryebread.com")])
+    send_and_accept(tab)
+    expect shown(id, :website) == "rye.com, in_doubt"
+    expect tab.texts(css(".question .quoted p")) == ["www.ryebread.com", "ryebread.com"]
+    expect receipt_in(tab)[1..] == [
+      "The website that you gave is waiting for a second neighbor.",
+      "You're asked about the website below.",
+    ]
+
+    tab.click("Use this wording: ryebread.com")
+    expect receipt_in(tab)[1..] == ["The website that you gave is no longer waiting."]
+  })
+}
+
+test "she's told that details which the place lacks are waiting, and not that they're listed"
+    with test_tabs {
+  play(() => {
+    _ = rye_bakery()
+    tab = filled_form(joined("bo"), [("Opens, line 1", "07:30"), ("Closes, line 1", "15:00")])
+    tab.click("Tue, line 1")
+    (entrance, nouns) = each(("", "hours"), ("Step-free", "hours and entrance"))
+    tab.type("Entrance", entrance)
+    send_and_accept(tab)
+    expect receipt_in(tab)
+      == [backed_all_three, "The {nouns} that you gave are waiting for a second neighbor."]
+    expect tab.texts(css("[data-field=hours] .value")) == ["Not known yet"]
+  })
+}
+
+test "her details go in once, and she's told the same, whatever the network does" with test_tabs {
+  play(() => {
+    id = rye_bakery().1
+    _ = reporter("cy", id, "212 555 0199", :phone)
+    tab = filled_form(joined("bo"), [("Phone", "212 555 0199")])
+    tab.click("Add to the directory")
+    tab.set_network(each(:lost_request(1), :lost_reply(1), :repeat(5s)))
+    tab.click("Add my details to it")
+    wait(45s)
+    expect report_counts(id) == [2, 2, 2, 3, 0, 1, 0, 1]
+    expect receipt_in(tab)
+      == [backed_all_three, "The phone number has changed, since another neighbor found the same."]
+  })
+}

@@ -7,6 +7,7 @@ import ../../src/account
 import ../../src/places { NewPlace }
 import ./layout { Layout }
 import ./place_parts { ClosedBadge }
+import ./receipt
 import ./reporting { SealedNote }
 import ./sign_in { SignInForm }
 import ./value_input { ValueInput }
@@ -35,11 +36,12 @@ view NewPlaceForm() {
   }
 
   fn add_details(shown_id: Text, place: NewPlace) {
-    _ = await Server.places.add_details(shown_id, place) catch error {
+    outcomes = await Server.places.add_details(shown_id, place) catch error {
       @offered = none  // The reason is shown on her form.
       fail error
     }
 
+    receipt.keep(shown_id, outcomes)
     router.push("/places/{shown_id}")
   }
 

@@ -11,6 +11,7 @@ import ../../src/reports
 import ./detail_row { DetailRow }
 import ./layout { Layout }
 import ./place_parts { ClosedBadge, KindIcon, kind_of }
+import ./receipt { ReceiptNotice }
 import ./reporting { ReportButtons, ReportDialog, Subject }
 import ./sign_in { SignInButton }
 
@@ -34,6 +35,7 @@ view PlaceScreen(id: Text) at "/places/{id}" in Layout {
     </hgroup>
   </header>
   if @place.is_hidden { <HiddenNotice id={id}/> }
+  <ReceiptNotice place_id={id} my_waiting={@my_waiting} asked={@asked}/>
   <ul class="card details">
     for field in fields {
       <DetailRow

@@ -1,0 +1,1 @@
+.receipt { display: grid; gap: 0.25rem }
