@@ -4,7 +4,7 @@ import ./account { join_by_form, joined, signed_in }
 import ./history
 import ./keeping
 import ./main { play }
-import ./questions { reporter, rye_bakery }
+import ./questions { fits_phone, reporter, rye_bakery }
 import ./reports { report_phone }
 import ./values { apostrophes, chars_with }
 
@@ -442,8 +442,13 @@ test "she goes back from the offer to all that she entered, and lists another pl
       ("Entrance", "Step-free"),
     ])
     for label in ["Tue, line 1", "No website", "Add to the directory"] { tab.click(label) }
-    if each(false, true) { tab.press("escape") } else { tab.click("Back to my form") }
-    expect offer_in(tab) == []
+    match each(0..3) {
+      0 => tab.click("Back to my form")
+      1 => tab.press("escape")
+      else => tab.back()
+    }
+
+    expect offer_in(tab) == [] and tab.address() == "/add"
     expect typed_in(tab) == ["rye bakery", "Food and drink", "1 elm st", "555-0142"]
 
     tab.type("Address", "9 Oak Rd")
@@ -601,5 +606,57 @@ test "her details go in once, and she's told the same, whatever the network does
     expect report_counts(id) == [2, 2, 2, 3, 0, 1, 0, 1]
     expect receipt_in(tab)
       == [backed_all_three, "The phone number has changed, since another neighbor found the same."]
+  })
+}
+
+test "on a phone, the longest offer fits, and a refusal and the receipt are in sight"
+    with test_tabs {
+  play(() => {
+    (long, bo, kay) = ("w".repeat(120), joined("bo"), signed_in("admin"))
+    id = kay.send(Server.places.add(NewPlace { ..bakery, title: long, address: long }))
+    for _ in 0..10 { _ = report_phone(bo, id, "555 0100") }
+    tab = filled_form(bo, [("Name", long), ("Address", long), ("Phone", "555 0100")])
+    tab.resize(360, 640)
+    tab.click("Add to the directory")
+    expect fits_phone(tab, "dialog *")
+    expect tab.bounding_boxes(css("dialog button")).all(box => box.height >= 44.0)
+
+    tab.click("Add my details to it")
+    expect is_in_sight(tab, ".field-error")
+
+    tab.type("Phone", "")
+    tab.click("Add to the directory")
+    kay.send(Server.keeping.set_hidden(id, true))
+    tab.click("Add my details to it")
+    expect is_in_sight(tab, ".form-error")
+
+    kay.send(Server.keeping.set_hidden(id, false))
+    send_and_accept(tab)
+    expect is_in_sight(tab, ".receipt")
+  })
+}
+
+// Whether it's between the bars at the top and the bottom of a screen that's 640 pixels high.
+fn is_in_sight(tab: BrowserTab, selector: Str) -> Bool {
+  wait(2s)
+  fits_phone(tab, selector)
+    and tab.bounding_boxes(css(selector)).all(box => box.y >= 52.0 and box.y + box.height <= 584.0)
+}
+
+test "a slow offer or refusal doesn't pull her back once she has left the form" with test_tabs {
+  play(() => {
+    (id, is_refused) = (rye_bakery().1, each(false, true))
+    tab = filled_form(joined("bo"))
+    if is_refused {
+      tab.click("Add to the directory")
+      signed_in("admin").send(Server.keeping.set_hidden(id, true))
+    }
+
+    tab.set_network(:late_request(5s), only: "/_calls/places/add")
+    tab.click(if is_refused { "Add my details to it" } else { "Add to the directory" })
+    if is_refused { tab.back() }
+    tab.click("Directory")
+    wait(20s)
+    expect tab.address() == "/"
   })
 }

@@ -445,7 +445,7 @@ test "the longest wordings fit on a phone, in the question and on the desk" with
   })
 }
 
-fn fits_phone(tab: BrowserTab, selector: Str) -> Bool {
+pub fn fits_phone(tab: BrowserTab, selector: Str) -> Bool {
   boxes = tab.bounding_boxes(css(selector))
   not boxes.is_empty() and boxes.all(box => box.x >= 0.0 and box.x + box.width <= 360.0)
 }

@@ -24,10 +24,25 @@ view NewPlaceScreen() at "/add" in Layout {
 view NewPlaceForm() {
   var offered: Listing? = none  // The listed place that she's being shown.
 
+  // The offer has a step in the history, so that a phone's Back closes it and keeps her form.
+  live is_at_offer = router.fragment() == "offer"
+
+  task follow_back {
+    run while not @is_at_offer
+
+    @offered = none
+  }
+
+  fn close_offer() {
+    @offered = none
+    router.return_to("/add")
+  }
+
   fn add(place: NewPlace) {
     id = await Server.places.add(place) catch error {
       if error.code != already_listed { fail error }
       @offered = (await Server.places.only_match(place)) else fail error
+      router.step("/add#offer")
       return
     }
 
@@ -37,12 +52,14 @@ view NewPlaceForm() {
 
   fn add_details(shown_id: Text, place: NewPlace) {
     outcomes = await Server.places.add_details(shown_id, place) catch error {
-      @offered = none  // The reason is shown on her form.
+      // The reason is shown on her form, and going back to that would scroll away from it.
+      @offered = none
+      router.replace("/add")
       fail error
     }
 
     receipt.keep(shown_id, outcomes)
-    router.push("/places/{shown_id}")
+    router.replace("/places/{shown_id}")
   }
 
   <form
@@ -65,7 +82,7 @@ view NewPlaceForm() {
     <ValueInput field={:website} name="website"/>
     <ValueInput field={:entrance} name="entrance"/>
     <button class="primary">"Add to the directory"</button>
-    if @offered is some(shown) { <Offer place={shown} on.close={@offered = none}/> }
+    if @offered is some(shown) { <Offer place={shown} on.close={close_offer()}/> }
   </form>
 }
 
@@ -83,7 +100,7 @@ view Offer(place: Listing, on.close) {
         "Nothing has been saved yet. You can send each detail that you filled in as your report on this place, in place of any that you made before. A detail that's new or different is a correction."
       </p>
       <SealedNote what="a correction"/>
-      <div class="answers">
+      <div class="choices">
         <button class="primary">"Add my details to it"</button>
         <button type="button" on.click={on.close()}>"Back to my form"</button>
       </div>
