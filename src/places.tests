@@ -660,3 +660,18 @@ test "a slow offer or refusal doesn't pull her back once she has left the form" 
     expect tab.address() == "/"
   })
 }
+
+test "she still has her form if her session ends while she's shown the offer" with test_tabs {
+  play(() => {
+    (id, bo) = (rye_bakery().1, joined("bo"))
+    tab = filled_form(bo, [("Phone", "212 555 0100")])
+    tab.click("Add to the directory")
+    expect bo.post("/_calls/sign_out", "").status() == 204
+    wait(1m)
+    tab.type("Email", "bo@example.com")
+    tab.type("Password", "a-password")
+    tab.click("Sign in")
+    tab.click("Add my details to it")
+    expect report_counts(id) == [2, 2, 2, 2, 0, 1, 0, 1]
+  })
+}

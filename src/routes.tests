@@ -7,7 +7,7 @@ import ../share/field { Field }
 import ./account { joined, signed_in }
 import ./keeping { ReportId }
 import ./main { play }
-import ./places { add_bakery, shown }
+import ./places { NewPlace, add_bakery, bakery, report_counts, shown }
 import ./questions { question_of }
 import ./reports { Outcome, report_phone }
 import ./state { Correction, Question }
@@ -35,6 +35,7 @@ type Step =
   | take_up(Topic, Neighbor, Neighbor)  // The first answers about the second's latest word.
   | deny(Topic, Neighbor, Neighbor)
   | pair(Topic, Neighbor, Neighbor, Bool)
+  | add_details(Neighbor, address: Choice?, entrance: Choice?)  // With no address, it's the first.
 
 type Steps = List<Step> where it.size <= 9  // Nobody reaches her daily limit in so few.
 
@@ -60,6 +61,13 @@ fn say(edit words: List<Word>, neighbor: Neighbor, value: Str) {
   }
 
   words.push(Word { neighbor, value })
+}
+
+fn outcome_of_saying(edit words: List<Word>, neighbor: Neighbor, value: Str) -> Outcome {
+  before = board_after(words).value
+  say(edit words, neighbor, value)
+  after = board_after(words).value
+  if after != before { :changed } else if after == value { :backed } else { :waiting }
 }
 
 // The positions of the words that she's asked about.
@@ -133,18 +141,25 @@ fn compare_with_model(steps: [Step]) {
       :report(topic, neighbor, choice) => {
         value =
           copy (if topic is :address { copy addresses } else { topic.field.choices() })[choice]
-        before = board_after(words[Int(topic)])
-        say(edit words[Int(topic)], neighbor, value)
-        after = board_after(words[Int(topic)]).value
-        outcome: Outcome = if after != before.value {
-          :changed
-        } else if after == value {
-          :backed
-        } else {
-          :waiting
-        }
-
+        outcome = outcome_of_saying(edit words[Int(topic)], neighbor, value)
         expect members[Int(neighbor)].send(Server.reports.add(id, topic.field, value)) == outcome
+      }
+      :add_details(neighbor, address_choice, entrance_choice) => {
+        address = address_choice.map(it => copy addresses[it]) else "12 Elm Street"
+        entrance = entrance_choice.map(it => copy Field.entrance.choices()[it])
+        adding =
+          Server.places.add_details(id, NewPlace { ..bakery, address, phone: none, entrance })
+        if board_after(words[Int(Topic.address)]).value == address {
+          var told = Map.of([Field.title, Field.kind], it => (it, Outcome.backed))
+          told[:address] = outcome_of_saying(edit words[Int(Topic.address)], neighbor, address)
+          if entrance is some(value) {
+            told[:entrance] = outcome_of_saying(edit words[Int(Topic.entrance)], neighbor, value)
+          }
+
+          expect members[Int(neighbor)].send(adding) == told
+        } else {
+          expect members[Int(neighbor)].post_call(adding).status() == 400
+        }
       }
       :toggle(topic, pick) => {
         if words[Int(topic)].is_empty() { continue }
@@ -267,6 +282,24 @@ test "it agrees when a strike makes two corrections close again" {
   play(() => compare_with_model(steps))
 }
 
+test "it agrees when forms take corrections back, fill a blank and follow a move" {
+  steps: List<Step> = [
+    :report(:address, :bo, 0),
+    :add_details(:bo, none, 1),
+    :report(:address, :cy, 0),
+    :add_details(:bo, none, 2),
+    :add_details(:ann, 0, 2),
+    :report(:address, :ann, 0),
+    :add_details(:cy, none, 2),
+    :add_details(:cy, 0, 2),
+    :crash,
+    :toggle(:entrance, 1),
+    :add_details(:ann, 0, 1),
+  ]
+
+  play(() => compare_with_model(steps))
+}
+
 test "it agrees while a value changes, changes back, and has each report struck in turn" {
   topic = each(Topic.status, :entrance)
   var steps: List<Step> = [
@@ -339,5 +372,41 @@ test "an answer that races with an unpairing changes the value to what she saw, 
       expect (statuses == [200, 200] and shown(id) == "555 0199, twice_checked" and own == "none")
         or (statuses == [200, 400] and shown(id) == "555 0100, in_doubt" and own == "555 0177")
     })
+  })
+}
+
+test "a form that races with a hiding or a move saves every detail, or none" {
+  play(() => {
+    (ann, bo, keeper) = (joined("ann"), joined("bo"), signed_in("admin"))
+    (id, is_hiding) = (add_bakery(ann), each(false, true))
+    _ = ann.send(Server.reports.add(id, :address, "3 Mill Lane"))
+    simulate(only: [], () => {
+      statuses = tasks.map_index(2, i => {
+        if i == 0 {
+          bo.post_call(Server.places.add_details(id, bakery)).status()
+        } else if is_hiding {
+          keeper.post_call(Server.keeping.set_hidden(id, true)).status()
+        } else {
+          keeper.post_call(Server.reports.add(id, :address, "3 Mill Lane")).status()
+        }
+      })
+
+      (counts, moves) = (report_counts(id), if is_hiding { 1 } else { 2 })
+      expect (statuses == [200, 200] and counts == [2, 2, 2 + moves, 2, 0, 0, 0, 1])
+        or (statuses == [400, 200] and counts == [1, 1, 1 + moves, 1, 0, 0, 0, 1])
+    })
+  })
+}
+
+test "of two forms with one new number that come at once, one waits and the other changes it" {
+  play(() => {
+    (id, members) = (add_bakery(joined("ann")), [joined("bo"), joined("cy")])
+    adding = Server.places.add_details(id, NewPlace { ..bakery, phone: "555 0199" })
+    simulate(only: [], () => {
+      told = tasks.map_index(2, i => members[i].send(adding).get(:phone))
+      expect told.has(:waiting) and told.has(:changed)
+    })
+
+    expect shown(id) == "555 0199, twice_checked" and report_counts(id)[..4] == [3, 3, 3, 3]
   })
 }

@@ -1,6 +1,7 @@
 #!/usr/bin/env python3
 """Starts the built server with no data, fills it with 300 places and 10,000 reports, checks what it
-then shows, and prints how long each of its large queries takes. Then a crowd corrects one address."""
+then shows, and prints how long each of its large queries takes. Then a crowd corrects one address,
+and a member adds the longest form to a place that's already listed."""
 import json
 import os
 import re
@@ -92,6 +93,7 @@ def check():
     assert len(timed(admin, "desk/reports")) == 1000
     assert timed(admin, "desk/waiting_groups") == []
     check_crowd(admin)
+    check_longest_form(admin)
 
 
 def check_crowd(admin):
@@ -112,6 +114,25 @@ def check_crowd(admin):
     timed(member, "questions/deny", question=questions[1])
     timed(member, "questions/take_up", question=questions[0])
     assert dict(admin.call("places/one", id=place_id)["details"])["address"]["value"] == addresses[0]
+
+
+def check_longest_form(admin):
+    """Every detail is filled in, and the typed ones are as long as they may be."""
+    days = ["Mon", "Tue", "Wed", "Thu", "Fri", "Sat", "Sun"]
+    spans = ", ".join(f"{hour}:00–{hour}:30" for hour in range(10, 13))
+    listed = {"title": "é" * 120, "kind": "Shops", "address": "ß" * 120}
+    form = listed | {
+        "phone": "+" + "1" * 15,
+        "hours": "; ".join(f"{day} 0{i}:00–0{i}:30, {spans}" for i, day in enumerate(days[:6])),
+        "website": "w" * 112 + ".example",
+        "entrance": "Step-free",
+    }
+    place_id = timed(admin, "places/add", place=listed)
+    for name, outcome in [("first-form", "waiting"), ("second-form", "changed")]:
+        member = joined(name)
+        assert timed(member, "places/only_match", place=form)["id"] == place_id
+        told = dict(timed(member, "places/add_details", shown_id=place_id, place=form))
+        assert told == {field: "backed" if field in listed else outcome for field in form}
 
 
 settings = {"SMTP": "log", "ADMIN_EMAIL": "admin@example.com", "ADMIN_PASSWORD": "a-long-password"}
