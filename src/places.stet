@@ -52,12 +52,20 @@ fn NewPlace.typed(self, field: Field) -> Text? {
 
 // Each detail that she filled in, as it will be saved.
 fn NewPlace.filled_in(self) -> Map<Field, Text> {
+  claim if succeeds {
+    every field: Field { result.get(field) == @as_saved(field) }
+  }
+
   var found = Map<Field, Text>()
   for field in Field.all {
     if @typed(field) is some(typed) { found[field] = tidy(field, typed, input: field.name) }
   }
 
   found
+}
+
+spec fn NewPlace.as_saved(self, field: Field) -> Text? fails calls.CallError {
+  tidy(field, try @typed(field), input: field.name)
 }
 
 // Returns the new place's id.
@@ -86,6 +94,20 @@ export mutation add_details(
   shown_id: Text,
   place: NewPlace,
 ) -> Map<Field, Outcome> {
+  claim db.differs_only_for(old db, shown_id)
+  claim if succeeds {
+    every field: Field {
+      db.has_reported(old db, tx, shown_id, field, place.as_saved(field))
+    }
+  } else {
+    identical(db, old db)
+  }
+
+  claim db.has_reported(old db, tx, shown_id, :status, none)
+  claim if succeeds {
+    (old db).is_only_match(shown_id, place.as_saved(:title), place.as_saved(:address))
+  }
+
   found = place.filled_in()
   listed = check_still_only_match(db, shown_id, found)
   before = db.listing(listed)
@@ -95,6 +117,10 @@ export mutation add_details(
 
 // The refusal is the same whatever is wrong, so it doesn't tell a member that a place is hidden.
 fn check_still_only_match(db: State, shown_id: Str, found: Map<Field, Text>) -> VisiblePlace {
+  claim if succeeds {
+    result.id == shown_id and db.is_only_match(shown_id, found.get(:title), found.get(:address))
+  }
+
   if listed_matches(db, found) is [only] and only.id == shown_id { return only }
   fail calls.invalid(
     "The place that you were shown is no longer the one listed with that name and address. Nothing was saved."
@@ -102,7 +128,17 @@ fn check_still_only_match(db: State, shown_id: Str, found: Map<Field, Text>) -> 
 }
 
 fn listed_matches(db: State, found: Map<Field, Text>) -> List<VisiblePlace> {
-  db.listed_places().filter(place => [Field.title, Field.address].all(field => {
-    match_key(db.accepted(place, field)?.value else "") == match_key(found.get(field) else "")
-  }))
+  db.listed_places().filter(place => is_match(db, place, found.get(:title), found.get(:address)))
+}
+
+fn is_match(db: State, place: VisiblePlace, title: Text?, address: Text?) -> Bool {
+  claim db.compares(place.id, title, address, result)
+
+  is_same(db, place, :title, title) and is_same(db, place, :address, address)
+}
+
+fn is_same(db: State, place: VisiblePlace, field: Field, given: Text?) -> Bool {
+  claim db.compares_one(place.id, field, given, result)
+
+  match_key(db.accepted(place, field)?.value else "") == match_key(given else "")
 }

@@ -18,6 +18,7 @@ import ./detail {
 }
 import ./mailbox { shares_mailbox }
 import ./roles { Role }
+import ./values { match_key }
 
 // A form shows the message that follows each `where`.
 pub type UserName = Text
@@ -307,9 +308,27 @@ pub fn State.add_report(
 // Saves a report on each of these details of one place, or else on none. A refusal names every
 // detail that's over a limit, for the input that has its field's name.
 pub fn State.add_reports(edit self, tx: saved_state.Tx, place_id: Str, found: Map<Field, Text>) {
+  claim @differs_only_for(old self, place_id)
+  claim if succeeds {
+    every field: Field {
+      @has_reported(old self, tx, place_id, field, found.get(field))
+    }
+  } else {
+    identical(self, old self)
+  }
+
+  claim @has_only_appended(old self) and @reports.has_same_origin(old @reports)
+  claim if (old self).is_numbered() { @has_right_withdrawals(old self) }
+
   room = daily_limit - @recent_reports(tx)
   var reports = Map<Field, Report>(), refusals = List<calls.CallError>()
   for field, value in found {
+    invariant every it, report in reports {
+      found.get(it) is some(given) and @is_next_report(tx, place_id, it, given, report)
+    }
+
+    invariant every it, _ in found { _rest.has(it) or reports.has(it) or not refusals.is_empty() }
+
     earlier = @detail(place_id, field)
     if recent_reports_on(earlier, tx) >= daily_limit_per_detail {
       refusals.push(over_limit(field, "{daily_limit_per_detail} reports on one detail"))
@@ -321,7 +340,25 @@ pub fn State.add_reports(edit self, tx: saved_state.Tx, place_id: Str, found: Ma
   }
 
   if not refusals.is_empty() { fail calls.invalid_fields(refusals) }
-  for field, report in reports { @append(place_id, field, report) }
+  for field, report in reports {
+    invariant @has_only_appended(old self) and @has_only_new_rows_from(old self, place_id, reports)
+    invariant @reports.has_same_origin(old @reports)
+    invariant every it, _ in reports {
+      if _rest.has(it) {
+        @report_count(place_id, it.name) == (old self).report_count(place_id, it.name)
+      }
+    }
+
+    invariant every it, added in reports {
+      _rest.has(it) or @has_appended(old self, place_id, it, added)
+    }
+
+    @append(place_id, field, report)
+  }
+
+  prove if (old self).is_numbered() { @has_right_withdrawals(old self) } by {
+    each_follows_its_detail(old self, self, tx, Text(place_id), reports)
+  }
 }
 
 fn over_limit(field: Field, limit: Str) -> calls.CallError {
@@ -335,7 +372,7 @@ pub fn State.add_denial(edit self, question: Question) { @denials.put(question.d
 
 fn State.append(edit self, place_id: Str, field: Field, take report: Report) {
   spec key = (Text(place_id), Text(field.name), (old self).report_count(place_id, field.name))
-  claim @reports.differs_only_at(old @reports, key)
+  claim key.2 <= Int.max_value() and @reports.differs_only_at(old @reports, key)
   claim old @reports.row(key) is none and @reports.row(key) == old report
   claim every other: ReportKey {
     added = if other.0 == place_id and other.1 == field.name { 1 } else { 0 }

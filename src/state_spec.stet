@@ -70,6 +70,26 @@ pub spec fn State.has_said(self, member_id: Str, place_id: Str, field: Field, va
   }
 }
 
+// It's listed with this name and address, and no other place is. A blank matches a blank.
+pub spec fn State.is_only_match(self, place_id: Str, title: Text?, address: Text?) -> Bool {
+  @is_listed(place_id) and every id: Text {
+    if @is_listed(id) { @compares(id, title, address, is_match: id == place_id) }
+  }
+}
+
+pub spec fn State.compares(self, id: Str, title: Text?, address: Text?, is_match: Bool) -> Bool {
+  has_title = @compares_one(id, :title, title, is_match)
+  has_address = @compares_one(id, :address, address, is_match)
+  if is_match { has_title and has_address } else { has_title or has_address }
+}
+
+pub spec fn State.compares_one(self, id: Str, field: Field, given: Text?, is_same: Bool) -> Bool {
+  any saved: Detail {
+    @holds(id, field, saved.reports)
+      and (match_key(saved.value_by_rule() else "") == match_key(given else "")) == is_same
+  }
+}
+
 // ## Questions
 
 // Her own correction and another person's are both waiting at a listed place, and are close or
@@ -184,6 +204,73 @@ pub spec fn State.has_added(
     }
 }
 
+// That detail's one new row is her ordinary report of this value, after its others. If there's no
+// value, it's untouched.
+pub spec fn State.has_reported(
+  self,
+  before: State,
+  tx: saved_state.Tx,
+  place_id: Str,
+  field: Field,
+  found: Text?,
+) -> Bool {
+  position = before.report_count(place_id, field.name)
+  (found is none or position <= Int.max_value()) and every key: ReportKey {
+    if key.0 == place_id and key.1 == field.name {
+      if found is some(value) and key.2 == position {
+        before.reports.row(key) is none
+          and @reports.row(key) is some(it)
+          and it == Report {
+            author_id: tx.user_id,
+            value,
+            at: tx.now,
+            withdraws_last: it.withdraws_last,
+          }
+      } else {
+        @reports.row(key) == before.reports.row(key)
+      }
+    }
+  }
+}
+
+spec fn State.is_next_report(
+  self,
+  tx: saved_state.Tx,
+  place_id: Str,
+  field: Field,
+  value: Str,
+  report: Report,
+) -> Bool {
+  any earlier: Detail {
+    withdraws_last = earlier.is_last_sealed(tx.user_id)
+    @holds(place_id, field, earlier.reports)
+      and report == Report { author_id: tx.user_id, value, at: tx.now, withdraws_last }
+  }
+}
+
+spec fn State.has_appended(self, before: State, id: Str, field: Field, report: Report) -> Bool {
+  position = before.report_count(id, field.name)
+  position <= Int.max_value()
+    and before.reports.row((id, field.name, position)) is none
+    and @reports.row((id, field.name, position)) == report
+}
+
+// The old rows are as they were, and any new one is one of these, after its detail's others.
+spec fn State.has_only_new_rows_from(
+  self,
+  before: State,
+  place_id: Str,
+  added: Map<Field, Report>,
+) -> Bool {
+  every key: ReportKey {
+    @reports.row(key) == before.reports.row(key)
+      or (before.reports.row(key) is none
+        and key.0 == place_id
+        and key.2 == before.report_count(place_id, key.1)
+        and any field, report in added { key.1 == field.name and @reports.row(key) == report })
+  }
+}
+
 // A report says whether its author's last was sealed, going by the reports before it.
 spec fn State.has_right_withdrawal(self, key: ReportKey) -> Bool {
   report = @reports.row(key) else return true
@@ -210,13 +297,18 @@ proof fn follows_its_detail(before: State, after: State, id: Text, field: Field,
   spec key = (id, Text(field.name), before.report_count(id, field.name))
 
   require before.is_numbered() and before.holds(id, field, saved.reports)
-  require key.2 <= Int.max_value()
-  require after.reports.differs_only_at(before.reports, key) and before.reports.row(key) is none
+  require key.2 <= Int.max_value() and before.reports.row(key) is none
+  require every it: ReportKey {
+    if it.0 == id and it.1 == field.name and it != key {
+      after.reports.row(it) == before.reports.row(it)
+    }
+  }
+
   require after.reports.row(key) is some(report)
     and not report.is_opening
     and report.withdraws_last == saved.is_last_sealed(report.author_id)
 
-  claim after.has_right_withdrawals(before)
+  claim after.has_right_withdrawal(key)
 
   holds_each(before, id, field, saved)
   author_id = after.reports.row(key)?.author_id else ""
@@ -226,6 +318,36 @@ proof fn follows_its_detail(before: State, after: State, id: Text, field: Field,
     }
   } by {
     is_sealed_one_way(earlier, saved, author_id)
+  }
+}
+
+// That holds for each of several reports, since they're on different details.
+proof fn each_follows_its_detail(
+  before: State,
+  after: State,
+  tx: saved_state.Tx,
+  id: Text,
+  added: Map<Field, Report>,
+) {
+  require before.is_numbered() and after.has_only_new_rows_from(before, id, added)
+  require every field, report in added {
+    before.is_next_report(tx, id, field, report.value, report)
+      and after.has_appended(before, id, field, report)
+  }
+
+  claim after.has_right_withdrawals(before)
+
+  prove every field, report in added {
+    after.has_right_withdrawal((id, field.name, before.report_count(id, field.name)))
+  } by {
+    prove every saved: Detail {
+      if before.holds(id, field, saved.reports)
+          and report.withdraws_last == saved.is_last_sealed(tx.user_id) {
+        after.has_right_withdrawal((id, field.name, before.report_count(id, field.name)))
+      }
+    } by {
+      follows_its_detail(before, after, id, field, saved)
+    }
   }
 }
 
@@ -279,6 +401,13 @@ pub proof fn taking_up_changes_it(
 pub spec fn State.differs_only_in(self, before: State, place_id: Str, field: Field) -> Bool {
   identical(@places, before.places) and every key: ReportKey {
     (key.0 == place_id and key.1 == field.name) or @reports.row(key) == before.reports.row(key)
+  }
+}
+
+// No place was added or hidden, and no other place's reports were touched.
+pub spec fn State.differs_only_for(self, before: State, place_id: Str) -> Bool {
+  identical(@places, before.places) and every key: ReportKey {
+    key.0 == place_id or @reports.row(key) == before.reports.row(key)
   }
 }
 

@@ -62,6 +62,7 @@ view NewPlaceForm() {
     router.replace("/places/{shown_id}")
   }
 
+  // allow(unchecked-edit): It starts blank, and a report overwrites nothing.
   <form
     class="card new-place"
     on.submit={

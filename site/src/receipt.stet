@@ -50,7 +50,8 @@ fn lines(
     nouns(waiting).map(it => {
       "The {it} that you gave {verb(waiting, "is", "are")} waiting for a second neighbor."
     }),
-    nouns(settled).map(it => "The {it} that you gave {verb(settled, "is", "are")} no longer waiting."),
+    nouns(settled)
+      .map(it => "The {it} that you gave {verb(settled, "is", "are")} no longer waiting."),
     nouns(questioned).map(it => "You're asked about the {it} below."),
   ].filter_map(line => line)
 }
