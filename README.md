@@ -3,14 +3,14 @@
 A directory of local shops and services, in which each phone number, address and detail changes separately, once two neighbors independently give the same correction.
 
 - **Visitors** search it, and see each value with the date it was last backed up, and a mark: twice checked, checked once or in doubt.
-- **Members** add places, report what they find, and get a list of details that need a second check. A correction is sealed until someone matches it, so the second neighbor can't just copy the first. But if two are close, as 14 Mill Street and 14 Mill St are, each author is shown the other's wording, and can use it or say that it's not the same.
+- **Members** add places, report what they find, and get a list of details that need a second check. A correction is sealed until someone matches it, so the second neighbor can't just copy the first. But if two are close, as 14 Mill Street and 14 Mill St are, each author is shown the other's wording, and can use it or say that it's not the same. If the place that a member is adding is already listed, she can add her form's details to it instead, each as an ordinary report.
 - **Keepers** strike mistaken reports, after seeing what that will change, and hide duplicates. They can pair two corrections that aren't close, so that their authors are asked too. They also invite members and disable them.
 - **Admins** also make keepers, on the People screen, and can demote or disable each other.
 
 NOTES.md has the rules, and what was decided where SPEC.md is silent.
 
 ## Starting it
-It's written in Stet, and needs Node 22.15 or later to run this way. One test script needs Python 3, and five tests need Chromium.
+It's written in Stet, and needs Node 22.15 or later to run this way. One test script needs Python 3, and six tests need Chromium.
 
     ADMIN_EMAIL=you@example.com ADMIN_PASSWORD=… stet run --watch   # http://127.0.0.1:8081
     stet prove --thorough
@@ -57,6 +57,7 @@ These hold for every input and every call that returns. They take on trust the s
 
 **Of the mutations:**
 - **A report or a confirmation** (src/reports.stet) that succeeds saves just one report, with the tidied value or the one that she was shown.
+- **"Add my details to it"** (src/places.stet) either saves one ordinary report in her name for each detail that she filled in, with its tidied value, or saves nothing. It leaves her empty details and the status alone, lists no place, and touches no other place's reports. It succeeds only if the place that it's sent for is the one listed place with the form's name and address. That the page sends the place which she was shown, and which input is which detail, are only tested.
 - **"Use this wording"** (src/questions.stet) succeeds only if she's being asked that very question. It then saves one report, marked as taken up, and the value becomes the wording that she was shown. Otherwise it saves nothing.
 - **"Not the same", pairing and unpairing** change no report or place, and so no value, mark or date. A no is only taken for a question that she's being asked, and isn't recorded for the other author. A pairing or an undo that succeeds leaves the two paired or not, as was asked.
 - **A strike or a restore** (src/keeping.stet) that succeeds leaves the value that its preview gave.
@@ -75,10 +76,10 @@ These hold for every input and every call that returns. They take on trust the s
 - Which values are near. Addresses are compared with a slow model, and punctuation is tried on every assigned character.
 - That tidying keeps two matching reports matching, keeps a number's digits, and saves a value that can be reported again.
 - That hours which touch do get joined, that they're refused just if that makes over 24 hours, and that reading and writing them changes nothing.
-- That a valid report, answer, pairing or strike is taken, that only two waiting corrections can be paired, that a new place and a strike's reason are saved as they were given, and what a reporter is told. That a member's list, its count and her waiting corrections leave nothing out. The server is compared with a plain model for these.
+- That a valid report, form of details, answer, pairing or strike is taken, that only two waiting corrections can be paired, that a new place and a strike's reason are saved as they were given, and what a reporter is told. That a member's list, its count and her waiting corrections leave nothing out. The server is compared with a plain model for these.
 - That after any order of reports, strikes and restores, a value that's new to everyone is in two people's latest reports.
-- Values that are getting old, places that have closed, duplicates, the keeper's desk and its groups, the order of To check, the names and dates in a history, and the daily limits.
-- That no other route, and no refusal, gives a member or a visitor a sealed value, the reason for a strike, a hidden place or another person's email address, or tells a visitor who reported. Nor does any tell a member who wrote a wording that she's asked about, or that its author has said no. `reports/add` is only tried with a wrong guess, since a right or a close one is meant to tell.
+- Values that are getting old, places that have closed, refusing a duplicate and offering its match, the keeper's desk and its groups, the order of To check, the names and dates in a history, and the daily limits.
+- That no other route, and no refusal, gives a member or a visitor a sealed value, the reason for a strike, a hidden place or another person's email address, or tells a visitor who reported. Nor does any tell a member who wrote a wording that she's asked about, or that its author has said no. `reports/add` and `places/add_details` are only tried with wrong guesses, since a right or a close one is meant to tell.
 - Which addresses are one mailbox. Joining and inviting are compared with a plain model, and raced against each other.
 - Accounts, that only keepers can call their queries, and everything on the page, including stale screens, lost replies, races and crashes.
 - Its size. Values are worked out afresh on each read, and with 300 places and 10,000 reports the largest query took under 35 ms. A whole city's directory would need them cached, and so would one that several accounts fill with junk (NOTES.md). The desk compares every two corrections that are waiting on a detail, which took 0.7 seconds for 500 long addresses that were all close.
