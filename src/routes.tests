@@ -35,7 +35,7 @@ type Step =
   | take_up(Topic, Neighbor, Neighbor)  // The first answers about the second's latest word.
   | deny(Topic, Neighbor, Neighbor)
   | pair(Topic, Neighbor, Neighbor, Bool)
-  | add_details(Neighbor, address: Choice?, entrance: Choice?)  // With no address, it's the first.
+  | add_details(Neighbor, address: Choice?, entrance: Choice?)  // The address is Ann's if none.
 
 type Steps = List<Step> where it.size <= 9  // Nobody reaches her daily limit in so few.
 
@@ -75,10 +75,11 @@ fn put_to(words: [Word], neighbor: Neighbor) -> List<Size> {
   board = board_after(words)
   if not board.waiting.has(neighbor) { return [] }
   own = words[latest(words, neighbor) else panic("she has one waiting")]
-  are_close = addresses.has(own.value) and not addresses.has(board.value else "")
+  may_be_close = addresses.has(own.value) and not addresses.has(board.value else "")
   others = board.waiting.keys().filter(it => it != neighbor).filter_map(it => latest(words, it))
   others
-    .filter(it => (are_close or own.paired_with.has(it)) and not own.said_no_to.has(it))
+    .filter(it => (may_be_close and addresses.has(words[it].value)) or own.paired_with.has(it))
+    .filter(it => not own.said_no_to.has(it))
     .sorted()
 }
 
@@ -295,6 +296,17 @@ test "it agrees when forms take corrections back, fill a blank and follow a move
     :crash,
     :toggle(:entrance, 1),
     :add_details(:ann, 0, 1),
+  ]
+
+  play(() => compare_with_model(steps))
+}
+
+test "it agrees when a strike leaves a form's address waiting beside two that are close" {
+  steps: List<Step> = [
+    :report(:address, :bo, 0),
+    :report(:address, :cy, 1),
+    :add_details(:ann, none, none),
+    :toggle(:address, 0),
   ]
 
   play(() => compare_with_model(steps))
