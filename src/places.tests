@@ -675,3 +675,14 @@ test "she still has her form if her session ends while she's shown the offer" wi
     expect report_counts(id) == [2, 2, 2, 2, 0, 1, 0, 1]
   })
 }
+
+test "the form is blank again once it has added a place, or her details" with test_tabs {
+  play(() => {
+    (_, is_listed) = (rye_bakery(), each(false, true))
+    tab = filled_form(joined("bo"), [("Address", if is_listed { "1 elm st" } else { "9 Oak Rd" })])
+    if is_listed { send_and_accept(tab) } else { tab.click("Add to the directory") }
+    if each(false, true) { tab.back() } else { tab.click("Add a place") }
+    expect tab.address() == "/add" and typed_in(tab) == ["", "", "", ""]
+    expect offer_in(tab) == [] and not tab.screen().contains("rye bakery")
+  })
+}
