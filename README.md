@@ -40,35 +40,46 @@ It also starts with no settings, but then has no admin. Anyone can join, with a 
 - **Going back to a build from before questions were added takes a backup,** since that build refuses this one's data.
 
 ## What's proved
-These hold for every input and every call that returns. They take on trust the store, the Unicode library, and the server's word for who is calling. Two values are "the same" if `match_key` says so, and "near" if `Wording.is_near` does. Those two are only tested. A "person" is an account.
+These hold for every input, and every call that returns. They take on trust the store, the Unicode library, and the server's word for who is calling. A "person" is an account.
+
+Three things that they rest on are only tested:
+- **The comparisons:** which values are the same (`match_key`), which are near enough to be close (`Wording`), and how a typed value is tidied.
+- **The page.** The proofs are about what the server is sent and what it answers. So "what she was shown" means what her page says that it showed.
+- **That a valid change is taken.** The proofs say what a change does if it succeeds.
 
 **Of one detail's reports** (src/agreement.stet, src/detail.stet and src/detail_promises.stet):
-- **The rule.** Apart from the values that a place was added with, a value is accepted exactly when two different people have given it since the current one was accepted, each in her latest report so far, with neither struck or withdrawn. Nobody can get a value accepted alone.
+- **The rule.** A value is accepted exactly when two different people have given it since the current one was accepted. Each report has to be its author's latest so far, and not struck or withdrawn. So nobody can get a value accepted alone, apart from those that she adds a place with.
 - **A correction is withdrawn** if its author reports again while it's sealed. It then never gets a value accepted, and is never opened to other members, whatever is struck or restored.
-- **The value** is the last that the rule accepts, going by what's struck now, as its first reporter wrote it, and is blank only if there's none. A new report changes it exactly when it matches another person's waiting correction.
+- **The value** is the last that the rule accepts, going by what's struck now, as its first reporter wrote it. It's blank only if there's none. A new report changes it exactly when it matches another person's waiting correction.
 - **The mark, the date and who is asked for a second check** are just as NOTES.md defines them. A report that's struck, or that isn't its author's latest, backs nothing and casts no doubt.
-- **What a struck or withdrawn report says, or a correction that no other report matches,** makes no difference to the value, the mark, the date, who is asked, or how any report is labeled.
+- **The wording of a struck or withdrawn report, or of a correction that no other report matches,** makes no difference to the value, the mark, the date, any report's label, or who is asked for a second check. A waiting correction's wording does affect who gets a question about it.
 
-**Of what the queries return,** going by all of a detail's saved reports and no others:
-- **The directory** (src/places.stet) has every listed place and no hidden one, each detail with that value, mark and date. A place's own page and its histories are refused exactly if it doesn't exist, or is hidden and the caller isn't a keeper. Like any call, they can also fail if the server is too busy.
-- **A history** (src/history.stet), as it's sent, has every saved report. It opens another person's to a member exactly if it isn't struck or withdrawn, and either got a value accepted or backed the one that stood when it was made. So she never reads another's waiting correction there, or the reason for striking another's report. A report that she can read says whether it was taken up. It has its own author's email address if a keeper or an admin reads it, and none for anyone else.
-- **A member's list and her waiting corrections** (src/checks.stet and src/reports.stet) hold no correction but her own, apart from the list's questions. Her list has no hidden place, and calls an item a second check exactly if she should be asked for one.
-- **Her questions** (src/questions.stet and src/checks.stet) show her another person's correction exactly if it and her own are both waiting at a listed place, the two are close or paired, and she hasn't said no to it. They come oldest first, with just each report's wording and position, and a visitor has none. That's proved of a place's page, and of each of her waiting corrections that's on her list. That the list has them all is only tested.
+**Of what people are sent,** going by all of a detail's saved reports and no others:
+- **The directory** (src/places.stet) has every listed place and no hidden one, each detail with that value, mark and date. A place's details and histories are refused exactly if it doesn't exist, or is hidden and the caller isn't a keeper. Like any call, they can also fail if the server is too busy.
+- **A history** (src/history.stet) has every saved report. A member can read another person's exactly if it isn't struck or withdrawn, and either got a value accepted or backed the one that stood when it was made. So she never reads another's waiting correction there, or the reason for striking another's report. A report that she can read says whether it was taken up from another's wording. Keepers and admins also get its author's email address, and nobody else does.
+- **To check** (src/checks.stet) has no hidden place, and calls an item a second check exactly if she should be asked for one. Apart from her questions, it shows no correction but her own, and nor does a place's page (src/reports.stet). That the list leaves nothing out is only tested.
+- **Her questions** (src/questions.stet and src/checks.stet) show her another person's correction exactly if it and her own are both waiting at a listed place, the two are close or paired, and she hasn't said "Not the same" to it. They come oldest first, and a visitor has none. A question has only each report's wording and its position in the history, but she can sometimes work out its author (REVIEWS.md).
 
-**Of the mutations:**
-- **A report or a confirmation** (src/reports.stet) that succeeds saves just one report, with the tidied value or the one that she was shown.
-- **"Add my details to it"** (src/places.stet) either saves one ordinary report in her name for each detail that she filled in, with its tidied value, or saves nothing. It leaves her empty details and the status alone, lists no place, and touches no other place's reports. It succeeds only if the place that it's sent for is the one listed place with the form's name and address. That the page sends the place which she was shown, and which input is which detail, are only tested.
+**Of changes:**
+- **A report or "Still right"** (src/reports.stet) saves just one report, with the tidied value or the one that she was shown.
+- **"Add my details to it"** (src/places.stet) saves one ordinary report in her name for each detail that she filled in, or else saves nothing. It leaves her empty details and the status alone, lists no place, and touches no other place's reports. It succeeds only if the place that she was shown is the one listed place with the form's name and address. That each input on the form is read, and as the right detail, is only tested.
 - **"Use this wording"** (src/questions.stet) succeeds only if she's being asked that very question. It then saves one report, marked as taken up, and the value becomes the wording that she was shown. Otherwise it saves nothing.
-- **"Not the same", pairing and unpairing** change no report or place, and so no value, mark or date. A no is only taken for a question that she's being asked, and isn't recorded for the other author. A pairing or an undo that succeeds leaves the two paired or not, as was asked.
-- **A strike or a restore** (src/keeping.stet) that succeeds leaves the value that its preview gave.
-- **A report, a confirmation, using a wording, a strike or a restore** touches no other detail's reports, and so leaves every other value, mark and date as it was.
-- **No mutation** (src/state.stet) makes a report or a strike in someone else's name, misdates a report, slips one in before others, rewrites or erases one, adds one to a hidden place, gives opening values to a place that was already there, or erases a place. None saves a report that withdraws its author's last when that's open, or fails to when it's sealed, except that an opening value withdraws nothing. None lets anyone but a keeper or an admin strike or restore a report, hide or restore a place, pair or unpair two reports, or set another person's name. None lets her pair or unpair one of her own, lets anyone but a report's author say no for it, or takes a no back. Unlike the rest, this covers routes that are added later, and none may skip the proof.
+- **"Not the same", pairing and unpairing** change no report or place, and so no value, mark or date. "Not the same" is only taken for a question that she's being asked, and doesn't answer for the other author. Pairing leaves the two paired, and unpairing leaves them not.
+- **A strike or a restore** (src/keeping.stet) leaves the value that its preview gave. That it strikes or restores the chosen report is only tested.
+- **A report, "Still right", "Use this wording", a strike or a restore** touches no other detail's reports, and so leaves every other value, mark and date as it was.
+
+**Of every change, even by a route that's added later** (src/state.stet):
+- A new report is in its author's name, is dated now, and goes after its detail's others. No report is ever rewritten or erased.
+- A new report withdraws its author's last on that detail exactly if that one is sealed.
+- Only a new place gets values on one person's word. A hidden place takes no reports, and no place is ever erased.
+- Only a keeper or an admin can strike or restore a report, hide or restore a place, pair or unpair two reports, or set another person's name. A strike is in her own name, and she can't pair or unpair a report of her own.
+- Only a report's author can say "Not the same" for it, and that's never taken back.
 
 **Of hours** (share/hours.stet): joining those that touch never changes when in the week a place is open.
 
 ## What's checked as it runs
 - Each detail's reports are numbered from 0 with no gaps. That's checked on every save, and at a start on rows that another build may have saved. The proofs about queries, previews, withdrawing, answers and other details rest on it.
-- The rules under "No mutation" are checked on every save too.
+- The rules under "Of every change" are checked on every save too.
 - A new account or invitation has a mailbox to itself, unless ADMIN_EMAIL added it. That's checked in the change that gives it a name, whichever route makes that.
 
 ## What's only tested
@@ -78,8 +89,8 @@ These hold for every input and every call that returns. They take on trust the s
 - That hours which touch do get joined, that they're refused just if that makes over 24 hours, and that reading and writing them changes nothing.
 - That a valid report, form of details, answer, pairing or strike is taken, that only two waiting corrections can be paired, that a new place and a strike's reason are saved as they were given, and what a reporter is told. That a member's list, its count and her waiting corrections leave nothing out. The server is compared with a plain model for these.
 - That after any order of reports, strikes and restores, a value that's new to everyone is in two people's latest reports.
-- Values that are getting old, places that have closed, refusing a duplicate and offering its match, the keeper's desk and its groups, the order of To check, the names and dates in a history, and the daily limits.
-- That no other route, and no refusal, gives a member or a visitor a sealed value, the reason for a strike, a hidden place or another person's email address, or tells a visitor who reported. Nor does any tell a member who wrote a wording that she's asked about, or that its author has said no. `reports/add` and `places/add_details` are only tried with wrong guesses, since a right or a close one is meant to tell.
+- Values that are getting old, places that have closed, refusing a duplicate and offering its match, the keeper's desk and its groups, the order of To check, the names, dates and labels in a history, and the daily limits.
+- That no other route, and no refusal, gives a member or a visitor a sealed value, the reason for a strike, a hidden place or another person's email address, or tells a visitor who reported. Nor does any tell a member who wrote a wording that she's asked about, or that its author has said no. The first of those is only tried with a single report, and doesn't hold for one sent with "Add my details to it" (REVIEWS.md). `reports/add` and `places/add_details` are only tried with wrong guesses, since a right or a close one is meant to tell.
 - Which addresses are one mailbox. Joining and inviting are compared with a plain model, and raced against each other.
 - Accounts, that only keepers can call their queries, and everything on the page, including stale screens, lost replies, races and crashes.
 - Its size. Values are worked out afresh on each read, and with 300 places and 10,000 reports the largest query took under 35 ms. A whole city's directory would need them cached, and so would one that several accounts fill with junk (NOTES.md). The desk compares every two corrections that are waiting on a detail, which took 0.7 seconds for 500 long addresses that were all close.
