@@ -1,11 +1,7 @@
 # Notes
 
 ## Open questions about the spec
-Each has the answer that the app gives today.
-
-- **Does "Add my details to it" show a detail that the place lacks at once?** No. It's saved in her name and waits for a second neighbor, as rule 5 requires, and she's told so.
-- **Does it take back a correction of hers that's waiting?** Yes, on each detail that she filled in, since only her latest report counts. That includes the name and the address, which she has to give as they're listed. The offer says so.
-- **Is it offered for a place that has closed for good?** Yes, since that's still listed. The offer shows that it has closed, and her details don't reopen it.
+There are none.
 
 ## Questions that the owner has decided
 - **Where does a first value come from?** Whoever adds a place gives its opening values, which show at once, marked as checked once. A detail that she leaves blank takes two neighbors to fill in, like any other change.
@@ -22,6 +18,9 @@ Each has the answer that the app gives today.
 - **Is a question about a place that has closed for good put on To check?** Yes, and it's counted, since the place is still listed and she needn't go there to answer.
 - **Does "Not the same" count if she's no longer being asked when it arrives?** No. It's refused with a reason, as "Use this wording" is, so she's asked again if a restore or a new pairing brings that question back.
 - **Is a keeper told that someone said no to her own correction?** Yes, on the desk, which shows every keeper every answer. She can't pair her own correction, or undo another keeper's pairing of it.
+- **Does "Add my details to it" show a detail that the place lacks at once?** No. It's saved in her name and waits for a second neighbor, as rule 5 requires, and she's told so.
+- **Does it take back a correction of hers that's waiting?** Yes, on each detail that she filled in, since only her latest report counts. That includes the name and the address, which she has to give as they're listed. The offer says so.
+- **Is it offered for a place that has closed for good?** Yes, since that's still listed. The offer shows that it has closed, and her details don't reopen it.
 
 ## Rules that must always hold
 Who may see and do what:
