@@ -2,51 +2,13 @@
 """Starts the built server with no data, fills it with 300 places and 10,000 reports, checks what it
 then shows, and prints how long each of its large queries takes. Then a crowd corrects one address,
 and a member adds the longest form to a place that's already listed."""
-import json
-import os
-import re
-import subprocess
 import time
-import urllib.request
-from pathlib import Path
 
-LOG = Path("server.log")
+from helpers.server import Client, joined, running_server, signed_in
+
 TEAMS = 6
 PLACES_PER_TEAM = 50  # This keeps each member under her daily limit.
 CROWD = 60
-
-
-def wait_for(find):
-    for _ in range(600):
-        if found := find():
-            return found
-        time.sleep(0.1)
-    raise TimeoutError
-
-
-class Client:
-    def __init__(self):
-        self.cookie = ""
-
-    def call(self, name, /, **arguments):
-        request = urllib.request.Request(
-            f"{os.environ['URL']}/_calls/{name}",
-            json.dumps(arguments).encode(),
-            {"content-type": "application/json", "cookie": self.cookie},
-        )
-        with urllib.request.urlopen(request, timeout=60) as reply:
-            if cookies := reply.headers.get_all("set-cookie"):
-                self.cookie = "; ".join(cookie.split(";")[0] for cookie in cookies)
-            return json.loads(reply.read() or "null")
-
-
-def joined(name):
-    member, email = Client(), f"{name}@example.com"
-    form = {"name": name, "email": email, "password": "a-long-password"}
-    member.call("account/join", **form)
-    mail = wait_for(lambda: re.search(rf"{email}.*\n.* mail: +(\S+)\n", LOG.read_text()))
-    member.call("account/join", code=mail[1], **form)
-    return member
 
 
 def fill(team):
@@ -86,8 +48,7 @@ def check():
     assert {place["phone"]["value"] for place in details} == {"555 0199"}
     assert {detail["mark"] for place in details for detail in place.values()} == {"twice_checked"}
 
-    admin = Client()
-    admin.call("account/sign_in", email="admin@example.com", password="a-long-password")
+    admin = signed_in("admin")
     assert timed(admin, "checks/count") == 0
     assert timed(admin, "checks/list") == []
     assert len(timed(admin, "desk/reports")) == 1000
@@ -135,12 +96,5 @@ def check_longest_form(admin):
         assert told == {field: "backed" if field in listed else outcome for field in form}
 
 
-settings = {"SMTP": "log", "ADMIN_EMAIL": "admin@example.com", "ADMIN_PASSWORD": "a-long-password"}
-with LOG.open("w") as log:
-    server = subprocess.Popen(os.environ["PROGRAM"], env=os.environ | settings, stdout=log, stderr=log)
-    try:
-        wait_for(lambda: "ready" in LOG.read_text())
-        check()
-    finally:
-        server.terminate()
-        server.wait()
+with running_server():
+    check()
