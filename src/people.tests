@@ -1,4 +1,4 @@
-import test_tabs { open_tab }
+import test_tabs { css, open_tab }
 import server/scenarios { TestClient, anonymous, checkpoint }
 import ./account { address_of, mailed_code, signed_in }
 import ./main { play }
@@ -56,5 +56,18 @@ test "an admin can disable another, even the first, but not themselves" with sce
     ann.send(Server.people.set_disabled(id_of(ann, "admin"), true))
     expect first.send(Server.people.list()) fails e and e.kind is :signed_out
     expect ann.send(Server.people.set_disabled(ann_id, true)) fails e and e.kind is :forbidden
+  })
+}
+
+test "an account's address is set apart, and one that's in its name isn't"
+    with scenarios, test_tabs {
+  play(() => {
+    admin = signed_in("admin")
+    admin.send(Server.people.invite("Ed Jones", "ed.jones@gmail.com", :member))
+    admin.send(Server.people.invite("Ed Jones (ed.jones@gmail.com)", "eve@example.com", :member))
+    tab = admin.open_tab("/people")
+    expect tab.texts(css("li .email"))
+      == ["admin@example.com", "ed.jones@gmail.com", "eve@example.com"]
+    expect tab.texts(css("li bdi")) == ["Admin", "Ed Jones", "Ed Jones (ed.jones@gmail.com)"]
   })
 }
