@@ -51,6 +51,7 @@ Who may see and do what:
 17. Only I can say "Not the same" for my correction. I'm then never asked about those two reports again, and no other member is told.
 18. "Add my details to it" saves every detail that she filled in, or none.
 19. "Add my details to it" never lists a new place, and touches no place but the one that she was shown.
+20. The address that a keeper reads beside a name is that account's own, whatever the name. No name changes how the words beside it read.
 
 ## Other rules
 - Two addresses are one mailbox if they're equal apart from capitals, and everything from the first + up to the @. googlemail.com counts as gmail.com, where dots before the @ are ignored too. An address is saved, mailed and signed in with in full.
@@ -86,6 +87,7 @@ Who may see and do what:
 - Only an unstruck report can be struck, and only a struck one restored. A restore doesn't redo a change if either reporter has taken her correction back since the strike.
 - A sealed report is listed without its author's name, and a question gives none. But a member may work that out from which earlier report it superseded.
 - Two members can have one name, even "Admin". In a history and on the desk, a keeper sees each author's email address with the name, and the desk's search finds it.
+- A member's name is shown without line breaks or the invisible marks that reorder text, whenever it was saved. It reads in the direction of its first letter. Her address is in a box of its own, with an envelope.
 - The keeper's desk has the newest 1,000 reports on listed places, and any older one that's waiting. A detail's history has them all.
 - The desk also groups the waiting corrections of each detail that has two or more, on listed places, in order of each detail's oldest, five details to a page.
 - The reason for a strike is shown only to the report's author and the keepers.

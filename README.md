@@ -10,7 +10,7 @@ A directory of local shops and services, in which each phone number, address and
 NOTES.md has the rules, and what was decided where SPEC.md is silent.
 
 ## Starting it
-It's written in Stet, and needs Node 22.15 or later to run this way. One test script needs Python 3, and six tests need Chromium.
+It's written in Stet, and needs Node 22.15 or later to run this way. The test scripts need Python 3, and some tests need Chromium.
 
     ADMIN_EMAIL=you@example.com ADMIN_PASSWORD=… stet run --watch   # http://127.0.0.1:8081
     stet prove --thorough
@@ -34,7 +34,7 @@ It also starts with no settings, but then has no admin. Anyone can join, with a 
 - **Keepers are trusted.** One can read a sealed correction and second it, show it to another neighbor by pairing it with his, or hide a place and add her own.
 - **A sealed status, entrance or kind can be guessed,** by trying each of its few choices.
 - **A mistake of spacing or capitals alone can't be corrected.** Two reports of "12 3rd Street" mark "1 23rd Street" as twice checked.
-- **Names can repeat, even "Admin".** Go by the email address that keepers see with each report.
+- **Names can repeat, even "Admin".** A name can also spell out someone's address. Go by the address in the box with an envelope, which keepers see on People and with each report.
 - **A disabled member's reports count until they're struck,** one at a time.
 - **Junk is never erased,** and slows the directory until its places are hidden.
 - **Going back to a build from before questions were added takes a backup,** since that build refuses this one's data.
@@ -92,6 +92,7 @@ Three things that they rest on are only tested:
 - Values that are getting old, places that have closed, refusing a duplicate and offering its match, the keeper's desk and its groups, the order of To check, the names, dates and labels in a history, and the daily limits.
 - That no other route, and no refusal, gives a member or a visitor a sealed value, the reason for a strike, a hidden place or another person's email address, or tells a visitor who reported. Nor does any tell a member who wrote a wording that she's asked about, or that its author has said no. The first of those is only tried with a single report, and doesn't hold for one sent with "Add my details to it" (REVIEWS.md). `reports/add` and `places/add_details` are only tried with wrong guesses, since a right or a close one is meant to tell.
 - Which addresses are one mailbox. Joining and inviting are compared with a plain model, and raced against each other.
+- That no name changes how the words beside it read. Names are drawn from each of Unicode's bidirectional classes, and Chromium is asked where it puts every letter (test/reading_order.py).
 - Accounts, that only keepers can call their queries, and everything on the page, including stale screens, lost replies, races and crashes.
 - Its size. Values are worked out afresh on each read, and with 300 places and 10,000 reports the largest query took under 35 ms. A whole city's directory would need them cached, and so would one that several accounts fill with junk (NOTES.md). The desk compares every two corrections that are waiting on a detail, which took 0.7 seconds for 500 long addresses that were all close.
 

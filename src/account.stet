@@ -5,10 +5,13 @@ import ../share/joining { anyone_may_join }
 import ./account_mail
 import ./roles { Role }
 import ./state { database, State }
+import ./values { single_spaced }
 
 pub type UserName = state.UserName
 
-pub fn name_of(db: State, user_id: Str) -> Text { db.names.get(user_id) else "" }
+// A name is saved as it was typed. This drops the marks and line breaks by which one could reorder
+// the words beside it, even from inside a <bdi>.
+pub fn name_of(db: State, user_id: Str) -> Text { single_spaced(db.names.get(user_id) else "") }
 
 pub data Me { name: Text, is_keeper: Bool }
 

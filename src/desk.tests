@@ -115,7 +115,7 @@ test "the desk says which are close, and a keeper can't pair or unpair her own"
     tab = kay.open_tab("/desk")
     expect ties(tab).filter(it => it != "")
       == ["Close to #4", "Paired with #4", "Close to #1 Paired with #2"]
-    expect tab.texts(css(".about .email"))[..2] == ["(bo@example.com)", "(cy@example.com)"]
+    expect tab.texts(css(".about .email"))[..2] == ["bo@example.com", "cy@example.com"]
     expect tab.is_disabled("Tick kay's 212 555 0199") and not tab.is_visible("Unpair #2 and #4")
     expect kay.post_call(Server.keeping.set_paired(id, :phone, 2, 4, false)).contains("your own")
   })

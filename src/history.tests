@@ -34,7 +34,7 @@ test "a member reads who gave each accepted value, but not another's correction"
     expect tab.texts(css(".when .badge"))
       == ["Waiting", "Superseded", "Backs it", "Backs it", "Superseded", "Superseded"]
 
-    for (reader, author) in [(cy, "cy"), (signed_in("admin"), "cy (cy@example.com)")] {
+    for (reader, author) in [(cy, "cy"), (signed_in("admin"), "cy cy@example.com")] {
       expect story(reader.open_tab("/places/{id}/phone"))
         .starts_with("{author} reported / 555 0100")
     }
@@ -109,9 +109,9 @@ test "a keeper tells two members with one name apart, and a member can't" with t
 
     tab = kim.open_tab("/places/{id}/phone")
     expect tab.texts(css(".entry p:first-child")) == [
-      "sam (sam@example.org) backed up",
-      "sam (sam@example.com) backed up",
-      "ann (ann@example.com) added the place with",
+      "sam sam@example.org backed up",
+      "sam sam@example.com backed up",
+      "ann ann@example.com added the place with",
     ]
 
     tab.visit("/desk")
@@ -152,9 +152,7 @@ test "on either screen, each report has its own author's address" (picks: Picks)
   })
 }
 
-fn address_in(text: Text) -> Text {
-  text.replace("(", " ").replace(")", " ").words().list().filter(word => word.has('@')).join(" ")
-}
+fn address_in(text: Text) -> Text { text.words().list().filter(word => word.has('@')).join(" ") }
 
 test "a newcomer's report comes to a screen that's open, with her address" with test_tabs {
   play(() => {
@@ -172,7 +170,7 @@ test "a long address fits on a keeper's phone" with test_tabs {
     id = add_bakery(joined(address))
     tab = signed_in("admin").open_tab("/")
     tab.resize(360, 740)
-    for screen in ["/places/{id}/phone", Text("/desk")] {
+    for screen in ["/places/{id}/phone", Text("/desk"), Text("/people")] {
       tab.visit(screen)
       boxes = tab.bounding_boxes(css(".email"))
       expect tab.screen().contains(address) and not boxes.is_empty()

@@ -57,7 +57,7 @@ fn check_length(field: Field, text: Str) {
 
 // This also drops the marks that reorder text, since a value that has them shows something other
 // than what it's compared by.
-fn single_spaced(typed: Str) -> Text {
+pub fn single_spaced(typed: Str) -> Text {
   var spaced = ""
   for char in typed.chars {
     if char is '\u{61c}' | '\u{200e}' | '\u{200f}' | '\u{202a}'..='\u{202e}'

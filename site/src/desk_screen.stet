@@ -6,6 +6,7 @@ import ../../src/desk { ReportRow }
 import ../../src/detail { Fate }
 import ../../src/keeping { ReportId }
 import ./layout { Layout }
+import ./person { EmailAddress, Name }
 import ./place_parts { FateBadge, Value, fate_label }
 import ./striking { StrikeButton, StrikeDialog, Target }
 import ./waiting_groups { WaitingGroups }
@@ -79,8 +80,8 @@ view Cell(row: ReportRow, name: Str, on.strike: Target) {
       }
     </div>
     "author" => <div class="wraps">
-      {row.author}
-      if row.email is some(email) { <small class="email muted">" {email}"</small> }
+      <Name name={row.author}/>
+      if row.email is some(email) { <div><EmailAddress address={email}/></div> }
     </div>
     "at" => <RelativeTime at={row.at} is_past={true}/>
     "fate" => <FateBadge fate={row.fate}/>

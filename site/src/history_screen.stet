@@ -9,6 +9,7 @@ import ../../src/keeping { ReportId }
 import ../../src/places
 import ./detail_row { DetailRow }
 import ./layout { Layout }
+import ./person { EmailAddress, Name }
 import ./place_parts { FateBadge, Value }
 import ./striking { StrikeButton, StrikeDialog, Target }
 
@@ -60,16 +61,15 @@ view EntryRow(field: Field, entry: Entry, children: view()) {
     <div class="entry">
       if entry.said is some(said) {
         <p>
-          // Without bdi, a mark in a name could make the address after it read backward.
-          <b><bdi>{said.author}</bdi></b>
-          if said.email is some(email) { " " <span class="email muted">"({email})"</span> }
+          <b><Name name={said.author}/></b>
+          if said.email is some(email) { " " <EmailAddress address={email}/> }
           " {if said.is_taken_up { taken_up_verb(entry.effect) } else { usual_verb }} "
         </p>
         <p class="said" class.struck={said.strike is not none}>
           <Value field={field} value={said.value}/>
         </p>
         if said.strike is some(note) {
-          <p class="danger">"{note.keeper} struck this: {note.reason}"</p>
+          <p class="danger"><Name name={note.keeper}/>" struck this: {note.reason}"</p>
         }
       } else {
         <p class="muted">"A neighbor's report, which is sealed"</p>

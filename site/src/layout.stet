@@ -8,6 +8,7 @@ import widgets/toasts
 import widgets/tooltips
 import ../../src/account { Me }
 import ../../src/checks
+import ./person { Name }
 import ./sign_in { SignInAgain, SignInButton }
 
 // Goes around every screen.
@@ -71,7 +72,7 @@ view AccountMenu(me: Me) {
   <div class="row">
     <menus.Menu aria-label="Your menu" class="ghost">
       view label() {
-        <Avatar name={me.name}/><span class="wide-only">{me.name}</span>
+        <Avatar name={me.name}/><span class="wide-only"><Name name={me.name}/></span>
       }
       <menus.MenuLink href="/account">"Your account"</menus.MenuLink>
       if me.is_keeper { <menus.MenuLink href="/people">"People"</menus.MenuLink> }

@@ -3,6 +3,7 @@ import ../../src/account
 import ../../src/people { Person }
 import ../../src/roles { Role }
 import ./layout { Input, Layout }
+import ./person { EmailAddress, Name }
 
 view PeopleScreen() at "/people" in Layout {
   live everyone = await Server.people.list()
@@ -41,7 +42,7 @@ view PeopleScreen() at "/people" in Layout {
 view PersonRow(person: Person, is_admin: Bool) {
   <li tabindex="-1">
     <div>
-      "{person.name} ({person.email})"
+      <Name name={person.name}/> " " <EmailAddress address={person.email}/>
       <small>
         {person.role.name}
         if person.is_invited { ", invited" }

@@ -3,6 +3,7 @@ import calls
 import widgets/dialog
 import ../../src/keeping { Preview, ReportId }
 import ./layout { Input }
+import ./person { Name }
 import ./place_parts { Value }
 
 pub data Target { report: ReportId, author: Text, value: Text, is_struck: Bool }
@@ -28,7 +29,7 @@ pub view StrikeDialog(target: Target, on.close) {
     <div class="stack">
       <h2>"{target.verb()} this report?"</h2>
       <div class="quoted">
-        <small class="muted">"{target.author} gave the {target.report.field.noun} as"</small>
+        <small class="muted"><Name name={target.author}/>" gave the {target.report.field.noun} as"</small>
         <p><Value field={target.report.field} value={target.value}/></p>
       </div>
       if @preview is some(preview) {

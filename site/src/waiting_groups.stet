@@ -3,6 +3,7 @@ import extra/data_table/pagination { Pagination }
 import widgets/relative_time { RelativeTime }
 import ../../src/desk { Waiting, WaitingGroup }
 import ../../src/keeping
+import ./person { EmailAddress, Name }
 import ./place_parts { Value }
 
 // The desk's table comes after these, and mustn't be buried.
@@ -96,9 +97,9 @@ view GroupCard(group: WaitingGroup) {
 
 view About(group: WaitingGroup, correction: Waiting) {
   <p class="about muted">
-    <bdi>{correction.author}</bdi>
-    if correction.email is some(email) { " " <span class="email">"({email})"</span> }
-    ", " <RelativeTime at={correction.at} is_past={true}/>
+    <Name name={correction.author}/>
+    if correction.email is some(email) { " " <EmailAddress address={email}/> }
+    " " <RelativeTime at={correction.at} is_past={true}/>
     if correction.is_own { ". It's yours, so you can't pair it." }
   </p>
   <p class="ties">
@@ -110,7 +111,7 @@ view About(group: WaitingGroup, correction: Waiting) {
     }
     if not correction.said_no_to.is_empty() {
       <span class="badge warning">
-        <bdi>{correction.author}</bdi>" said no to {numbers_of(group, correction.said_no_to)}"
+        <Name name={correction.author}/>" said no to {numbers_of(group, correction.said_no_to)}"
       </span>
     }
   </p>
