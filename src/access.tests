@@ -1,18 +1,18 @@
 import calls { Seen }
 import server/access_test { Customer }
-import server/scenarios { Reply, TestClient, anonymous, checkpoint }
+import server/scenarios { Reply, TestClient, anonymous, checkpoint, wait }
 import server/two_worlds
 import ./account { joined, mailed_code, signed_in }
 import ./keeping { ReportId }
 import ./main { play }
 import ./people { invited }
-import ./places { NewPlace, add_bakery, bakery }
+import ./places { NewPlace, add_bakery, bakery, rye_again }
 import ./reports { report_phone }
 import ./reset
 import ./state { Correction, Question }
 import ./desk
 import ./history
-import ./questions { question_of }
+import ./questions { question_of, rye_bakery }
 
 // This fails if a user can see or change what's another's, or use what's only for keepers. It
 // finds each export by itself, and the list has those that are meant to be shared.
@@ -167,6 +167,33 @@ test "a neighbor who is asked about a wording can't tell who wrote it" with scen
     expect question_of(bo, id, :phone).other.value == "212 555 0199"
     try_prying([bo, anonymous()], ReportId { place_id: id, field: :phone, position: 1 })
     reset_passwords([bo, anonymous()])
+  }, except: reports_and_answers)
+}
+
+test "nor can she tell a wording that came on a form from a later one" with scenarios {
+  set_time_limit(5m)
+  two_worlds.run(play, worlds => {
+    (id, bo, cy, di) = (rye_bakery().1, joined("bo"), joined("cy"), joined("di"))
+    website = "www.ryebread.com"
+    _ = worlds.secretly_either(
+      owner: bo,
+      outsiders: [cy, anonymous()],
+      () => {
+        reply = bo.post_call(Server.places.add_details(id, NewPlace { ..rye_again, website }))
+        wait(1h)
+        reply
+      },
+      () => {
+        _ = bo.send(Server.places.add_details(id, rye_again))
+        wait(10m)
+        di.post_call(Server.reports.add(id, :website, website))
+      },
+    )
+
+    _ = cy.send(Server.reports.add(id, :website, "ryebread.com"))
+    expect question_of(cy, id, :website).other.value == website
+    try_prying([cy, anonymous()], ReportId { place_id: id, field: :website, position: 1 })
+    reset_passwords([cy, anonymous()])
   }, except: reports_and_answers)
 }
 

@@ -4,7 +4,8 @@ import ./account { joined, signed_in }
 import ./keeping { seen_by }
 import ./main { play }
 import ./people { invited }
-import ./places { add_bakery }
+import ./places { NewPlace, add_bakery, rye_again }
+import ./questions { asked, question_of, reporter, rye_bakery }
 import ./reports { correct_phone, report_phone }
 import ./roles { Role }
 
@@ -40,6 +41,60 @@ test "a member reads who gave each accepted value, but not another's correction"
     }
 
     expect anonymous().send(Server.history.list(id, :phone)) fails e and e.kind is :signed_out
+  })
+}
+
+fn standings(tab: BrowserTab) -> List<Text> { tab.texts(css(".when")) }
+
+const one_sealed = "1 other report is sealed."
+
+test "a form's correction isn't listed for a member, so its time can't name its author"
+    with test_tabs {
+  play(() => {
+    (id, bo, (kay, _)) = (rye_bakery().1, joined("bo"), invited("kay", :keeper))
+    wait(10m)
+    _ = bo.send(Server.places.add_details(id, NewPlace {
+      ..rye_again,
+      website: "www.ryebread.com",
+    }))
+
+    wait(1h)
+    cy = reporter("cy", id, "ryebread.com", :website)
+    expect asked(cy, id, :website) == ["www.ryebread.com"]
+    tab = cy.open_tab("/places/{id}/website")
+    expect story(tab) == "cy reported / ryebread.com / ann added the place with / rye.com"
+    expect standings(tab) == ["Waiting Mar 1, 2027, 10:10 AM", "Backs it Mar 1, 2027, 9:00 AM"]
+    expect tab.is_visible(one_sealed)
+
+    keepers = kay.open_tab("/places/{id}/website")
+    expect standings(keepers) == [
+      "Waiting Mar 1, 2027, 10:10 AM",
+      "Waiting Mar 1, 2027, 9:10 AM",
+      "Backs it Mar 1, 2027, 9:00 AM",
+    ]
+    expect not keepers.screen().contains("sealed")
+
+    cy.send(Server.questions.take_up(question_of(cy, id, :website)))
+    tab.reload()
+    expect story(tab).contains("bo was the first to find / www.ryebread.com")
+    expect standings(tab)[2] == "Backs it Mar 1, 2027, 9:10 AM"
+    expect not tab.screen().contains("sealed")
+  })
+}
+
+test "only its author sees that a sealed report has been superseded" with test_tabs {
+  play(() => {
+    id = rye_bakery().1
+    (bo, cy) = (reporter("bo", id, "14 Mill Street"), reporter("cy", id, "14 Mill St"))
+    _ = bo.send(Server.reports.add(id, :address, "1 Elm St"))
+    (bos, cys) = (bo.open_tab("/places/{id}/address"), cy.open_tab("/places/{id}/address"))
+    expect story(cys)
+      == "bo backed up / 1 Elm St / cy reported / 14 Mill St / ann added the place with / 1 Elm St"
+    expect cys.texts(css(".when .badge")) == ["Backs it", "Waiting", "Backs it"]
+    expect story(bos)
+      == "bo backed up / 1 Elm St / bo reported / 14 Mill Street / ann added the place with / 1 Elm St"
+    expect bos.texts(css(".when .badge")) == ["Backs it", "Superseded", "Backs it"]
+    expect bos.is_visible(one_sealed) and cys.is_visible(one_sealed)
   })
 }
 
