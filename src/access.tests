@@ -3,7 +3,7 @@ import server/access_test { Customer }
 import server/scenarios { Reply, TestClient, anonymous, checkpoint, wait }
 import server/two_worlds
 import ./account { joined, mailed_code, signed_in }
-import ./keeping { ReportId }
+import ./keeping { ReportId, seen_by }
 import ./main { play }
 import ./people { invited }
 import ./places { NewPlace, add_bakery, bakery, rye_again }
@@ -195,6 +195,41 @@ test "nor can she tell a wording that came on a form from a later one" with scen
     try_prying([cy, anonymous()], ReportId { place_id: id, field: :website, position: 1 })
     reset_passwords([cy, anonymous()])
   }, except: reports_and_answers)
+}
+
+// Each world has two sealed reports and a doubt, so the count and the mark are the same.
+test "no member can tell when others' sealed reports were made, or what became of them"
+    with scenarios {
+  set_time_limit(5m)
+  two_worlds.run(play, worlds => {
+    (ann, bo, cy, di) = (joined("ann"), joined("bo"), joined("cy"), joined("di"))
+    (admin, id, noon) = (signed_in("admin"), add_bakery(bo), Clock.now() + 3h)
+    _ = worlds.secretly_either(
+      owner: ann,
+      outsiders: [bo, anonymous()],
+      () => {
+        _ = report_phone(ann, id, "555 0177")
+        _ = report_phone(ann, id, "555 0188")
+        reply = back_phone_at(noon, di, id)
+        wait(1m)
+        reply
+      },
+      () => {
+        reply = back_phone_at(noon, di, id)
+        _ = (report_phone(cy, id, "555 0199"), report_phone(ann, id, "555 0100"))
+        admin.send(Server.keeping.strike(seen_by(admin, id, 3), "She never called"))
+        reply
+      },
+    )
+
+    try_prying([bo, anonymous()], ReportId { place_id: id, field: :phone, position: 1 })
+    reset_passwords([bo, anonymous()])
+  }, except: reports_and_answers)
+}
+
+fn back_phone_at(moment: Moment, member: TestClient, id: Str) -> Reply {
+  wait(moment - Clock.now())
+  member.post_call(Server.reports.add(id, :phone, "555 0100"))
 }
 
 test "the other author can't tell that she has said no" with scenarios {

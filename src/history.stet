@@ -49,6 +49,17 @@ fn entries(
 ) -> List<Entry> {
   claim succeeds and is_history_for(user, db, accounts, place.id, field, result)
 
+  // Each time and standing is that of a report which she may read.
+  claim any saved: Detail {
+    db.holds(place.id, field, saved.reports) and every entry in result {
+      any position, report in saved.reports {
+        state.may_read(user, saved, position)
+          and entry.at == report.at
+          and entry.fate == saved.fate(position)
+      }
+    }
+  }
+
   reports = db.reports_to_read(user, place, field)
   reports.reversed().map(it => Entry {
     position: it.position,
