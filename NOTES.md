@@ -1,7 +1,9 @@
 # Notes
 
 ## Open questions about the spec
-There are none.
+Each has the answer that the app gives today.
+
+- **May a question carry the other report's number among its detail's reports?** Yes, since questions were to stay as they are. The page doesn't show it. A member who reads the reply can tell which open reports came before that one, but not its time.
 
 ## Questions that the owner has decided
 - **Where does a first value come from?** Whoever adds a place gives its opening values, which show at once, marked as checked once. A detail that she leaves blank takes two neighbors to fill in, like any other change.
@@ -28,7 +30,7 @@ Who may see and do what:
 | | Sees | Does |
 |-|-|-|
 | A visitor | Each accepted value, the date it was last backed up, and a mark if it's in doubt | Joins |
-| A member | Also the details that need a second check, her own reports, the wordings that she's asked about, and who gave or backed each accepted value | Adds a place, or her details to one that's already listed, reports what she found for one detail, and answers her questions |
+| A member | Also the details that need a second check, her own reports, the wordings that she's asked about, who gave or backed each accepted value, and how many other reports are sealed | Adds a place, or her details to one that's already listed, reports what she found for one detail, and answers her questions |
 | A keeper | Also every report, pairing and answer, the hidden places, and members' email addresses | Strikes and restores reports, pairs and unpairs corrections, hides and restores places, and invites and disables members |
 | An admin | What a keeper sees | Also gives out roles |
 
@@ -52,6 +54,7 @@ Who may see and do what:
 18. "Add my details to it" saves every detail that she filled in, or none.
 19. "Add my details to it" never lists a new place, and touches no place but the one that she was shown.
 20. The address that a keeper reads beside a name is that account's own, whatever the name. No name changes how the words beside it read.
+21. Only keepers and admins are sent the author, time or standing of another person's sealed report, though a question implies that it's waiting.
 
 ## Other rules
 - Two addresses are one mailbox if they're equal apart from capitals, and everything from the first + up to the @. googlemail.com counts as gmail.com, where dots before the @ are ignored too. An address is saved, mailed and signed in with in full.
@@ -85,7 +88,7 @@ Who may see and do what:
 - A hidden place takes no reports, and only keepers can see it.
 - A report is open to every member if it got a value accepted, or backed the one that stood when it was made. Any other is sealed, and so is a struck one.
 - Only an unstruck report can be struck, and only a struck one restored. A restore doesn't redo a change if either reporter has taken her correction back since the strike.
-- A sealed report is listed without its author's name, and a question gives none. But a member may work that out from which earlier report it superseded.
+- A member's history lists the open reports and her own. It says how many others are sealed, including struck ones, and not where they come among the rest.
 - Two members can have one name, even "Admin". In a history and on the desk, a keeper sees each author's email address with the name, and the desk's search finds it.
 - A member's name is shown without line breaks or the invisible marks that reorder text, whenever it was saved. It reads in the direction of its first letter. Her address is in a box of its own, with an envelope.
 - The keeper's desk has the newest 1,000 reports on listed places, and any older one that's waiting. A detail's history has them all.

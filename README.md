@@ -32,6 +32,7 @@ It also starts with no settings, but then has no admin. Anyone can join, with a 
 - **Hours that are already saved stay as they are.** If they touch, no newly entered hours match them. So entering the same ones puts an accepted value in doubt until a second neighbor does so too, though "Still right" backs it. The author of one that's waiting has to send it again.
 - **A new place shows at once, on one member's word.** She can list "Rye Bakery." beside "Rye Bakery" with her own number, until a keeper hides it.
 - **Keepers are trusted.** One can read a sealed correction and second it, show it to another neighbor by pairing it with his, or hide a place and add her own.
+- **A sealed report's author can sometimes be guessed.** A member's history only counts other people's sealed reports. But an open report that's marked Superseded, with no later one by its author, shows that he has a sealed one. She can also watch marks, counts and questions come and go, and the server's reply with a question says how many reports came before that wording.
 - **A sealed status, entrance or kind can be guessed,** by trying each of its few choices.
 - **A mistake of spacing or capitals alone can't be corrected.** Two reports of "12 3rd Street" mark "1 23rd Street" as twice checked.
 - **Names can repeat, even "Admin".** A name can also spell out someone's address. Go by the address in the box with an envelope, which keepers see on People and with each report.
@@ -51,14 +52,14 @@ Three things that they rest on are only tested:
 - **The rule.** A value is accepted exactly when two different people have given it since the current one was accepted. Each report has to be its author's latest so far, and not struck or withdrawn. So nobody can get a value accepted alone, apart from those that she adds a place with.
 - **A correction is withdrawn** if its author reports again while it's sealed. It then never gets a value accepted, and is never opened to other members, whatever is struck or restored.
 - **The value** is the last that the rule accepts, going by what's struck now, as its first reporter wrote it. It's blank only if there's none. A new report changes it exactly when it matches another person's waiting correction.
-- **The mark, the date and who is asked for a second check** are just as NOTES.md defines them. A report that's struck, or that isn't its author's latest, backs nothing and casts no doubt.
+- **The mark, the date and who is asked for a second check** are just as NOTES.md defines them. A report that's struck, or that isn't its author's latest, backs nothing and casts no doubt. The date is never a sealed report's.
 - **The wording of a struck or withdrawn report, or of a correction that no other report matches,** makes no difference to the value, the mark, the date, any report's label, or who is asked for a second check. A waiting correction's wording does affect who gets a question about it.
 
 **Of what people are sent,** going by all of a detail's saved reports and no others:
 - **The directory** (src/places.stet) has every listed place and no hidden one, each detail with that value, mark and date. A place's details and histories are refused exactly if it doesn't exist, or is hidden and the caller isn't a keeper. Like any call, they can also fail if the server is too busy.
-- **A history** (src/history.stet) has every saved report. A member can read another person's exactly if it isn't struck or withdrawn, and either got a value accepted or backed the one that stood when it was made. So she never reads another's waiting correction there, or the reason for striking another's report. A report that she can read says whether it was taken up from another's wording. Keepers and admins also get its author's email address, and nobody else does.
+- **A history** (src/history.stet) lists every saved report for a keeper. A member's lists her own, and another person's exactly if it isn't struck or withdrawn, and either got a value accepted or backed the one that stood when it was made. It counts the rest, and doesn't give their wording, time, standing or order, or the reason for a strike. Each report that's listed has its own wording, time and standing, and says whether it was taken up from another's wording. Keepers and admins also get its author's email address, and nobody else does.
 - **To check** (src/checks.stet) has no hidden place, and calls an item a second check exactly if she should be asked for one. Apart from her questions, it shows no correction but her own, and nor does a place's page (src/reports.stet). That the list leaves nothing out is only tested.
-- **Her questions** (src/questions.stet and src/checks.stet) show her another person's correction exactly if it and her own are both waiting at a listed place, the two are close or paired, and she hasn't said "Not the same" to it. They come oldest first, and a visitor has none. A question has only each report's wording and its position in the history, but she can sometimes work out its author (REVIEWS.md).
+- **Her questions** (src/questions.stet and src/checks.stet) show her another person's correction exactly if it and her own are both waiting at a listed place, the two are close or paired, and she hasn't said "Not the same" to it. They come oldest first, and a visitor has none. A question has only each report's wording and its number among the detail's reports.
 
 **Of changes:**
 - **A report or "Still right"** (src/reports.stet) saves just one report, with the tidied value or the one that she was shown.
@@ -89,8 +90,8 @@ Three things that they rest on are only tested:
 - That hours which touch do get joined, that they're refused just if that makes over 24 hours, and that reading and writing them changes nothing.
 - That a valid report, form of details, answer, pairing or strike is taken, that only two waiting corrections can be paired, that a new place and a strike's reason are saved as they were given, and what a reporter is told. That a member's list, its count and her waiting corrections leave nothing out. The server is compared with a plain model for these.
 - That after any order of reports, strikes and restores, a value that's new to everyone is in two people's latest reports.
-- Values that are getting old, places that have closed, refusing a duplicate and offering its match, the keeper's desk and its groups, the order of To check, the names, dates and labels in a history, and the daily limits.
-- That no other route, and no refusal, gives a member or a visitor a sealed value, the reason for a strike, a hidden place or another person's email address, or tells a visitor who reported. Nor does any tell a member who wrote a wording that she's asked about, or that its author has said no. The first of those is only tried with a single report, and doesn't hold for one sent with "Add my details to it" (REVIEWS.md). `reports/add` and `places/add_details` are only tried with wrong guesses, since a right or a close one is meant to tell.
+- Values that are getting old, places that have closed, refusing a duplicate and offering its match, the keeper's desk and its groups, the order of To check, the names in a history, and the daily limits.
+- That no other route, and no refusal, gives a member or a visitor a sealed value, the reason for a strike, a hidden place or another person's email address, or tells a visitor who reported. Nor does any tell a member when another's sealed report was made or what became of it, who wrote a wording that she's asked about, even on a form, or that its author has said no. `reports/add` and `places/add_details` are only tried with wrong guesses, since a right or a close one is meant to tell.
 - Which addresses are one mailbox. Joining and inviting are compared with a plain model, and raced against each other.
 - That no name changes how the words beside it read. Names are drawn from each of Unicode's bidirectional classes, and Chromium is asked where it puts every letter (test/reading_order.py).
 - Accounts, that only keepers can call their queries, and everything on the page, including stale screens, lost replies, races and crashes.

@@ -147,35 +147,72 @@ fn correction_at(detail: Detail, position: Size) -> Correction {
   Correction { position, value: detail.reports[position].value }
 }
 
-// `contents` is none if the report is sealed from its reader.
-pub data ReadReport { position: Int, at: Moment, fate: Fate, effect: Effect, contents: Report? }
+// A report has no position here, since a gap would show when a sealed one was made.
+pub data ReadReport { report: Report, fate: Fate, effect: Effect }
 
+// The reports that she may read, oldest first, and how many others are sealed from her.
 pub fn State.reports_to_read(
   self,
   user: User,
   place: VisiblePlace,
   field: Field,
-) -> List<ReadReport> {
+) -> (List<ReadReport>, Size) {
+  claim any saved: Detail {
+    @holds(place.id, field, saved.reports) and are_readable_in(user, saved, result.0, result.1)
+  }
+
   detail = @detail(place.id, field)
-  List.filled_by(detail.reports.size, position => read_report(user, detail, position))
+  readable_in(user, detail)
+}
+
+fn readable_in(user: User, detail: Detail) -> (List<ReadReport>, Size) {
+  claim are_readable_in(user, detail, result.0, result.1)
+
+  var readable = List<ReadReport>()
+  for position, report in detail.reports {
+    if is_readable(user, detail, position) {
+      readable.push(ReadReport {
+        report,
+        fate: detail.fate(position),
+        effect: detail.effect(position),
+      })
+    }
+  }
+
+  sealed_count = detail.reports.size - readable.size
+  (readable, sealed_count)
 }
 
 // A correction is sealed so that the second neighbor can't copy it.
-fn read_report(user: User, detail: Detail, position: Size) -> ReadReport {
-  claim result.effect == detail.effect(position)
-  claim result.contents is none or result.contents == detail.reports[position]
-  claim (result.contents is not none) == may_read(user, detail, position)
+fn is_readable(user: User, detail: Detail, position: Size) -> Bool {
+  claim result == may_read(user, detail, position)
 
   // No other member reads a correction that's waiting, or a struck report and the reason for that.
-  claim if result.contents is some(shown)
-      and (detail.doubts(position) or shown.strike is not none) {
-    shown.author_id == user.id or user.role >= Role.keeper.rank()
+  claim if result and (detail.doubts(position) or detail.reports[position].strike is not none) {
+    detail.reports[position].author_id == user.id or user.role >= Role.keeper.rank()
   }
 
-  (report, effect) = (detail.reports[position], detail.effect(position))
-  is_readable = effect is not :unmatched or report.author_id == user.id or is_keeper(user)
-  contents = if is_readable { some(report) } else { none }
-  ReadReport { position, at: report.at, fate: detail.fate(position), effect, contents }
+  detail.effect(position) is not :unmatched
+    or detail.reports[position].author_id == user.id
+    or is_keeper(user)
+}
+
+pub spec fn are_readable_in(
+  user: User,
+  saved: Detail,
+  given: [ReadReport],
+  sealed_count: Int,
+) -> Bool {
+  positions = range_list(0, saved.reports.size).filter(it => may_read(user, saved, it))
+  given.size == positions.size
+    and sealed_count == saved.reports.size - positions.size
+    and every i, position in positions {
+      given[i] == ReadReport {
+        report: saved.reports[position],
+        fate: saved.fate(position),
+        effect: saved.effect(position),
+      }
+    }
 }
 
 pub spec fn may_read(user: User, detail: Detail, position: Size) -> Bool {

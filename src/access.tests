@@ -72,7 +72,7 @@ test "that holds for the author of a report that members may read" with scenario
       () => other_sam.post_call(backing),
     )
 
-    expect bo.send(Server.history.list(report.place_id, :phone))[0].said?.author == "sam"
+    expect bo.send(Server.history.list(report.place_id, :phone)).entries[0].author == "sam"
     try_prying([bo, anonymous()], report)
     reset_passwords([bo, anonymous()])
   }, except: answers)

@@ -7,22 +7,37 @@ import server/members { Members }
 import server/saved_state { Database }
 import ../share/field { Field }
 import ./account { name_of }
-import ./detail { Detail, Effect, Fate, Report }
-import ./state { database, State, VisiblePlace }
+import ./detail { Detail, Effect, Fate }
+import ./state { database, ReadReport, State, VisiblePlace }
 
-// `said` is none for a report that's sealed from the caller. `email` is only for keepers.
-pub data Entry { key position: Int, at: Moment, fate: Fate, effect: Effect, said: Said? }
-pub data Said { author: Text, email: Text?, value: Text, is_taken_up: Bool, strike: StrikeNote? }
+// The entries are newest first. Of the reports that are sealed from the caller, she gets only a
+// count.
+pub data History { entries: List<Entry>, sealed_count: Int }
+
+// `position` counts only the reports that she's sent, which for a keeper is all of them. `email` is
+// only for keepers.
+pub data Entry {
+  key position: Int,
+  at: Moment,
+  fate: Fate,
+  effect: Effect,
+  author: Text,
+  email: Text?,
+  value: Text,
+  is_taken_up: Bool,
+  strike: StrikeNote?,
+}
+
 pub data StrikeNote { keeper: Text, reason: Text }
 
-// Gives the newest first. It doesn't take `db`, since it couldn't then read the accounts.
-export query list(user: User, request: Request, place_id: Text, field: Field) -> List<Entry> {
+// This doesn't take `db`, since it couldn't then read the accounts.
+export query list(user: User, request: Request, place_id: Text, field: Field) -> History {
   claim any Database<State>.state(_) returned db {
     (fails calls.CallError(_)) == not db.is_visible_to(user, place_id)
   }
 
   // Nothing else makes it fail but the server's being too busy, which any query can meet.
-  claim if fails error.Error(_) { http.Request.compute<List<Entry>> failed _ }
+  claim if fails error.Error(_) { http.Request.compute<History> failed _ }
   claim if succeeds {
     any Database<State>.state(_) returned db {
       any Database<State>.members(_) returned accounts {
@@ -34,24 +49,24 @@ export query list(user: User, request: Request, place_id: Text, field: Field) ->
   // A proof can't tell which State `database.read` passes. `compute` lets other requests run too.
   (snapshot, members) = (database.state(), database.members())
   place = snapshot.place_to_read(user, place_id)
-  found = request.compute(() => entries(user, snapshot, members, place, field))
-  prove any entries(_, _, _, _, _) returned it { it == found }
+  found = request.compute(() => history_for(user, snapshot, members, place, field))
+  prove any history_for(_, _, _, _, _) returned it { it == found }
   prove is_history_for(user, snapshot, members, place_id, field, found)
   found
 }
 
-fn entries(
+fn history_for(
   user: User,
   db: State,
   accounts: Members,
   place: VisiblePlace,
   field: Field,
-) -> List<Entry> {
+) -> History {
   claim succeeds and is_history_for(user, db, accounts, place.id, field, result)
 
   // Each time and standing is that of a report which she may read.
   claim any saved: Detail {
-    db.holds(place.id, field, saved.reports) and every entry in result {
+    db.holds(place.id, field, saved.reports) and every entry in result.entries {
       any position, report in saved.reports {
         state.may_read(user, saved, position)
           and entry.at == report.at
@@ -60,18 +75,18 @@ fn entries(
     }
   }
 
-  reports = db.reports_to_read(user, place, field)
-  reports.reversed().map(it => Entry {
-    position: it.position,
-    at: it.at,
-    fate: it.fate,
-    effect: it.effect,
-    said: it.contents.map(report => said_in(user, db, accounts, report)),
-  })
+  (readable, sealed_count) = db.reports_to_read(user, place, field)
+  entries = List.filled_by(readable.size, it => entry_for(user, db, accounts, it, readable[it]))
+  History { entries: entries.reversed(), sealed_count }
 }
 
-fn said_in(user: User, db: State, accounts: Members, report: Report) -> Said {
-  Said {
+fn entry_for(user: User, db: State, accounts: Members, position: Int, found: ReadReport) -> Entry {
+  ReadReport { report, fate, effect } = found
+  Entry {
+    position,
+    at: report.at,
+    fate,
+    effect,
     author: name_of(db, report.author_id),
     email: state.email_to_read(user, accounts, report.author_id),
     value: report.value,
@@ -83,30 +98,41 @@ fn said_in(user: User, db: State, accounts: Members, report: Report) -> Said {
   }
 }
 
-// These are all of that detail's saved reports, newest first, each as this reader may have it.
+// It lists just those of that detail's saved reports that she may read, newest first, and counts
+// the rest.
 spec fn is_history_for(
   user: User,
   db: State,
   accounts: Members,
   place_id: Str,
   field: Field,
-  sent: [Entry],
+  sent: History,
 ) -> Bool {
   any saved: Detail {
+    positions = range_list(0, saved.reports.size).filter(it => state.may_read(user, saved, it))
     db.holds(place_id, field, saved.reports)
-      and sent.size == saved.reports.size
-      and every i, entry in sent {
-        entry.position == sent.size - 1 - i and is_fit_for(user, accounts, saved, entry)
+      and sent.entries.size == positions.size
+      and sent.sealed_count == saved.reports.size - positions.size
+      and every i, entry in sent.entries {
+        entry.position == positions.size - 1 - i
+          and is_fit_for(user, accounts, saved, positions[entry.position], entry)
       }
   }
 }
 
-spec fn is_fit_for(user: User, accounts: Members, saved: Detail, entry: Entry) -> Bool {
-  report = saved.reports.get(entry.position) else return false
-  said = entry.said else return not state.may_read(user, saved, entry.position)
-  state.may_read(user, saved, entry.position)
-    and state.is_email_fit_for(user, accounts, report.author_id, said.email)
-    and said.value == report.value
-    and said.is_taken_up == report.is_taken_up
-    and said.strike?.reason == report.strike?.reason
+spec fn is_fit_for(
+  user: User,
+  accounts: Members,
+  saved: Detail,
+  position: Size,
+  entry: Entry,
+) -> Bool {
+  report = saved.reports.get(position) else return false
+  entry.at == report.at
+    and entry.fate == saved.fate(position)
+    and entry.effect == saved.effect(position)
+    and state.is_email_fit_for(user, accounts, report.author_id, entry.email)
+    and entry.value == report.value
+    and entry.is_taken_up == report.is_taken_up
+    and entry.strike?.reason == report.strike?.reason
 }

@@ -25,15 +25,13 @@ test "a member reads who gave each accepted value, but not another's correction"
     tab.click("History of the phone number")
     expect story(tab)
       == [
-        "A neighbor's report, which is sealed",
         "cy backed up / 555 0199",
         "ann found the same, so this was accepted / 555 0199",
         "bo was the first to find / 555 0199",
-        "A neighbor's report, which is sealed",
         "ann added the place with / 555 0100",
       ].join(" / ")
-    expect tab.texts(css(".when .badge"))
-      == ["Waiting", "Superseded", "Backs it", "Backs it", "Superseded", "Superseded"]
+    expect tab.texts(css(".when .badge")) == ["Superseded", "Backs it", "Backs it", "Superseded"]
+    expect tab.is_visible("2 other reports are sealed.")
 
     for (reader, author) in [(cy, "cy"), (signed_in("admin"), "cy cy@example.com")] {
       expect story(reader.open_tab("/places/{id}/phone"))
@@ -98,6 +96,17 @@ test "only its author sees that a sealed report has been superseded" with test_t
   })
 }
 
+test "a history that has only sealed reports doesn't say that there are none" with test_tabs {
+  play(() => {
+    (ann, id) = rye_bakery()
+    tab = ann.open_tab("/places/{id}/entrance")
+    expect tab.is_visible("Nobody has reported on this yet.")
+    _ = reporter("bo", id, "Step-free", :entrance)
+    tab.reload()
+    expect tab.is_visible(one_sealed) and not tab.is_visible("Nobody has reported on this yet.")
+  })
+}
+
 test "a report is saved once, whatever the network does" with test_tabs {
   play(() => {
     ann = joined("ann")
@@ -106,7 +115,7 @@ test "a report is saved once, whatever the network does" with test_tabs {
     tab.set_network(each(:lost_request(1), :lost_reply(1), :repeat(5s)))
     correct_phone(tab, "555 0199")
     wait(45s)
-    expect ann.send(Server.history.list(id, :phone)).size == 2
+    expect ann.send(Server.history.list(id, :phone)).entries.size == 2
   })
 }
 
@@ -117,7 +126,7 @@ test "a report is saved once, even if the server crashes or its disk fails" {
     same_call = ann.with_header("idempotency-key", "one-report")
     _ = simulate(() => same_call.post_call(Server.reports.add(id, :phone, "555 0199")))
     expect report_phone(same_call, id, "555 0199") == :waiting
-    expect ann.send(Server.history.list(id, :phone)).size == 2
+    expect ann.send(Server.history.list(id, :phone)).entries.size == 2
   })
 }
 

@@ -30,8 +30,9 @@ test "a strike undoes the change that a report made, and restoring it redoes tha
 
     expect story(bo.open_tab("/places/{id}/phone"))
       .starts_with("bo reported / 555 0199 / kim struck this: That's the fax.")
-    expect story(ann.open_tab("/places/{id}/phone"))
-      .starts_with("A neighbor's report, which is sealed / ann")
+    anns = ann.open_tab("/places/{id}/phone")
+    expect story(anns) == "ann reported / 555 0199 / ann added the place with / 555 0100"
+    expect anns.is_visible("1 other report is sealed.")
 
     tab.click("Restore bo's 555 0199")
     expect tab.is_visible("The phone number will change to “555 0199”.")

@@ -86,7 +86,7 @@ const no_longer_match = "no longer the one listed with that name and address. No
 // How many reports each detail has, in the order of `Field.all`.
 pub fn report_counts(id: Str) -> List<Int> {
   keeper = signed_in("admin")
-  Field.all.map(field => keeper.send(Server.history.list(id, field)).size)
+  Field.all.map(field => keeper.send(Server.history.list(id, field)).entries.size)
 }
 
 const as_ann_added_it: List<Int> = [1, 1, 1, 1, 0, 1, 0, 1]

@@ -138,7 +138,8 @@ fn own_address(member: TestClient, id: Str) -> Text? {
 }
 
 fn report_count(member: TestClient, id: Str) -> Int {
-  member.send(Server.history.list(id, :address)).size
+  found = member.send(Server.history.list(id, :address))
+  found.entries.size + found.sealed_count
 }
 
 test "using the other's wording changes the value, and the history says so" with test_tabs {
@@ -149,11 +150,11 @@ test "using the other's wording changes the value, and the history says so" with
     cy.send(Server.questions.take_up(question_of(cy, id)))
     expect shown(id, :address) == "14 Mill Street, twice_checked"
     for member in [bo, cy, di] { expect asked(member, id) == [] }
-    expect story(ann.open_tab("/places/{id}/address"))
+    tab = ann.open_tab("/places/{id}/address")
+    expect tab.is_visible("2 other reports are sealed.")
+    expect story(tab)
       == [
         "cy took up another's wording, so this was accepted / 14 Mill Street",
-        "A neighbor's report, which is sealed",
-        "A neighbor's report, which is sealed",
         "bo was the first to find / 14 Mill Street",
         "ann added the place with / 1 Elm St",
       ].join(" / ")

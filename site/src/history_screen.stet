@@ -14,7 +14,7 @@ import ./place_parts { FateBadge, Value }
 import ./striking { StrikeButton, StrikeDialog, Target }
 
 view HistoryScreen(id: Text, field: Field) at "/places/{id}/{field}" in Layout {
-  live entries = await Server.history.list(id, field)
+  live found = await Server.history.list(id, field)
   live place = await Server.places.one(id)
   live is_keeper = await Server.account.is_keeper()
   var striking: Target? = none
@@ -25,16 +25,23 @@ view HistoryScreen(id: Text, field: Field) at "/places/{id}/{field}" in Layout {
   <ul class="card details">
     <DetailRow field={field} accepted={@place.details.get(field)}/>
   </ul>
-  if @entries.is_empty() { <p class="empty">"Nobody has reported on this yet."</p> }
+  if @found.sealed_count > 0 {
+    <p class="aside">
+      <Icon name={icons.lock}/>
+      "{@found.sealed_count.with_noun("other report is", "other reports are")} sealed."
+    </p>
+  } else if @found.entries.is_empty() {
+    <p class="empty">"Nobody has reported on this yet."</p>
+  }
   <ol class="timeline">
-    for entry in @entries {
+    for entry in @found.entries {
       <EntryRow field={field} entry={entry}>
-        if @is_keeper and entry.said is some(said) {
+        if @is_keeper {
           report = ReportId { place_id: id, field, position: entry.position }
           target = Target {
             report,
-            author: said.author,
-            value: said.value,
+            author: entry.author,
+            value: entry.value,
             is_struck: entry.fate is :struck,
           }
           <StrikeButton target={target} on.choose={@striking = value}/>
@@ -59,20 +66,16 @@ view EntryRow(field: Field, entry: Entry, children: view()) {
   <li>
     <span class="dot" class.changed={entry.effect is :changed}><Icon name={icon}/></span>
     <div class="entry">
-      if entry.said is some(said) {
-        <p>
-          <b><Name name={said.author}/></b>
-          if said.email is some(email) { " " <EmailAddress address={email}/> }
-          " {if said.is_taken_up { taken_up_verb(entry.effect) } else { usual_verb }} "
-        </p>
-        <p class="said" class.struck={said.strike is not none}>
-          <Value field={field} value={said.value}/>
-        </p>
-        if said.strike is some(note) {
-          <p class="danger"><Name name={note.keeper}/>" struck this: {note.reason}"</p>
-        }
-      } else {
-        <p class="muted">"A neighbor's report, which is sealed"</p>
+      <p>
+        <b><Name name={entry.author}/></b>
+        if entry.email is some(email) { " " <EmailAddress address={email}/> }
+        " {if entry.is_taken_up { taken_up_verb(entry.effect) } else { usual_verb }} "
+      </p>
+      <p class="said" class.struck={entry.strike is not none}>
+        <Value field={field} value={entry.value}/>
+      </p>
+      if entry.strike is some(note) {
+        <p class="danger"><Name name={note.keeper}/>" struck this: {note.reason}"</p>
       }
       <p class="when muted"><FateBadge fate={entry.fate}/>" {locale.date_time(entry.at)}"</p>
     </div>

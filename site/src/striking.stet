@@ -29,7 +29,9 @@ pub view StrikeDialog(target: Target, on.close) {
     <div class="stack">
       <h2>"{target.verb()} this report?"</h2>
       <div class="quoted">
-        <small class="muted"><Name name={target.author}/>" gave the {target.report.field.noun} as"</small>
+        <small class="muted">
+          <Name name={target.author}/>" gave the {target.report.field.noun} as"
+        </small>
         <p><Value field={target.report.field} value={target.value}/></p>
       </div>
       if @preview is some(preview) {
