@@ -279,3 +279,47 @@ test "ADMIN_EMAIL adds an admin at a mailbox that's taken, and what was there st
     expect invited("bo").0.send(Server.account.me())?.name == "bo"  // This sends it again.
   })
 }
+
+// ## An address outside ASCII
+
+const not_ascii = "An address can only have plain letters from a to z, digits and punctuation"
+
+fn expect_refused_without_mail(keeper: TestClient, address: Str) {
+  (before, since) = (addresses(keeper), checkpoint())
+  expect post_invitation(keeper, address).contains(not_ascii)
+  if anyone_may_join {
+    expect post_join(address, none).contains(not_ascii)
+    expect post_join(address, "123456").contains(not_ascii)
+  }
+
+  wait(1m)
+  expect since.outgoing_calls("MAIL").is_empty() and addresses(keeper) == before
+}
+
+test "an address outside ASCII can't join or be invited, and is sent no mail" with scenarios {
+  play(() => {
+    _ = (joined("ann@xn--bcher-kva.example"), joined("zed"))
+    address = each("ann@bücher.example", "zed@ｅxample.com", "josé@example.com")
+    expect_refused_without_mail(invited("kay", :keeper).0, address)
+  })
+}
+
+test "either form says why it refuses such an address" with scenarios, test_tabs {
+  play(() => {
+    (office, address) =
+      (signed_in("admin").open_tab("/people"), each("ann@bücher.example", "josé@example.com"))
+    office.type("Their name", "Ann")
+    office.type("Their email", address)
+    office.click("Invite")
+    expect office.screen().contains(not_ascii)
+    if not anyone_may_join { return }
+
+    tab = open_tab("/account")
+    tab.click("Create an account")
+    tab.type("Email", address)
+    tab.type("Name", "Ann")
+    tab.type("Password", "a-password")
+    tab.click("Join")
+    expect tab.screen().contains(not_ascii)
+  })
+}
