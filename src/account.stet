@@ -37,6 +37,9 @@ export mutation join(
 ) by anyone {
   safe to repeat
 
+  // No code is mailed, and no account made, for an address that has any character outside ASCII.
+  claim before backend.sign_up_with_code(_, address, _, _, _, _) { address.is_ascii() }
+
   if not anyone_may_join { fail calls.forbidden("You need an invitation to join.") }
   account_mail.check_can_send()
   backend.sign_up_with_code(edit session, email, password, code, database, (draft, user) => {

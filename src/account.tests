@@ -304,6 +304,18 @@ test "an address outside ASCII can't join or be invited, and is sent no mail" wi
   })
 }
 
+type OutsideAscii = Char where it > '\u{7f}'
+
+test "that goes for any such character, anywhere in an address" (odd: OutsideAscii) with scenarios {
+  set_time_limit(5m)
+  play(() => {
+    (admin, plain) = (signed_in("admin"), "a+b@c.de")
+    for at in 0..=plain.size {
+      expect_refused_without_mail(admin, "{plain[..at]}{odd}{plain[at..]}")
+    }
+  })
+}
+
 test "either form says why it refuses such an address" with scenarios, test_tabs {
   play(() => {
     (office, address) =
