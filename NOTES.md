@@ -4,6 +4,7 @@
 Each has the answer that the app gives today.
 
 - **May a question carry the other report's number among its detail's reports?** Yes, since questions were to stay as they are. The page doesn't show it. A member who reads the reply can tell which open reports came before that one, but not its time.
+- **Can an invitation that already has an address outside ASCII be sent again?** Yes, to just that spelling, since it's to go on working and may have expired. Once it's withdrawn, the address is refused.
 
 ## Questions that the owner has decided
 - **Where does a first value come from?** Whoever adds a place gives its opening values, which show at once, marked as checked once. A detail that she leaves blank takes two neighbors to fill in, like any other change.
@@ -44,7 +45,7 @@ Who may see and do what:
 8. Only I and the keepers can read a correction of mine that hasn't been accepted, with one exception. While it's waiting at a listed place, a neighbor whose own waiting correction is close to it or paired with it is shown its wording, and isn't told that it's mine.
 9. A visitor never learns who reported anything.
 10. Only a keeper can hide a place or bring it back, and a place is never erased.
-11. Joining and inviting never give one mailbox a second account, even when two requests come at once.
+11. Joining and inviting never give one mailbox a second account, even when two requests come at once. The one exception is a mailbox whose first account or invitation already has an address outside ASCII.
 12. Only keepers and admins ever see another person's email address.
 13. Joining hours never changes the minutes of the week in which a place is open.
 14. "Use this wording" either changes the value to the wording that she was shown, or saves nothing.
@@ -58,6 +59,7 @@ Who may see and do what:
 
 ## Other rules
 - Two addresses are one mailbox if they're equal apart from capitals, and everything from the first + up to the @. googlemail.com counts as gmail.com, where dots before the @ are ignored too. An address is saved, mailed and signed in with in full.
+- Joining and inviting refuse an address that has any character outside ASCII, say why, and send no mail. Spaces around an address are dropped. An account or an invitation that already has such an address still works.
 - A mailbox is taken by an account, even a disabled one, and by an invitation until that's withdrawn, even an expired one. An invitation can be sent again, to the same address. Joining tells nobody that a mailbox is taken until she has entered the code that was mailed to it.
 - A place's name, kind and whether it's still in business are details too, and change by the same rule.
 - An accepted value is shown as the first of its two reporters wrote it. A report that differs only in spacing, capitals or its kind of apostrophe backs it, and doesn't respell it.

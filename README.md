@@ -22,6 +22,8 @@ It also starts with no settings, but then has no admin. Anyone can join, with a 
 ## Limits to know if you run it
 - **Someone with two mailboxes can pass for two people,** and so change any value alone. An alias is enough, if it differs by more than capitals, a + tag, gmail.com's dots or googlemail.com for gmail.com. To go to invitations only, set `anyone_may_join` to false in share/joining.stet, and build and deploy again. Keepers then invite each neighbor on the People screen.
 - **Joining and inviting give a mailbox one account,** so ann+1@ is refused once ann@ has joined. But accounts and invitations that already share a mailbox still work, so look for those on the People screen. ADMIN_EMAIL can also add an admin at a mailbox that's taken.
+- **A new address has to be all ASCII.** Joining and inviting refuse josé@example.com, and ann@bücher.example has to be given as ann@xn--bcher-kva.example.
+- **Accounts and invitations that already have an address outside ASCII still work, and may share a mailbox** with another, even one that joins later. Look for those on the People screen too. ADMIN_EMAIL can still add one.
 - **Only these differences leave two corrections close,** besides those that matching ignores. Anything else, such as a typo, Place for Pl, or different hours, waits for a keeper to pair the two. So do two that are both this near the listed value.
   - In a name or an address: accents, punctuation, and & for "and". Symbols such as + count, and so do the vowel marks of scripts such as Hindi and Thai.
   - In an address: the whole words Street and St, Road and Rd, Avenue and Ave, Lane and Ln, or Drive and Dr.
@@ -75,6 +77,8 @@ Three things that they rest on are only tested:
 - Only a new place gets values on one person's word. A hidden place takes no reports, and no place is ever erased.
 - Only a keeper or an admin can strike or restore a report, hide or restore a place, pair or unpair two reports, or set another person's name. A strike is in her own name, and she can't pair or unpair a report of her own.
 - Only a report's author can say "Not the same" for it, and that's never taken back.
+
+**Of joining** (src/account.stet): it never asks for a code to be mailed, or an account to be made, for an address outside ASCII. That inviting refuses one is only tested.
 
 **Of hours** (share/hours.stet): joining those that touch never changes when in the week a place is open.
 

@@ -5,7 +5,7 @@ import server/scenarios {
   Checkpoint, Reply, TestClient, anonymous, as_user, becomes_true, checkpoint, last_as_reply, start,
   wait,
 }
-import ./main { play }
+import ./main { play, play_with_older_addresses }
 import ./people { id_of, invited }
 
 // `Server.FILE.NAME(…)` makes the call that the page would. A client's `send` sends it and returns
@@ -333,5 +333,32 @@ test "either form says why it refuses such an address" with scenarios, test_tabs
     tab.type("Password", "a-password")
     tab.click("Join")
     expect tab.screen().contains(not_ascii)
+  })
+}
+
+test "either form still ignores spaces around an address" with scenarios, test_tabs {
+  play(() => {
+    admin = signed_in("admin")
+    office = admin.open_tab("/people")
+    office.type("Their name", "Ann")
+    office.type("Their email", " ann@example.com ")
+    office.click("Invite")
+    expect addresses(admin)[1] == "ann@example.com"
+    if not anyone_may_join { return }
+
+    since = checkpoint()
+    _ = post_join(" bo@example.com ", none)
+    _ = post_join(" bo@example.com ", mailed_code("bo", since))
+    expect addresses(admin)[2] == "bo@example.com"
+  })
+}
+
+test "an account or an invitation that already has such an address still works"
+    with scenarios, test_tabs {
+  play_with_older_addresses(() => {
+    tab = open_tab("/people")
+    sign_in_by_form(tab, "josé", "a-password")
+    expect tab.is_visible("zoë@example.com")
+    expect invited("zoë").0.send(Server.account.me()) is not none  // This sends it again.
   })
 }

@@ -1,4 +1,5 @@
 // One mailbox can have many addresses, and is still one neighbor.
+import calls
 import unicode
 import server/members { Members }
 
@@ -9,6 +10,17 @@ fn mailbox_key(address: Str) -> Text {
   (user, _) = tagged.cut('+')
   is_gmail = domain is "gmail.com" | "googlemail.com"
   if is_gmail { "{user.replace(".", "")}@gmail.com" } else { "{user}@{domain}" }
+}
+
+// Mail software rewrites other characters, as bücher to xn--bcher-kva, and not all in the same way.
+// So there's no telling whose mailbox such an address is.
+pub fn check_is_ascii(address: Str) {
+  if not address.is_ascii() {
+    fail calls.invalid(
+      "An address can only have plain letters from a to z, digits and punctuation, since one with other characters could be someone else's mailbox in another spelling.",
+      field: "email",
+    )
+  }
 }
 
 // The others include those who are disabled, or have only been invited.

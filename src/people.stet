@@ -10,6 +10,7 @@ import server/password_reset
 import ./account
 import ./account { UserName }
 import ./account_mail
+import ./mailbox
 import ./roles
 import ./roles { Role }
 import ./state { database, State }
@@ -54,7 +55,7 @@ export query list(staff: Staff) -> List<Person> {
 // and Invitation's `save` is the transaction.
 export mutation invite(_: Staff, name: UserName, email: Text, role: Role) -> After<Invitation, ()> {
   account_mail.check_can_send()
-  After(Invitation { name, email, role })
+  After(Invitation { name, email: email.trim(), role })
 }
 
 data Invitation { name: UserName, email: Text, role: Role }
@@ -62,6 +63,10 @@ data Invitation { name: UserName, email: Text, role: Role }
 Invitation is backend.Change {
   fn save(self, staff: Staff, edit db: State, edit tx: Tx) {
     if @role is not :member { roles.check_at_least(staff.role, :admin) }
+
+    // An invitation from when any address was taken can still be sent again.
+    is_sent_again = tx.members.list().items.any(it => it.invited and it.name == @email)
+    if not is_sent_again { mailbox.check_is_ascii(@email) }
     member = password_reset.invite(edit tx, @email, members.as_staff(staff), database)
     members.set_role(edit tx, member.id, @role.rank(), members.as_staff(staff), database)
     db.names.put(member.id, @name)

@@ -84,3 +84,9 @@ view AccountMenu(me: Me) {
 // An input and its label. If what's typed is refused, Stet puts the reason after the label, inside
 // the div.
 pub view Input(label: Str, ...input) {<div><label>{label} <input .../></label></div>}
+
+// For an address that's to get an account. With type="email", a browser would rewrite one that's
+// outside ASCII, and the server couldn't then say why that's refused.
+pub view NewEmailInput(label: Str, ...input) {
+  <Input label={label} inputmode="email" autocapitalize="none" spellcheck="false" .../>
+}

@@ -2,7 +2,7 @@
 import ../../src/account
 import ../../src/people { Person }
 import ../../src/roles { Role }
-import ./layout { Input, Layout }
+import ./layout { Input, Layout, NewEmailInput }
 import ./person { EmailAddress, Name }
 
 view PeopleScreen() at "/people" in Layout {
@@ -23,7 +23,7 @@ view PeopleScreen() at "/people" in Layout {
     }
   >
     <Input label="Their name" name="name" required autocomplete="off"/>
-    <Input label="Their email" name="email" type="email" required autocomplete="off"/>
+    <NewEmailInput label="Their email" name="email" required autocomplete="off"/>
     <label>
       "Their role"
       <select name="role">

@@ -4,7 +4,7 @@ import icons { Icon }
 import widgets/dialog
 import ../../share/joining { anyone_may_join }
 import ../../src/account
-import ./layout { Input }
+import ./layout { Input, NewEmailInput }
 
 // The form opens over the screen, so that a visitor comes back to the place that she was reading.
 pub view SignInButton(children: view(), ...button) {
@@ -32,7 +32,8 @@ pub view SignInForm() {
     if @is_joining {
       <JoinForm/>
     } else {
-      <form on.submit={await Server.account.sign_in(form)}>
+      // A browser's own test would stop an older account whose address has an accent.
+      <form novalidate on.submit={await Server.account.sign_in(form)}>
         <Input label="Email" name="email" type="email" required autocomplete="username"/>
         <Input
           label="Password"
@@ -73,10 +74,9 @@ view JoinForm() {
   }
 
   <form on.submit={join(form)}>
-    <Input
+    <NewEmailInput
       label="Email"
       name="email"
-      type="email"
       required
       readonly={@needs_code}
       autocomplete="username"
