@@ -326,6 +326,46 @@ test "each way to report a place's number or website finds it, and no other" wit
   })
 }
 
+test "a search for step-free finds only a step-free entrance, and none finds what a place lacks"
+    with test_tabs {
+  play(() => {
+    ann = joined("ann")
+    for place in [
+      NewPlace { ..bakery, address: "1 Elm St", website: "rye.com", entrance: "Step-free" },
+      NewPlace {
+        title: "Gluten-Free Deli",
+        kind: "Groceries",
+        phone: "No phone",
+        entrance: "Steps only",
+      },
+      NewPlace {
+        title: "A & B Keys",
+        kind: "Shops",
+        address: "9 Freeman Street",
+        entrance: "Steps only",
+      },
+      NewPlace { title: "Step Free Shoes", kind: "Shops", address: "No storefront" },
+    ] {
+      _ = ann.send(Server.places.add(place))
+    }
+
+    tab = open_tab("/")
+    for (search, found) in [
+      ("step-free", "Rye Bakery"),
+      ("Step Free", "Rye Bakery"),
+      ("rye step-free", "Rye Bakery"),
+      ("deli step-free", ""),
+      ("store", ""),
+      ("phone", ""),
+      ("steps only", "A & B Keys, Gluten-Free Deli"),
+      ("shoes", "Step Free Shoes"),
+    ] {
+      tab.type("Search", search)
+      expect tab.texts(css("li h2")).join(", ") == found
+    }
+  })
+}
+
 test "any apostrophe finds any other in either search, and makes a duplicate" with test_tabs {
   play(() => {
     (admin, saved) = (signed_in("admin"), apostrophes[each(0..4)])
