@@ -5,6 +5,7 @@ Each has the answer that the app gives today.
 
 - **May a question carry the other report's number among its detail's reports?** Yes, since questions were to stay as they are. The page doesn't show it. A member who reads the reply can tell which open reports came before that one, but not its time.
 - **Can an invitation that already has an address outside ASCII be sent again?** Yes, to just that spelling, since it's to go on working and may have expired. Once it's withdrawn, the address is refused.
+- **Is "doorstep freezers" or "step freeman" a search for step-free?** No. It takes the whole words "step" and "free", with only spacing or punctuation between them.
 
 ## Questions that the owner has decided
 - **Where does a first value come from?** Whoever adds a place gives its opening values, which show at once, marked as checked once. A detail that she leaves blank takes two neighbors to fill in, like any other change.
@@ -56,6 +57,7 @@ Who may see and do what:
 19. "Add my details to it" never lists a new place, and touches no place but the one that she was shown.
 20. The address that a keeper reads beside a name is that account's own, whatever the name. No name changes how the words beside it read.
 21. Only keepers and admins are sent the author, time or standing of another person's sealed report, though a question implies that it's waiting.
+22. A search for step-free never finds a place whose entrance is anything else, or isn't known.
 
 ## Other rules
 - Two addresses are one mailbox if they're equal apart from capitals, and everything from the first + up to the @. googlemail.com counts as gmail.com, where dots before the @ are ignored too. An address is saved, mailed and signed in with in full.
@@ -68,7 +70,8 @@ Who may see and do what:
 - Hours that start on the same day and touch are saved as one span, or refused if that would be over 24 hours. "Still right" backs the hours as they're shown, even ones that were saved unjoined.
 - A phone number can't have an extension, and a website's host can't have an accent or a port.
 - A value is saved without the invisible marks that reorder text, and "(0)" is dropped from a number that starts with +.
-- "No phone", "No website", "No storefront" and "No set hours" are values like any other.
+- "No phone", "No website", "No storefront" and "No set hours" are values like any other, but the directory's search doesn't look in them.
+- A search with "step-free" or "step free" in it, in any capitals, finds only places whose accepted entrance is Step-free, even one that's in doubt. Its other words narrow that.
 - A value is in doubt while a report that counts, made since it was accepted, says something else.
 - A value is twice checked while two or more people's reports back it and it isn't in doubt. With fewer, it's checked once.
 - "Last backed up" is the date of the newest report that backs the value and still counts. If there's none, it's the date that the value was accepted.

@@ -97,6 +97,7 @@ Three things that they rest on are only tested:
 - Values that are getting old, places that have closed, refusing a duplicate and offering its match, the keeper's desk and its groups, the order of To check, the names in a history, and the daily limits.
 - That no other route, and no refusal, gives a member or a visitor a sealed value, the reason for a strike, a hidden place or another person's email address, or tells a visitor who reported. Nor does any tell a member when another's sealed report was made or what became of it, who wrote a wording that she's asked about, even on a form, or that its author has said no. `reports/add` and `places/add_details` are only tried with wrong guesses, since a right or a close one is meant to tell.
 - Which addresses are one mailbox. Joining and inviting are compared with a plain model, and raced against each other.
+- The search, including that one for step-free finds just the places whose accepted entrance is Step-free.
 - That no name changes how the words beside it read. Names are drawn from each of Unicode's bidirectional classes, and Chromium is asked where it puts every letter (test/reading_order.py).
 - Accounts, that only keepers can call their queries, and everything on the page, including stale screens, lost replies, races and crashes.
 - Its size. Values are worked out afresh on each read, and with 300 places and 10,000 reports the largest query took under 35 ms. A whole city's directory would need them cached, and so would one that several accounts fill with junk (NOTES.md). The desk compares every two corrections that are waiting on a detail, which took 0.7 seconds for 500 long addresses that were all close.

@@ -26,6 +26,7 @@ pub table Kind | label: Str {
 
 pub fn Kind.with_label(label: Str) -> Kind? { Kind.all.first_where(kind => kind.label == label) }
 
+pub const step_free = "Step-free"
 pub const in_business = "In business"
 pub const closed_for_good = "Closed for good"
 
@@ -33,7 +34,7 @@ pub const closed_for_good = "Closed for good"
 pub fn Field.choices(self) -> List<Text> {
   match self {
     :kind => Kind.all.map(kind => Text(kind.label))
-    :entrance => ["Step-free", "Ramp on request", "Steps only"]
+    :entrance => [step_free, "Ramp on request", "Steps only"]
     :status => [in_business, "Closed for now", closed_for_good]
     else => []
   }

@@ -3,7 +3,7 @@ import icons { Icon }
 import locale
 import text_search
 import unicode
-import ../../share/field { Field, Kind, closed_for_good }
+import ../../share/field { Field, Kind, closed_for_good, step_free }
 import ../../share/listing { Accepted, Listing }
 import ../../src/places
 import ./layout { Layout }
@@ -52,10 +52,27 @@ fn in_order(take listings: List<Listing>) -> List<Listing> {
 }
 
 fn matches(place: Listing, search: Str) -> Bool {
+  if asks_for_step_free(search) and place.value(:entrance) != step_free { return false }
   words =
-    [Field.title, :kind, :address, :website, :entrance].filter_map(field => place.value(field))
-  text = "{words.join(" ")} {(place.value(:phone) else "").replace(" ", "")}"
+    [Field.title, :kind, :address, :website, :entrance].filter_map(field => searched(place, field))
+  text = "{words.join(" ")} {(searched(place, :phone) else "").replace(" ", "")}"
   search_words(search).all(word => text_search.contains(text, word))
+}
+
+// It takes whole words, so that Doorstep Freezers can still be found by its name.
+fn asks_for_step_free(search: Str) -> Bool {
+  var spaced = ""
+  for char in text_search.fold(search).chars {
+    spaced.push_char(if char is 'a'..='z' | '0'..='9' { char } else { ' ' })
+  }
+
+  " {spaced.words().list().join(" ")} ".contains(" step free ")
+}
+
+// "No phone" and the like say what a place lacks, so a search mustn't find it by them.
+fn searched(place: Listing, field: Field) -> Text? {
+  value = try place.value(field)
+  if field.absent == value { none } else { value }
 }
 
 // Leaves out whatever a number or a website may have been saved without.
