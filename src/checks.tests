@@ -1,8 +1,8 @@
 import test_tabs { BrowserTab, css, open_tab }
-import server/scenarios { anonymous, kill, start, wait }
+import server/scenarios { TestClient, anonymous, kill, start, wait }
 import ./account { joined, signed_in }
 import ./main { play }
-import ./places { NewPlace, add_bakery }
+import ./places { NewPlace, add_bakery, bakery }
 import ./questions { reporter, rye_bakery }
 import ./reports { confirm_phone, correct_phone, report_phone }
 
@@ -92,5 +92,49 @@ test "a visitor has no list, and is asked to sign in" {
   play(() => {
     expect anonymous().send(Server.checks.list()) fails e and e.kind is :signed_out
     expect open_tab("/checks").is_visible("Sign in")
+  })
+}
+
+// ## A long list
+
+fn cards(tab: BrowserTab) -> List<Text> { tab.texts(css("article h2")) }
+
+fn shop_names(count: Size) -> List<Text> {
+  List.filled_by(count, i => "Shop {(i + 1).zero_pad(2)}")
+}
+
+// Each has just a name, a kind and its status. Returns their ids, in order of name.
+fn add_shops(member: TestClient, count: Size) -> List<Text> {
+  shop_names(count)
+    .reversed()
+    .map(title => member.send(Server.places.add(NewPlace { title, kind: "Shops" })))
+    .reversed()
+}
+
+test "a newcomer brings in 20 places at a time, and keeps her place as she checks one" {
+  play(() => {
+    ann = joined("ann")
+    _ = ann.send(Server.places.add(NewPlace {
+      ..bakery,
+      phone: none,
+      website: "rye.com",
+      entrance: "Step-free",
+    }))
+
+    _ = add_shops(ann, 44)
+    (tab, everything) = (joined("bo").open_tab("/checks"), [Text("Rye Bakery")] + shop_names(44))
+    expect totals(tab) == "To check 138, Second checks 138, Getting old 0, Yours 0"
+    expect cards(tab) == everything[..20] and tab.is_visible("There are 25 more places.")
+    tab.click("Show 20 more")
+    expect cards(tab) == everything[..40] and tab.is_visible("There are 5 more places.")
+    wait(1s)
+    tab.click("Show 5 more")
+    expect cards(tab) == everything and not tab.screen().contains("more")
+
+    tab.hover("Still right: kind of Shop 29")
+    before = tab.bounding_box("Shop 29")
+    tab.click("Still right: kind of Shop 29")
+    expect totals(tab) == "To check 137, Second checks 137, Getting old 0, Yours 0"
+    expect cards(tab) == everything and tab.bounding_box("Shop 29") == before
   })
 }
