@@ -138,3 +138,33 @@ test "a newcomer brings in 20 places at a time, and keeps her place as she check
     expect cards(tab) == everything and tab.bounding_box("Shop 29") == before
   })
 }
+
+test "every tab draws only the places that she has asked for, and counts them all" {
+  set_time_limit(5m)
+  play(() => {
+    count = each(1, 20, 21, 40, 41)
+    ids = add_shops(joined("ann"), count)
+    kill()
+    wait(24h * 181)
+    start([])
+    (ann, bo) = (signed_in("ann"), joined("bo"))
+    for id in ids { _ = report_phone(ann, id, "555 0199") }
+
+    (anns, bos) = (ann.open_tab("/checks"), bo.open_tab("/checks"))
+    for (tab, label) in [
+      (bos, "Second checks {4 * count}"),
+      (copy anns, "Getting old {3 * count}"),
+      (anns, "Yours {count}"),
+    ] {
+      tab.click(label)
+      for shown in 20..count by 20 {
+        expect cards(tab) == shop_names(shown)
+          and tab.screen().contains(" {count - shown} more place")
+        wait(1s)
+        tab.click("Show {min(20, count - shown)} more")
+      }
+
+      expect cards(tab) == shop_names(count) and not tab.screen().contains("more")
+    }
+  })
+}
