@@ -85,6 +85,8 @@ Who may see and do what:
 - A pairing or an answer belongs to its two reports. It outlasts a strike and a restore, and doesn't pass to a later report, even one with the same wording.
 - Any keeper can undo a pairing. Two that are close are still asked about after that.
 - On To check, places with a question come first, and then those with a doubt, and so do the details in each card. A detail with questions counts once, and is under both Second checks and Yours.
+- Each tab of To check shows its first 20 places, says how many more there are, and brings in 20 more at a time. Its count covers them all. Choosing another tab starts at 20 again, and Back or a reload keeps the number.
+- Once she presses anything on a card, it keeps its spot in that order and stays shown while it has anything to check, until she leaves the tab. A dialog stays open whatever happens to its card.
 - "Still right" is refused if the value has changed since it was shown, and a strike is refused if its effect has.
 - A place can't be added if a listed one has the same name and address, or the same name where neither has an address. If just one does, she's shown it and offered "Add my details to it". Nothing is saved until she chooses that, and she can go back to her form.
 - "Add my details to it" makes one ordinary report for each detail that she filled in, under the usual limits. It leaves the rest alone, and the status. She lands on the place's page, which says which details she backed, which have changed and which are waiting.

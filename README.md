@@ -94,13 +94,27 @@ Three things that they rest on are only tested:
 - That hours which touch do get joined, that they're refused just if that makes over 24 hours, and that reading and writing them changes nothing.
 - That a valid report, form of details, answer, pairing or strike is taken, that only two waiting corrections can be paired, that a new place and a strike's reason are saved as they were given, and what a reporter is told. That a member's list, its count and her waiting corrections leave nothing out. The server is compared with a plain model for these.
 - That after any order of reports, strikes and restores, a value that's new to everyone is in two people's latest reports.
-- Values that are getting old, places that have closed, refusing a duplicate and offering its match, the keeper's desk and its groups, the order of To check, the names in a history, and the daily limits.
+- Values that are getting old, places that have closed, refusing a duplicate and offering its match, the keeper's desk and its groups, the order of To check and how much of it is shown, the names in a history, and the daily limits.
 - That no other route, and no refusal, gives a member or a visitor a sealed value, the reason for a strike, a hidden place or another person's email address, or tells a visitor who reported. Nor does any tell a member when another's sealed report was made or what became of it, who wrote a wording that she's asked about, even on a form, or that its author has said no. `reports/add` and `places/add_details` are only tried with wrong guesses, since a right or a close one is meant to tell.
 - Which addresses are one mailbox. Joining and inviting are compared with a plain model, and raced against each other.
 - The search, including that one for step-free finds just the places whose accepted entrance is Step-free.
 - That no name changes how the words beside it read. Names are drawn from each of Unicode's bidirectional classes, and Chromium is asked where it puts every letter (test/reading_order.py).
 - Accounts, that only keepers can call their queries, and everything on the page, including stale screens, lost replies, races and crashes.
 - Its size. Values are worked out afresh on each read, and with 300 places and 10,000 reports the largest query took under 35 ms. A whole city's directory would need them cached, and so would one that several accounts fill with junk (NOTES.md). The desk compares every two corrections that are waiting on a detail, which took 0.7 seconds for 500 long addresses that were all close.
+
+## How long To check takes
+These are for a newcomer in Chromium, with 300 places whose eight details are all checked once. Each is the middle of three runs of slow/time_to_check.py, in seconds from the press until the screen is painted.
+
+| | Before, drawing every place | Now, drawing 20 |
+|-|-:|-:|
+| Opening it | 2.5 | 0.3 |
+| "Still right" | 0.3 | 0.1 |
+| "Correct it" | 1.0 | 0.1 |
+| Opening it, with the processor slowed four times | 15.4 | 1.8 |
+| "Still right", slowed | 1.8 | 0.5 |
+| "Correct it", slowed | 5.8 | 0.6 |
+
+The server still sends her whole list, and the page sorts and counts it.
 
 ## Known gap
 A reload can lose a form that hasn't been sent. The page may quote its text, but not its phone number, its days or its choices.

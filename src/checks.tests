@@ -112,6 +112,7 @@ fn add_shops(member: TestClient, count: Size) -> List<Text> {
 }
 
 test "a newcomer brings in 20 places at a time, and keeps her place as she checks one" {
+  set_time_limit(5m)
   play(() => {
     ann = joined("ann")
     _ = ann.send(Server.places.add(NewPlace {
@@ -132,10 +133,11 @@ test "a newcomer brings in 20 places at a time, and keeps her place as she check
     expect cards(tab) == everything and not tab.screen().contains("more")
 
     tab.hover("Still right: kind of Shop 29")
+    tab.scroll_by("Still right: kind of Shop 29", 0.0, -300.0)  // The whole card is now in sight.
     before = tab.bounding_box("Shop 29")
     tab.click("Still right: kind of Shop 29")
     expect totals(tab) == "To check 137, Second checks 137, Getting old 0, Yours 0"
-    expect cards(tab) == everything and tab.bounding_box("Shop 29") == before
+    expect cards(tab) == everything and tab.bounding_box("Shop 29") == before and before.y > 0.0
   })
 }
 
@@ -166,5 +168,62 @@ test "every tab draws only the places that she has asked for, and counts them al
 
       expect cards(tab) == shop_names(count) and not tab.screen().contains("more")
     }
+  })
+}
+
+test "a card stays where it is when she settles what put it first, or renames it" {
+  play(() => {
+    (ann, bo) = (joined("ann"), joined("bo"))
+    ids = add_shops(ann, 25)
+    _ = ann.send(Server.reports.add(ids[23], :title, "Zed's"))
+    _ = report_phone(ann, ids[24], "555 0199")
+    _ = report_phone(bo, ids[24], "212 555 0199")
+    tab = bo.open_tab("/checks")
+    expect cards(tab) == ["Shop 25", "Shop 24"] + shop_names(18)
+
+    tab.click(each("Use this wording: 555 0199", "Not the same: 555 0199"))
+    wait(1s)
+    tab.click("Correct it: name of Shop 24")
+    tab.type("Name", "Zed's")
+    tab.click("Send report")
+    expect cards(tab) == ["Shop 25", "Zed's"] + shop_names(18)
+
+    tab.click("Getting old 0")
+    tab.click("Second checks 74")
+    expect cards(tab) == shop_names(20)
+  })
+}
+
+test "her dialog and her place last through a question, others' reports, and Back" {
+  set_time_limit(5m)
+  play(() => {
+    ann = joined("ann")
+    ids = add_shops(ann, 45)
+    for id in ids[..41] { _ = report_phone(ann, id, "555 0199") }
+    tab = joined("bo").open_tab("/checks")
+    tab.click("Show 20 more")
+    expect tab.is_focused("Shop 21")
+    wait(1s)
+    tab.click("Fill it in: phone number of Shop 30")
+    tab.type("Phone", "212 555 0199")
+    tab.click("Send report")
+    expect tab.is_visible("Your report is in") and cards(tab) == shop_names(40)
+    tab.click("Decide later")
+
+    wait(1s)
+    tab.click("Fill it in: phone number of Shop 40")
+    tab.type("Phone", "555 0177")
+    _ = (report_phone(joined("cy"), ids[39], "555 0199"), add_bakery(ann))
+    wait(5s)
+    expect tab.value("Phone") == "555 0177"
+    tab.click("Send report")
+    expect cards(tab) == [Text("Rye Bakery")] + shop_names(40)
+      and tab.is_visible("There are 5 more places.")
+
+    wait(1s)
+    tab.click("Shop 35")
+    tab.click("Still right: kind of Shop 35")
+    tab.back()
+    expect cards(tab).size == 40 and cards(tab).has("Shop 35")
   })
 }

@@ -23,9 +23,18 @@ table explanation(topic: Topic, is_empty: Bool) -> Str {
   :waiting      | true  => "You have no corrections waiting."
 }
 
-view ChecksScreen(edit topic: Topic = :second_check) at "/checks" in Layout {
+// Drawing every card of a large directory takes seconds.
+const places_per_step = 20
+
+type PlaceCount = Int where it >= 1
+
+// The address says how many places are shown, so that Back returns to the one that she left.
+view ChecksScreen(
+  edit topic: Topic = :second_check,
+  edit show: PlaceCount = places_per_step,
+) at "/checks" in Layout {
   live everything = await Server.checks.list()
-  live shown = urgent_first(about(@topic, @everything))
+  live groups = about(@topic, @everything)
   var correcting: Subject? = none
 
   <title>"To check"</title>
@@ -38,7 +47,10 @@ view ChecksScreen(edit topic: Topic = :second_check) at "/checks" in Layout {
     aria-label="Lists"
     items={Topic.all}
     selected={@topic}
-    on.select={@topic = value}
+    on.select={
+      if value != @topic { @show = places_per_step }
+      @topic = value
+    }
   >
     view label(item) {
       "{label_of(item)} "
@@ -46,12 +58,10 @@ view ChecksScreen(edit topic: Topic = :second_check) at "/checks" in Layout {
     }
   </tabs.Tabs>
   <tabs.Panel id="topics" class="stack">
-    <p class={if @shown.is_empty() { "empty" } else { "muted" }}>
-      {explanation(@topic, @shown.is_empty())}
+    <p class={if @groups.is_empty() { "empty" } else { "muted" }}>
+      {explanation(@topic, @groups.is_empty())}
     </p>
-    for group in @shown key group.place.id {
-      <PlaceGroup group={group} on.correct={@correcting = value}/>
-    }
+    <PlaceList key={@topic} groups={@groups} show={edit @show} on.correct={@correcting = value}/>
   </tabs.Panel>
 
   // This is outside the list, so that it stays open if someone else's report removes its row.
@@ -72,11 +82,54 @@ fn about(topic: Topic, groups: [PlaceChecks]) -> List<PlaceChecks> {
     .filter(group => not group.checks.is_empty())
 }
 
+view PlaceList(groups: [PlaceChecks], edit show: PlaceCount, on.correct: Subject) {
+  // A card that she has used keeps its spot and stays shown, whatever she or anyone else reports.
+  var held = Map<Text, Spot>()  // by place id
+  live listed = urgent_first(groups, @held)
+  live last_held = @listed.find_last_where(group => @held.has(group.place.id)) else 0
+  live shown = @listed[..min(max(@show, @last_held + 1), @listed.size)]
+  live more = @listed.size - @shown.size
+
+  fn hold(group: PlaceChecks) {
+    if not @held.has(group.place.id) { @held[group.place.id] = spot_of(group) }
+  }
+
+  fn show_more() {
+    if @listed.get(@shown.size) is some(next) { Window.focus("place-{next.place.id}") }
+    @show = @shown.size + places_per_step
+  }
+
+  for group in @shown key group.place.id {
+    <PlaceGroup group={group} on.use={hold(group)} on.correct={on.correct(value)}/>
+  }
+  if @more > 0 {
+    <div class="row">
+      <p class="muted">
+        {
+          if @more == 1 {
+            "There is 1 more place."
+          } else {
+            "There are {@more.with_commas()} more places."
+          }
+        }
+      </p>
+      <button on.click={show_more()}>"Show {min(@more, places_per_step)} more"</button>
+    </div>
+  }
+}
+
+// What a card is sorted by.
+data Spot { rank: Int, title: Text }
+
 // Sorts the details in each card, and then the cards by their first.
-fn urgent_first(take groups: List<PlaceChecks>) -> List<PlaceChecks> {
+fn urgent_first(take groups: List<PlaceChecks>, held: Map<Text, Spot>) -> List<PlaceChecks> {
   for edit group in groups { group.checks.sort_by(check => rank(group.place, check)) }
-  locale.sort_by(edit groups, group => group.place.title())
-  groups.sorted_by(group => rank(group.place, group.checks[0]))
+  locale.sort_by(edit groups, group => (held.get(group.place.id) else spot_of(group)).title)
+  groups.sorted_by(group => (held.get(group.place.id) else spot_of(group)).rank)
+}
+
+fn spot_of(group: PlaceChecks) -> Spot {
+  Spot { rank: rank(group.place, group.checks[0]), title: group.place.title() }
 }
 
 fn rank(place: Listing, check: Check) -> Int {
@@ -84,14 +137,14 @@ fn rank(place: Listing, check: Check) -> Int {
   if place.details.get(check.field)?.mark == :in_doubt { 1 } else { 2 }
 }
 
-view PlaceGroup(group: PlaceChecks, on.correct: Subject) {
+view PlaceGroup(group: PlaceChecks, on.use, on.correct: Subject) {
   live place = group.place
 
-  <article class="card details">
+  <article class="card details" on.click={on.use()}>
     <header>
       <KindIcon kind={kind_of(@place)}/>
       <div>
-        <h2><a href="/places/{@place.id}">{@place.title()}</a></h2>
+        <h2><a id="place-{@place.id}" href="/places/{@place.id}">{@place.title()}</a></h2>
         <p class="muted">{@place.value(:address) else ""}</p>
       </div>
     </header>
