@@ -3,6 +3,7 @@ import server/scenarios { TestClient, anonymous, checkpoint }
 import ./account { address_of, mailed_code, signed_in }
 import ./main { play }
 import ./people
+import ./places { add_bakery }
 import ./reset
 import ./roles { Role }
 
@@ -70,4 +71,22 @@ test "an account's address is set apart, and one that's in its name isn't"
       == ["admin@example.com", "ed.jones@gmail.com", "eve@example.com"]
     expect tab.texts(css("li bdi")) == ["Admin", "Ed Jones", "Ed Jones (ed.jones@gmail.com)"]
   })
+}
+
+fn expect_header_fits(name: Str, widths: [Int]) {
+  _ = add_bakery(signed_in("admin"))  // This gives To check a count.
+  since = checkpoint()
+  signed_in("admin").send(Server.people.invite(name, "kay@example.com", :keeper))
+  anonymous().send(Server.reset.set_password(mailed_code("kay", since), "a-password"))
+  tab = signed_in("kay").open_tab("/")
+  for width in widths {
+    tab.resize(width, 800)
+    menu = tab.bounding_box("Your menu")
+    expect tab.bounding_boxes(css(".shell > header a")).all(link => not link.overlaps(menu))
+    expect not tab.overflows_horizontally(css("html"))
+  }
+}
+
+test "her name isn't drawn over the links beside it" with scenarios, test_tabs {
+  play(() => expect_header_fits("Katherine Johnson", [820]))
 }
