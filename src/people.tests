@@ -90,3 +90,8 @@ fn expect_header_fits(name: Str, widths: [Int]) {
 test "her name isn't drawn over the links beside it" with scenarios, test_tabs {
   play(() => expect_header_fits("Katherine Johnson", [820]))
 }
+
+test "that holds for the widest name, at any width" with scenarios, test_tabs {
+  set_time_limit(5m)
+  play(() => expect_header_fits("W".repeat(100), [360] + List.filled_by(18, i => 769 + 32 * i)))
+}
