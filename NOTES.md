@@ -98,6 +98,7 @@ Who may see and do what:
 - A member's history lists the open reports and her own. It says how many others are sealed, including struck ones, and not where they come among the rest.
 - Two members can have one name, even "Admin". In a history and on the desk, a keeper sees each author's email address with the name, and the desk's search finds it.
 - A member's name is shown without line breaks or the invisible marks that reorder text, whenever it was saved. It reads in the direction of its first letter. Her address is in a box of its own, with an envelope.
+- Her own name at the top of the page is cut short to fit beside the links. At a tablet's width it's left out, and so are the links' icons.
 - The keeper's desk has the newest 1,000 reports on listed places, and any older one that's waiting. A detail's history has them all.
 - The desk also groups the waiting corrections of each detail that has two or more, on listed places, in order of each detail's oldest, five details to a page.
 - The reason for a strike is shown only to the report's author and the keepers.

@@ -24,6 +24,18 @@ h2 { font-family: var(--font-heading); font-size: 1.375rem }
 .count { padding: 0.05em 0.45em; border-radius: 1em; background: var(--primary); color: var(--primary-foreground); font-size: 0.8em }
 .back { display: inline-flex; align-items: center; gap: 0.375rem; width: fit-content; text-decoration: none }
 
+/* Her name gives way to the links beside it. */
+.shell > header > nav { flex: none }
+.account-menu, .account-menu .wide-only { min-width: 0 }
+.account-menu > button { max-width: 100% }
+.account-menu bdi { text-overflow: ellipsis }
+@media (48rem < width < 64rem) {
+  .shell > header > nav svg, .account-menu .wide-only { display: none }
+}
+@media (width >= 64rem) {
+  .brand { flex: none }
+}
+
 .place-heading { flex-wrap: nowrap; align-items: center; justify-content: start; gap: 1rem; font-size: 1.25rem }
 .place-heading h1 { font-size: clamp(1.5rem, 4vw, 2.125rem); overflow-wrap: anywhere }
 .place-heading p { font-size: 1rem }

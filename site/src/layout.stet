@@ -69,7 +69,7 @@ view NavLink(to: Href, children: view()) {
 }
 
 view AccountMenu(me: Me) {
-  <div class="row">
+  <div class="row account-menu">
     <menus.Menu aria-label="Your menu" class="ghost">
       view label() {
         <Avatar name={me.name}/><span class="wide-only"><Name name={me.name}/></span>
