@@ -70,6 +70,9 @@ def check_crowd(admin):
     assert timed(member, "checks/count") == 1
     questions = dict(timed(member, "questions/at_place", place_id=place_id))["address"]
     assert [it["other"]["value"] for it in questions] == addresses[:-1]
+    for reader, listed, sealed in [(admin, 4 + CROWD, 0), (member, 5, CROWD - 1)]:
+        history = timed(reader, "history/list", place_id=place_id, field="address")
+        assert (len(history["entries"]), history["sealed_count"]) == (listed, sealed)
 
     timed(admin, "keeping/set_paired", place_id=place_id, field="address", one=4, other=5, is_paired=True)
     timed(member, "questions/deny", question=questions[1])
