@@ -54,7 +54,7 @@ Three things that they rest on are only tested:
 - **The rule.** A value is accepted exactly when two different people have given it since the current one was accepted. Each report has to be its author's latest so far, and not struck or withdrawn. So nobody can get a value accepted alone, apart from those that she adds a place with.
 - **A correction is withdrawn** if its author reports again while it's sealed. It then never gets a value accepted, and is never opened to other members, whatever is struck or restored.
 - **The value** is the last that the rule accepts, going by what's struck now, as its first reporter wrote it. It's blank only if there's none. A new report changes it exactly when it matches another person's waiting correction.
-- **The mark, the date and who is asked for a second check** are just as NOTES.md defines them. A report that's struck, or that isn't its author's latest, backs nothing and casts no doubt. The date is never a sealed report's.
+- **The mark, the date and who is asked for a second check** are just as NOTES.md defines them. A report that's struck, or that isn't its author's latest, backs nothing and casts no doubt. The date is always an open report's.
 - **The wording of a struck or withdrawn report, or of a correction that no other report matches,** makes no difference to the value, the mark, the date, any report's label, or who is asked for a second check. A waiting correction's wording does affect who gets a question about it.
 
 **Of what people are sent,** going by all of a detail's saved reports and no others:

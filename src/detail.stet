@@ -116,11 +116,6 @@ pub fn Detail.value_if_toggled(self, position: Size) -> Text? {
 pub fn Detail.accepted(self) -> Accepted? {
   claim @is_shown_as(result)
 
-  // Anyone is sent this date, so it's never the time of a report that's sealed.
-  claim if result is some(shown) {
-    any position, report in @reports { @is_open(position) and report.at == shown.backed_at }
-  }
-
   current = try @acceptances.last()
   backing = @positions_of(:backing)
   Accepted {

@@ -75,6 +75,15 @@ spec fn Detail.is_void_or_alone(self, position: Size) -> Bool {
       and every i, other in @votes { i == position or other.value != vote.value })
 }
 
+// Anyone is sent the date that a value was last backed up, so that's always an open report's.
+pub proof fn is_dated_by_an_open_report(detail: Detail, shown: Accepted) {
+  require detail.is_shown_as(shown)
+
+  claim any position, report in detail.reports {
+    detail.is_open(position) and report.at == shown.backed_at
+  }
+}
+
 // A detail's reports leave no choice of what to show.
 pub proof fn is_shown_one_way(one: Detail, other: Detail, shown: Accepted?, also_shown: Accepted?) {
   require one.reports == other.reports
